@@ -1,0 +1,79 @@
+// These tests run the real server on a simulated network, disk and clock.
+import json
+import server/access_test { Customer }
+import server/request_search
+import server/scenarios { Reply, TestClient, anonymous, as_user, kill, start }
+
+fn with_server(scenario: fn()) { scenarios.run(main, scenario) }
+
+fn sign_up(name: Str) -> TestClient {
+  as_user(name).with_login(anonymous().post("/join", "name={name}&password={name}+password", :form))
+}
+
+fn log_in(name: Str) -> TestClient {
+  as_user(name)
+    .with_login(anonymous().post("/login", "name={name}&password={name}+password", :form))
+}
+
+fn post_round(organizer: TestClient, pot: Int, cap: Int) -> Reply {
+  terms = json.object().put("name", "{organizer.name}'s round").put("pot", pot).put("cap", cap)
+  organizer.post("/rounds", terms.finish())
+}
+
+// Returns a refusal's status and code, as in "409 round_closed".
+fn refusal(reply: Reply) -> Text { "{reply.status()} {reply.text_at("error")}" }
+
+// ## Rounds
+
+test "a round is opened once for each idempotency key, even across a crash" with scenarios {
+  with_server(() => {
+    org = sign_up("org").with_header("idempotency-key", "k")
+    first = post_round(org, 1000, 600)
+    expect first.status() == 201 and first.int_at("pot") == 1000 and first.int_at("cap") == 600
+
+    kill()
+    start([])
+    expect post_round(org, 1000, 600).body == first.body
+  })
+}
+
+test "a round needs an organizer, a name, a pot and a cap" with scenarios {
+  with_server(() => {
+    org = sign_up("org")
+    expect post_round(anonymous(), 1000, 600).status() == 401
+    expect org.post("/rounds", `{"name":" ","pot":1,"cap":1}`).status() == 400
+    for bad in [-1, 0, 1_000_000_000_001] {
+      expect post_round(org, bad, 600).status() == 400
+      expect post_round(org, 1000, bad).status() == 400
+    }
+  })
+}
+
+test "a member organizes at most 100 rounds" with scenarios {
+  with_server(() => {
+    org = sign_up("org")
+    for _ in 0..100 { expect post_round(org, 1, 1).status() == 201 }
+    expect refusal(post_round(org, 1, 1)) == "409 too_many_rounds"
+    expect post_round(sign_up("ama"), 1, 1).status() == 201
+  })
+}
+
+// ## Every route
+
+// Creates one customer, which here is a round and its people. The next two tests find each route by
+// themselves. If one of them can't make a request work, send that route one here.
+fn set_up_customer(name: Str) -> Customer {
+  (organizer, spare) = (sign_up(name), log_in(name))
+  _ = post_round(organizer, 1000, 600)
+  Customer { people: [organizer], leavers: [(spare, spare.new_request("POST", "/logout", ""))] }
+}
+
+test "each route keeps rounds apart" with scenarios {
+  set_time_limit(5m)
+  access_test.run(with_server, set_up_customer)
+}
+
+// This fails if a generated request breaks a rule in state.stet, causes a panic or gets a 500.
+test "no sequence of requests breaks a rule" (seed: request_search.Seed) with scenarios {
+  request_search.run(with_server, seed, set_up_customer)
+}

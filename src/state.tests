@@ -1,0 +1,27 @@
+// These tests break each rule in `State.rules` on purpose. The routes never do, so nothing else
+// would notice if a rule were weakened or removed.
+
+const accra = Round { organizer: "org", name: "Accra", pot: 100, cap: 60 }
+
+fn open_round() -> State {
+  var state = State {}
+  state.rounds.put("r", accra)
+  state
+}
+
+// Returns whether the rules let `user_id` make this edit to `before`.
+fn allows(before: State, user_id: Str, make_edit: fn(edit State)) -> Bool {
+  var after = copy before, tx = saved_state.fake_tx(user_id, Moment.epoch())
+  make_edit(edit after)
+  saved_state.run_rules(before, after, edit tx)
+  tx.broken_rule is none
+}
+
+test "a round keeps the terms that its organizer set" {
+  before = open_round()
+  expect allows(before, "org", state => state.rounds.put("new", accra))
+  expect not allows(before, "ama", state => state.rounds.put("new", accra))
+  expect not allows(before, "org", state => state.rounds.put("r", Round { ..accra, pot: 99 }))
+  expect not allows(before, "org", state => state.rounds.put("r", Round { ..accra, cap: 61 }))
+  expect not allows(before, "org", state => state.rounds.remove("r"))
+}

@@ -1,0 +1,7 @@
+// The amounts that a round deals in, and their limits.
+
+pub const max_money = 1_000_000_000_000
+
+// Money is counted in the currency's smallest unit, such as pesewas.
+pub type Money = Int where 0 <= it <= max_money
+pub type PositiveMoney = Int where 1 <= it <= max_money
