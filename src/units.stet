@@ -5,3 +5,6 @@ pub const max_money = 1_000_000_000_000
 // Money is counted in the currency's smallest unit, such as pesewas.
 pub type Money = Int where 0 <= it <= max_money
 pub type PositiveMoney = Int where 1 <= it <= max_money
+
+// What a project has earned, before that's scaled to the pot. It's in millionths of a token.
+pub type Match = Int where it >= 0
