@@ -6,5 +6,10 @@ pub const max_money = 1_000_000_000_000
 pub type Money = Int where 0 <= it <= max_money
 pub type PositiveMoney = Int where 1 <= it <= max_money
 
+pub const max_tokens = 1_000
+
+pub type Tokens = Int where 0 <= it <= max_tokens
+pub type PositiveTokens = Int where 1 <= it <= max_tokens
+
 // What a project has earned, before that's scaled to the pot. It's in millionths of a token.
 pub type Match = Int where it >= 0
