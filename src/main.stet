@@ -2,6 +2,7 @@
 //
 // What must never happen, and what stops it:
 // - A round's pot or cap changes after people have seen it. `State.rules` refuses that.
+// - Someone other than the organizer issues tokens. `State.rules` refuses that.
 
 import cores
 import settings
@@ -12,12 +13,14 @@ import server/http
 import server/members
 import server/saved_state
 import ./accounts
+import ./attendees
 import ./rounds
 import ./state { database }
 
 fn add_routes(edit router: http.Router<Text>) {
   accounts.add_routes(edit router)
   rounds.add_routes(edit router)
+  attendees.add_routes(edit router)
   router.health("/healthz", () => true)
 }
 

@@ -20,6 +20,24 @@ fn post_round(organizer: TestClient, pot: Int, cap: Int) -> Reply {
   organizer.post("/rounds", terms.finish())
 }
 
+// A round that a test has opened.
+data Hackathon { organizer: TestClient, path: Text }
+
+fn open_round(organizer: TestClient, pot: Int = 1000, cap: Int = 1000) -> Hackathon {
+  Hackathon { organizer, path: "/rounds/{post_round(organizer, pot, cap).text_at("id")}" }
+}
+
+fn Hackathon.issue(self, name: Str, tokens: Int) -> Reply {
+  @organizer.put("{@path}/attendees/{name}", json.object().put("tokens", tokens).finish())
+}
+
+// Signs someone up, and lets them in.
+fn Hackathon.admit(self, name: Str, tokens: Int = 100) -> TestClient {
+  attendee = sign_up(name)
+  expect @issue(name, tokens).status() == 200
+  attendee
+}
+
 // Returns a refusal's status and code, as in "409 round_closed".
 fn refusal(reply: Reply) -> Text { "{reply.status()} {reply.text_at("error")}" }
 
@@ -58,19 +76,72 @@ test "a member organizes at most 100 rounds" with scenarios {
   })
 }
 
+test "a member sees the rounds that they're in, and no others" with scenarios {
+  with_server(() => {
+    org = sign_up("org")
+    (first, second) = (open_round(org), open_round(org))
+    ama = first.admit("ama")
+    expect ama.get(first.path).text_at("organizer") == "org"
+    expect ama.get(second.path).body == ama.get("/rounds/unknown").body
+    expect ama.get(second.path).status() == 404
+    expect ama.get("/rounds").json_at("rounds") == "[{ama.get(first.path).body}]"
+
+    page = org.get("/rounds?limit=1")
+    last = org.get("/rounds?limit=1&from={page.text_at("next")}")
+    expect last.text_at("rounds.0.id") != page.text_at("rounds.0.id")
+    expect last.json_at("next") == "null"
+  })
+}
+
+// ## Attendees
+
+test "the organizer issues tokens by name, and can top them up" with scenarios {
+  with_server(() => {
+    round = open_round(sign_up("org"))
+    _ = round.admit("ama", 10)
+    for _ in 0..2 {
+      expect round.issue("AMA", 15).body == `{"name":"ama","tokens":15}`
+    }
+
+    expect refusal(round.issue("ama", 14)) == "409 already_issued"
+    expect round.issue("nobody", 10).status() == 404
+    expect round.issue("ama", each(-1, 1001)).status() == 400
+    expect round.organizer.get("{round.path}/attendees").json_at("attendees")
+      == `[{"name":"ama","tokens":15},{"name":"org","tokens":0}]`
+  })
+}
+
+test "an attendee can't issue tokens, or list who has them" with scenarios {
+  with_server(() => {
+    round = open_round(sign_up("org"))
+    ama = round.admit("ama", 10)
+    expect refusal(Hackathon { ..round, organizer: ama }.issue("ama", 99)) == "403 not_organizer"
+    expect refusal(ama.get("{round.path}/attendees")) == "403 not_organizer"
+  })
+}
+
 // ## Every route
 
 // Creates one customer, which here is a round and its people. The next two tests find each route by
 // themselves. If one of them can't make a request work, send that route one here.
 fn set_up_customer(name: Str) -> Customer {
   (organizer, spare) = (sign_up(name), log_in(name))
-  _ = post_round(organizer, 1000, 600)
-  Customer { people: [organizer], leavers: [(spare, spare.new_request("POST", "/logout", ""))] }
+  round = open_round(organizer, 1000, 600)
+  attendee = round.admit("{name}-guest", 5)
+  Customer {
+    people: [organizer, attendee],
+    leavers: [(spare, spare.new_request("POST", "/logout", ""))],
+  }
 }
 
 test "each route keeps rounds apart" with scenarios {
   set_time_limit(5m)
-  access_test.run(with_server, set_up_customer)
+
+  // Accounts belong to no round, so an organizer may let in any member.
+  exceptions: List<access_test.Exception> = [
+    :shared_input("PUT /rounds/:round/attendees/:name", "name"),
+  ]
+  access_test.run(with_server, set_up_customer, exceptions)
 }
 
 // This fails if a generated request breaks a rule in state.stet, causes a panic or gets a 500.

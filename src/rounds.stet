@@ -4,17 +4,23 @@ import error
 import json { Json }
 import server/http { Created, Reply, Request, Response, SignedIn }
 import server/verbs { Verbs }
-import ./state { database, Round, Title }
+import ./access
+import ./state { Attendee, database, Round, State, Title }
 import ./units { Money, PositiveMoney }
 
 const max_rounds_per_organizer = 100
 
-pub fn add_routes(edit router: http.Router<Text>) { router.write("POST /rounds", open) }
+pub fn add_routes(edit router: http.Router<Text>) {
+  router.write("POST /rounds", open)
+  router.read("GET /rounds", list)
+  router.read("GET /rounds/:round", show)
+}
 
-data RoundView is Json { id: Text, name: Text, pot: Money, cap: Money }
+data RoundView is Json { id: Text, name: Text, organizer: Text, pot: Money, cap: Money }
 
-fn view(id: Str, round: Round) -> RoundView {
-  RoundView { id, name: round.name, pot: round.pot, cap: round.cap }
+fn view(state: State, id: Str, round: Round) -> RoundView {
+  organizer = state.attendee_name(id, round.organizer)
+  RoundView { id, name: round.name, organizer, pot: round.pot, cap: round.cap }
 }
 
 data NewRound is Json { name: Title, pot: PositiveMoney, cap: PositiveMoney }
@@ -32,6 +38,30 @@ fn open(caller: SignedIn<Text>, request: Request, new: NewRound) -> Response {
 
     round = Round { organizer: tx.user_id, name: new.name, pot: new.pot, cap: new.cap }
     state.rounds.insert(id, round)
-    Created(view(id, round)).respond()
+    organizer = tx.members.get(tx.user_id) else panic("a signed-in caller is a member")
+    state.attendees.put((id, tx.user_id), Attendee { name: organizer.name, tokens: 0 })
+    Created(view(state, id, round)).respond()
+  })
+}
+
+fn show(caller: SignedIn<Text>, request: Request, round: Str) -> RoundView {
+  database.read(request, state => view(state, round, access.viewer_for(state, caller, round).round))
+}
+
+type PageSize = Int where 1 <= it <= 200
+data Wanted is http.Query { from: Text = "", limit: PageSize = 50 }
+
+data RoundList { rounds: List<RoundView>, next: Text? }
+RoundList is Json { writes_null = true }
+
+// Lists the rounds that the caller is in.
+fn list(caller: SignedIn<Text>, request: Request, wanted: Wanted) -> RoundList {
+  database.read(request, state => {
+    seats = state.attendees.all_with_key(it => it.member, caller.id)
+    page = seats.page(wanted.from, wanted.limit, ((id, _), _) => {
+      view(state, id, access.viewer_for(state, caller, id).round)
+    })
+
+    RoundList { rounds: page.items, next: page.next }
   })
 }

@@ -1,7 +1,7 @@
 // The stored data, and the rules that every change to it has to follow.
 import server/saved_state { Tx }
 import server/store
-import ./units { PositiveMoney }
+import ./units { PositiveMoney, Tokens }
 
 pub type Title = Text
   where not it.is_blank() and it.char_count() <= 100, "must be 1 to 100 characters"
@@ -15,8 +15,21 @@ pub RoundIndexes is store.Indexes<Text, Round> {
   fn add_keys(edit self, _id: Text, round: Round) { @organizer.add(round.organizer) }
 }
 
+// Someone who is in a round, and the tokens that they've been issued. The organizer is one too.
+pub data Attendee { name: Text, tokens: Tokens }
+
+pub data AttendeeIndexes { member: store.Index<Text> }
+
+pub AttendeeIndexes is store.Indexes<Seat, Attendee> {
+  fn add_keys(edit self, seat: Seat, _attendee: Attendee) { @member.add(seat.1) }
+}
+
+// A round's id and a member's.
+pub type Seat = (Text, Text)
+
 pub type State {
   pub rounds: store.Table<Text, Round, store.InMemory, RoundIndexes> = store.Table(),
+  pub attendees: store.Table<Seat, Attendee, store.InMemory, AttendeeIndexes> = store.Table(),
 }
 
 pub State is store.Tables
@@ -28,7 +41,7 @@ pub State is saved_state.Stored {
 
   // This runs after every change, whichever route made it. If a rule is broken, nothing is saved.
   fn rules(before: State, after: State, edit tx: Tx) {
-    State { rounds } = after  // A new table won't compile until it's listed here.
+    State { rounds, attendees } = after  // A new table won't compile until it's listed here.
 
     terms_are_fixed = rounds.all_changes(before.rounds, (_, was, now) => match (was, now) {
       (none, some(round)) => round.organizer == tx.user_id
@@ -37,5 +50,21 @@ pub State is saved_state.Stored {
 
     kept_terms = tx.keeps_rule("a round keeps the terms that its organizer set", terms_are_fixed)
     proved require kept_terms
+
+    organizer_issues = attendees.all_changes(before.attendees, ((round_id, _), _, now) => {
+      now is not none and after.is_run_by(round_id, tx.user_id)
+    })
+
+    kept_issuer = tx.keeps_rule("only the organizer admits people, and they stay", organizer_issues)
+    proved require kept_issuer
   }
+}
+
+fn State.is_run_by(self, round_id: Str, member_id: Str) -> Bool {
+  @rounds.get(round_id) is some(round) and round.organizer == member_id
+}
+
+pub fn State.attendee_name(self, round_id: Str, member_id: Str) -> Text {
+  attendee = @attendees.get((round_id, member_id)) else panic("an attendee is never removed")
+  attendee.name
 }

@@ -6,7 +6,12 @@ const accra = Round { organizer: "org", name: "Accra", pot: 100, cap: 60 }
 fn open_round() -> State {
   var state = State {}
   state.rounds.put("r", accra)
+  for name in ["org", "ama", "kofi"] { issue(edit state, name, 10) }
   state
+}
+
+fn issue(edit state: State, name: Str, tokens: Tokens) {
+  state.attendees.put(("r", name), Attendee { name, tokens })
 }
 
 // Returns whether the rules let `user_id` make this edit to `before`.
@@ -24,4 +29,12 @@ test "a round keeps the terms that its organizer set" {
   expect not allows(before, "org", state => state.rounds.put("r", Round { ..accra, pot: 99 }))
   expect not allows(before, "org", state => state.rounds.put("r", Round { ..accra, cap: 61 }))
   expect not allows(before, "org", state => state.rounds.remove("r"))
+}
+
+test "only the organizer admits people, and they stay" {
+  before = open_round()
+  expect allows(before, "org", state => issue(edit state, "esi", 10))
+  expect not allows(before, "esi", state => issue(edit state, "esi", 10))
+  expect not allows(before, "ama", state => issue(edit state, "ama", 11))
+  expect not allows(before, "org", state => state.attendees.remove(("r", "ama")))
 }

@@ -1,0 +1,60 @@
+// The routes by which an organizer lets members into a round, and issues their tokens.
+import error
+import json { Json }
+import server/http { Request, Response, SignedIn }
+import server/verbs { Verbs }
+import ./access
+import ./state { Attendee, database }
+import ./units { Tokens }
+
+// The time that it takes to close a round goes up with the square of this.
+pub const max_attendees = 1_000
+
+pub fn add_routes(edit router: http.Router<Text>) {
+  router.read("GET /rounds/:round/attendees", list)
+  router.write("PUT /rounds/:round/attendees/:name", issue_tokens)
+}
+
+data AttendeeView is Json { name: Text, tokens: Tokens }
+data AttendeeList is Json { attendees: List<AttendeeView> }
+
+fn view(attendee: Attendee) -> AttendeeView {
+  AttendeeView { name: attendee.name, tokens: attendee.tokens }
+}
+
+fn list(caller: SignedIn<Text>, request: Request, round: Str) -> AttendeeList {
+  database.read(request, state => {
+    access.viewer_for(state, caller, round).check_is_organizer()
+    attendees = state.attendees.all().under(round).values().map(view)
+    AttendeeList { attendees: attendees.sorted_by(attendee => attendee.name[..]) }
+  })
+}
+
+// `tokens` is the attendee's total, so a request that's sent twice doesn't issue them twice.
+data Issue is Json { tokens: Tokens }
+
+fn issue_tokens(
+  caller: SignedIn<Text>,
+  request: Request,
+  round: Str,
+  name: Str,
+  issue: Issue,
+) -> Response {
+  database.write(request, caller, (state, tx) => {
+    access.writer_for(state, tx, round).check_is_organizer()
+    member = tx.members.by_name(name) else fail error.not_found("Nobody has joined by that name.")
+    match state.attendees.get((round, member.id)) {
+      // If it depended on what they've pledged, trying lower numbers would unseal their total.
+      some(attendee) => if issue.tokens < attendee.tokens {
+        fail error.conflict("They already have more tokens than that.", code: "already_issued")
+      }
+      none => if state.attendees.count_under(round) >= max_attendees {
+        fail error.conflict("A round has at most {max_attendees} attendees.", code: "round_full")
+      }
+    }
+
+    attendee = Attendee { name: member.name, tokens: issue.tokens }
+    state.attendees.put((round, member.id), attendee)
+    http.json_of(200, view(attendee))
+  })
+}
