@@ -2,7 +2,7 @@
 //
 // What must never happen, and what stops it:
 // - A round's pot or cap changes after people have seen it. `State.rules` refuses that.
-// - Someone other than the organizer issues tokens. `State.rules` refuses that.
+// - Someone other than the organizer issues tokens or changes a team. `State.rules` refuses that.
 
 import cores
 import settings
@@ -14,6 +14,7 @@ import server/members
 import server/saved_state
 import ./accounts
 import ./attendees
+import ./projects
 import ./rounds
 import ./state { database }
 
@@ -21,6 +22,7 @@ fn add_routes(edit router: http.Router<Text>) {
   accounts.add_routes(edit router)
   rounds.add_routes(edit router)
   attendees.add_routes(edit router)
+  projects.add_routes(edit router)
   router.health("/healthz", () => true)
 }
 

@@ -38,6 +38,15 @@ fn Hackathon.admit(self, name: Str, tokens: Int = 100) -> TestClient {
   attendee
 }
 
+fn Hackathon.enter(self, name: Str, team: List<Text>) -> Reply {
+  @organizer.post("{@path}/projects", json.object().put("name", name).put("team", team).finish())
+}
+
+fn Hackathon.correct(self, number: Int, name: Str, team: List<Text>) -> Reply {
+  entry = json.object().put("name", name).put("team", team)
+  @organizer.put("{@path}/projects/{number}", entry.finish())
+}
+
 // Returns a refusal's status and code, as in "409 round_closed".
 fn refusal(reply: Reply) -> Text { "{reply.status()} {reply.text_at("error")}" }
 
@@ -120,6 +129,48 @@ test "an attendee can't issue tokens, or list who has them" with scenarios {
   })
 }
 
+// ## Projects
+
+test "the organizer enters and corrects projects, and attendees see them" with scenarios {
+  with_server(() => {
+    round = open_round(sign_up("org"))
+    (ama, _) = (round.admit("ama"), round.admit("kofi", 0))
+    expect round.enter("Solar", ["Ama", "ama"]).body == `{"number":1,"name":"Solar","team":["ama"]}`
+    expect round.enter("Trotro", ["ama"]).int_at("number") == 2
+    expect round.correct(2, "Trotro map", ["kofi", "ama"]).status() == 200
+    expect round.correct(3, "Ghost", ["ama"]).status() == 404
+
+    listed = ama.get("{round.path}/projects")
+    expect listed.int_at("projects.size") == 2
+    expect listed.json_at("projects.1") == `{"number":2,"name":"Trotro map","team":["kofi","ama"]}`
+  })
+}
+
+test "a team is made of attendees, who can't change it themselves" with scenarios {
+  with_server(() => {
+    round = open_round(sign_up("org"))
+    as_ama = Hackathon { ..round, organizer: round.admit("ama") }
+    _ = sign_up("stranger")
+    expect round.enter("Solar", []).status() == 400
+    expect refusal(round.enter("Solar", ["ama", "stranger"])) == "400 not_an_attendee"
+    expect refusal(round.enter("Solar", ["ama", "nobody"])) == "400 not_an_attendee"
+    expect round.enter("Solar", ["ama"]).int_at("number") == 1
+    expect refusal(as_ama.enter("Mine", ["org"])) == "403 not_organizer"
+    expect refusal(as_ama.correct(1, "Solar", ["org"])) == "403 not_organizer"
+  })
+}
+
+test "a round has at most 200 projects" with scenarios {
+  with_server(() => {
+    round = open_round(sign_up("org"))
+    for number in 1..=200 {
+      expect round.enter("Solar", ["org"]).int_at("number") == number
+    }
+
+    expect refusal(round.enter("Solar", ["org"])) == "409 round_full"
+  })
+}
+
 // ## Every route
 
 // Creates one customer, which here is a round and its people. The next two tests find each route by
@@ -128,6 +179,8 @@ fn set_up_customer(name: Str) -> Customer {
   (organizer, spare) = (sign_up(name), log_in(name))
   round = open_round(organizer, 1000, 600)
   attendee = round.admit("{name}-guest", 5)
+  _ = round.enter("{name}'s project", [name])
+  _ = round.correct(1, "{name}'s first project", [name])
   Customer {
     people: [organizer, attendee],
     leavers: [(spare, spare.new_request("POST", "/logout", ""))],

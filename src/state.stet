@@ -27,9 +27,13 @@ pub AttendeeIndexes is store.Indexes<Seat, Attendee> {
 // A round's id and a member's.
 pub type Seat = (Text, Text)
 
+// `team` has the ids of its members, who are all attendees.
+pub data Project { name: Title, team: List<Text> }
+
 pub type State {
   pub rounds: store.Table<Text, Round, store.InMemory, RoundIndexes> = store.Table(),
   pub attendees: store.Table<Seat, Attendee, store.InMemory, AttendeeIndexes> = store.Table(),
+  pub projects: store.Table<(Text, Int), Project> = store.Table(),  // by round and number
 }
 
 pub State is store.Tables
@@ -41,7 +45,8 @@ pub State is saved_state.Stored {
 
   // This runs after every change, whichever route made it. If a rule is broken, nothing is saved.
   fn rules(before: State, after: State, edit tx: Tx) {
-    State { rounds, attendees } = after  // A new table won't compile until it's listed here.
+    // A new table won't compile until it's listed here.
+    State { rounds, attendees, projects } = after
 
     terms_are_fixed = rounds.all_changes(before.rounds, (_, was, now) => match (was, now) {
       (none, some(round)) => round.organizer == tx.user_id
@@ -57,6 +62,14 @@ pub State is saved_state.Stored {
 
     kept_issuer = tx.keeps_rule("only the organizer admits people, and they stay", organizer_issues)
     proved require kept_issuer
+
+    organizer_enters = projects.all_changes(before.projects, ((round_id, _), _, now) => {
+      now is not none and after.is_run_by(round_id, tx.user_id)
+    })
+
+    kept_entries =
+      tx.keeps_rule("only the organizer enters projects, and they stay", organizer_enters)
+    proved require kept_entries
   }
 }
 

@@ -2,11 +2,13 @@
 // would notice if a rule were weakened or removed.
 
 const accra = Round { organizer: "org", name: "Accra", pot: 100, cap: 60 }
+const solar = Project { name: "Solar", team: ["ama"] }
 
 fn open_round() -> State {
   var state = State {}
   state.rounds.put("r", accra)
   for name in ["org", "ama", "kofi"] { issue(edit state, name, 10) }
+  state.projects.put(("r", 1), solar)
   state
 }
 
@@ -37,4 +39,13 @@ test "only the organizer admits people, and they stay" {
   expect not allows(before, "esi", state => issue(edit state, "esi", 10))
   expect not allows(before, "ama", state => issue(edit state, "ama", 11))
   expect not allows(before, "org", state => state.attendees.remove(("r", "ama")))
+}
+
+test "only the organizer enters projects, and they stay" {
+  before = open_round()
+  without_ama = Project { ..solar, team: ["kofi"] }
+  expect allows(before, "org", state => state.projects.put(("r", 1), without_ama))
+  expect not allows(before, "ama", state => state.projects.put(("r", 1), without_ama))
+  expect not allows(before, "ama", state => state.projects.put(("r", 2), solar))
+  expect not allows(before, "org", state => state.projects.remove(("r", 1)))
 }

@@ -13,3 +13,8 @@ pub type PositiveTokens = Int where 1 <= it <= max_tokens
 
 // What a project has earned, before that's scaled to the pot. It's in millionths of a token.
 pub type Match = Int where it >= 0
+
+pub const max_projects = 200
+
+// A round's projects are numbered from 1, in the order that they were entered.
+pub type ProjectNumber = Int where 1 <= it <= max_projects

@@ -1,0 +1,78 @@
+// The routes that enter projects in a round, and say who is on their teams.
+import error
+import json { Json }
+import server/http { Created, Reply, Request, Response, SignedIn }
+import server/saved_state { Tx }
+import server/verbs { Verbs }
+import ./access
+import ./state { database, Project, State, Title }
+import ./units { max_projects, ProjectNumber }
+
+pub fn add_routes(edit router: http.Router<Text>) {
+  router.read("GET /rounds/:round/projects", list)
+  router.write("POST /rounds/:round/projects", enter)
+  router.write("PUT /rounds/:round/projects/:number", correct)
+}
+
+data ProjectView is Json { number: Int, name: Text, team: List<Text> }
+data ProjectList is Json { projects: List<ProjectView> }
+
+fn view(state: State, round: Str, number: Int, project: Project) -> ProjectView {
+  team = project.team.map(member_id => state.attendee_name(round, member_id))
+  ProjectView { number, name: project.name, team }
+}
+
+fn list(caller: SignedIn<Text>, request: Request, round: Str) -> ProjectList {
+  database.read(request, state => {
+    _ = access.viewer_for(state, caller, round)
+    rows = state.projects.all().under(round).to_list()
+    ProjectList {
+      projects: rows.map((((_, number), project)) => view(state, round, number, project)),
+    }
+  })
+}
+
+type TeamNames = List<Text> where 1 <= it.size <= 50, "must have 1 to 50 names"
+data Entry is Json { name: Title, team: TeamNames }
+
+fn project_for(state: State, tx: Tx, round: Str, entry: Entry) -> Project {
+  var team = List<Text>()
+  for name in entry.team {
+    member = tx.members.by_name(name) else fail not_an_attendee()
+    if not state.attendees.has((round, member.id)) { fail not_an_attendee() }
+    team.push_unique(member.id)
+  }
+
+  Project { name: entry.name, team }
+}
+
+fn not_an_attendee() -> error.Error {
+  error.bad_request("Everyone on a team has to be an attendee.", code: "not_an_attendee")
+}
+
+fn enter(caller: SignedIn<Text>, request: Request, round: Str, entry: Entry) -> Response {
+  database.write(request, caller, (state, tx) => {
+    access.writer_for(state, tx, round).check_is_organizer()
+    project = project_for(state, tx, round, entry)
+    number = ProjectNumber.of(state.projects.count_under(round) + 1)
+      else fail error.conflict("A round has at most {max_projects} projects.", code: "round_full")
+    state.projects.insert((round, number), project)
+    Created(view(state, round, number, project)).respond()
+  })
+}
+
+fn correct(
+  caller: SignedIn<Text>,
+  request: Request,
+  round: Str,
+  number: Int,
+  entry: Entry,
+) -> Response {
+  database.write(request, caller, (state, tx) => {
+    access.writer_for(state, tx, round).check_is_organizer()
+    if not state.projects.has((round, number)) { fail error.not_found() }
+    project = project_for(state, tx, round, entry)
+    state.projects.put((round, number), project)
+    http.json_of(200, view(state, round, number, project))
+  })
+}
