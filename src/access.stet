@@ -2,30 +2,47 @@
 // themselves.
 import error
 import server/http
+import server/private_rows { Reader }
 import server/saved_state { Tx }
+import ./ballots { Ballot }
 import ./state { Round, State }
+import ./units { Tokens }
 
-// Someone who is in a round.
-pub check Viewer { pub readonly round_id: Text, pub readonly round: Round, member_id: Text }
+// Someone who is in a round. Their `reader` opens their own ballot, and nobody else's.
+pub check Viewer {
+  pub readonly round_id: Text,
+  pub readonly round: Round,
+  pub readonly tokens: Tokens,
+  reader: Reader,
+}
 
 // To anyone who isn't in it, a round doesn't exist.
-fn admit(state: State, member_id: Str, round_id: Str) -> Viewer {
+fn admit(state: State, take reader: Reader, round_id: Str) -> Viewer {
   round = error.found(state.rounds.get(round_id))
-  if not state.attendees.has((round_id, member_id)) { fail error.not_found() }
-  Viewer { round_id, round, member_id }
+  attendee = error.found(state.attendees.get((round_id, reader.owner)))
+  Viewer { round_id, round, tokens: attendee.tokens, reader }
 }
 
 pub fn viewer_for(state: State, caller: http.SignedIn<Text>, round_id: Str) -> Viewer {
-  admit(state, caller.id, round_id)
+  claim if succeeds { result.reader.owner == caller.id }
+
+  admit(state, private_rows.read_as(caller.id), round_id)
 }
 
 // Use this inside a change, so that a proof of the rules knows who it's for.
 pub fn writer_for(state: State, tx: Tx, round_id: Str) -> Viewer {
-  admit(state, tx.user_id, round_id)
+  claim if succeeds { result.reader.owner == tx.user_id }
+
+  admit(state, private_rows.read_as(tx.user_id), round_id)
 }
 
 pub fn Viewer.check_is_organizer(self) {
-  if @member_id != @round.organizer {
+  if @reader.owner != @round.organizer {
     fail error.forbidden("Only the round's organizer can do that.", code: "not_organizer")
   }
+}
+
+pub fn Viewer.own_ballot(self, state: State) -> Ballot {
+  stored = state.ballots.get((@round_id, @reader.owner)) else return Ballot {}
+  stored.read(@reader) else panic("a ballot is saved under its owner's id")
 }

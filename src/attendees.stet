@@ -13,6 +13,7 @@ pub const max_attendees = 1_000
 pub fn add_routes(edit router: http.Router<Text>) {
   router.read("GET /rounds/:round/attendees", list)
   router.write("PUT /rounds/:round/attendees/:name", issue_tokens)
+  router.write("DELETE /rounds/:round/attendees/:name/tokens", take_back_tokens)
 }
 
 data AttendeeView is Json { name: Text, tokens: Tokens }
@@ -56,5 +57,18 @@ fn issue_tokens(
     attendee = Attendee { name: member.name, tokens: issue.tokens }
     state.attendees.put((round, member.id), attendee)
     http.json_of(200, view(attendee))
+  })
+}
+
+// Undoes a mistake in issuing. The attendee's pledges go too, whatever they were, so the organizer
+// learns nothing of them.
+fn take_back_tokens(caller: SignedIn<Text>, request: Request, round: Str, name: Str) -> Response {
+  database.write(request, caller, (state, tx) => {
+    access.writer_for(state, tx, round).check_is_organizer()
+    member = error.found(tx.members.by_name(name))
+    attendee = error.found(state.attendees.get((round, member.id)))
+    state.attendees.put((round, member.id), Attendee { ..attendee, tokens: 0 })
+    state.ballots.remove((round, member.id))
+    http.empty(204)
   })
 }

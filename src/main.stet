@@ -3,6 +3,8 @@
 // What must never happen, and what stops it:
 // - A round's pot or cap changes after people have seen it. `State.rules` refuses that.
 // - Someone other than the organizer issues tokens or changes a team. `State.rules` refuses that.
+// - Someone pledges more than they were issued, or in another's name. `State.rules` refuses that.
+// - Someone reads another's pledges. The claim below and those in access.stet refuse that.
 
 import cores
 import settings
@@ -11,18 +13,29 @@ import server/auth
 import server/config
 import server/http
 import server/members
+import server/private_rows
 import server/saved_state
+import ./access
 import ./accounts
 import ./attendees
+import ./pledges
 import ./projects
 import ./rounds
 import ./state { database }
+
+// A saved ballot can only be opened for its owner, and by the rules, which send nothing.
+claim never uses private_rows.read_as except [
+  access.viewer_for,
+  access.writer_for,
+  state.State.rules,
+]
 
 fn add_routes(edit router: http.Router<Text>) {
   accounts.add_routes(edit router)
   rounds.add_routes(edit router)
   attendees.add_routes(edit router)
   projects.add_routes(edit router)
+  pledges.add_routes(edit router)
   router.health("/healthz", () => true)
 }
 

@@ -1,8 +1,10 @@
 // These tests run the real server on a simulated network, disk and clock.
 import json
+import tasks
 import server/access_test { Customer }
 import server/request_search
 import server/scenarios { Reply, TestClient, anonymous, as_user, kill, start }
+import server/two_worlds
 
 fn with_server(scenario: fn()) { scenarios.run(main, scenario) }
 
@@ -45,6 +47,27 @@ fn Hackathon.enter(self, name: Str, team: List<Text>) -> Reply {
 fn Hackathon.correct(self, number: Int, name: Str, team: List<Text>) -> Reply {
   entry = json.object().put("name", name).put("team", team)
   @organizer.put("{@path}/projects/{number}", entry.finish())
+}
+
+data Pledged is json.Json { project: Int, tokens: Int }
+
+// Each pledge is a project's number and the tokens for it.
+fn Hackathon.pledge(self, backer: TestClient, pledges: [(Int, Int)]) -> Reply {
+  listed = pledges.map(((project, tokens)) => Pledged { project, tokens })
+  backer.put("{@path}/pledges", json.object().put("pledges", listed).finish())
+}
+
+fn Hackathon.ballot(self, backer: TestClient) -> Reply { backer.get("{@path}/pledges") }
+
+fn Hackathon.take_back(self, name: Str) -> Reply {
+  @organizer.delete("{@path}/attendees/{name}/tokens")
+}
+
+// Opens a round with two projects, whose team is its organizer.
+fn round_with_projects() -> Hackathon {
+  round = open_round(sign_up("org"))
+  for name in ["Solar", "Trotro"] { expect round.enter(name, ["org"]).status() == 201 }
+  round
 }
 
 // Returns a refusal's status and code, as in "409 round_closed".
@@ -171,6 +194,80 @@ test "a round has at most 200 projects" with scenarios {
   })
 }
 
+// ## Pledges
+
+test "an attendee makes, replaces and withdraws pledges, which outlast a crash" with scenarios {
+  with_server(() => {
+    round = round_with_projects()
+    ama = round.admit("ama", 10)
+    expect round.ballot(ama).body == `{"issued":10,"left":10,"pledges":[]}`
+    expect round.pledge(ama, [(1, 4), (2, 6)]).int_at("left") == 0
+    expect round.pledge(ama, [(2, 9)]).status() == 200
+
+    kill()
+    start([])
+    expect round.ballot(ama).body == `{"issued":10,"left":1,"pledges":[{"project":2,"tokens":9}]}`
+    expect round.pledge(ama, []).int_at("left") == 10
+  })
+}
+
+test "pledges that are refused leave the earlier ones as they were" with scenarios {
+  with_server(() => {
+    round = round_with_projects()
+    ama = round.admit("ama", 10)
+    saved = round.pledge(ama, [(1, 3)])
+    expect refusal(round.pledge(ama, [(1, 5), (2, 6)])) == "409 not_enough_tokens"
+    expect refusal(round.pledge(ama, [(1, 1), (1, 1)])) == "400 repeated_project"
+    expect refusal(round.pledge(ama, [(1, 1), (3, 1)])) == "400 unknown_project"
+    for bad in [-5, 0, 1001] {
+      expect round.pledge(ama, [(1, 10), (2, bad)]).status() == 400
+    }
+
+    expect round.pledge(sign_up("stranger"), [(1, 1)]).status() == 404
+    expect round.ballot(ama).body == saved.body
+  })
+}
+
+test "taking back someone's tokens takes their pledges too" with scenarios {
+  with_server(() => {
+    round = round_with_projects()
+    ama = round.admit("ama", 1000)
+    _ = round.pledge(ama, [(1, 900)])
+    expect refusal(Hackathon { ..round, organizer: ama }.take_back("org")) == "403 not_organizer"
+    expect round.take_back("ama").status() == 204
+    expect round.issue("ama", 100).status() == 200
+    expect round.ballot(ama).body == `{"issued":100,"left":100,"pledges":[]}`
+  })
+}
+
+test "requests at the same time can't spend a token twice" with scenarios {
+  with_server(() => {
+    round = round_with_projects()
+    ama = round.admit("ama", 10)
+    _ = simulate(only: [], () => tasks.map_index(3, i => match i {
+      0 => round.take_back("ama").status()
+      project => round.pledge(ama, [(project, 10)]).status()
+    }))
+
+    expect round.ballot(ama).body == `{"issued":0,"left":0,"pledges":[]}`
+  })
+}
+
+// This runs in two worlds, and fails if any route sends an outsider something different in them.
+test "nobody else can tell what Ama pledged, or whether she did" with scenarios {
+  two_worlds.run(with_server, worlds => {
+    round = round_with_projects()
+    (ama, kofi) = (round.admit("ama", 10), round.admit("kofi", 10))
+    _ = worlds.secretly(
+      owner: ama,
+      outsiders: [round.organizer, kofi, anonymous()],
+      () => round.pledge(ama, [(1, 7)]),
+    )
+
+    _ = (round.issue("ama", 6), round.pledge(kofi, [(1, 2)]))
+  })
+}
+
 // ## Every route
 
 // Creates one customer, which here is a round and its people. The next two tests find each route by
@@ -181,6 +278,11 @@ fn set_up_customer(name: Str) -> Customer {
   attendee = round.admit("{name}-guest", 5)
   _ = round.enter("{name}'s project", [name])
   _ = round.correct(1, "{name}'s first project", [name])
+  for backer in [organizer, attendee] {
+    _ = round.issue(backer.name, 5)
+    _ = round.pledge(backer, [(1, 4)])
+  }
+
   Customer {
     people: [organizer, attendee],
     leavers: [(spare, spare.new_request("POST", "/logout", ""))],

@@ -39,7 +39,7 @@ fn open(caller: SignedIn<Text>, request: Request, new: NewRound) -> Response {
     round = Round { organizer: tx.user_id, name: new.name, pot: new.pot, cap: new.cap }
     state.rounds.insert(id, round)
     organizer = tx.members.get(tx.user_id) else panic("a signed-in caller is a member")
-    state.attendees.put((id, tx.user_id), Attendee { name: organizer.name, tokens: 0 })
+    state.attendees.insert((id, tx.user_id), Attendee { name: organizer.name, tokens: 0 })
     Created(view(state, id, round)).respond()
   })
 }

@@ -1,6 +1,8 @@
 // The stored data, and the rules that every change to it has to follow.
+import server/private_rows { Private }
 import server/saved_state { Tx }
 import server/store
+import ./ballots { Ballot }
 import ./units { PositiveMoney, Tokens }
 
 pub type Title = Text
@@ -34,6 +36,7 @@ pub type State {
   pub rounds: store.Table<Text, Round, store.InMemory, RoundIndexes> = store.Table(),
   pub attendees: store.Table<Seat, Attendee, store.InMemory, AttendeeIndexes> = store.Table(),
   pub projects: store.Table<(Text, Int), Project> = store.Table(),  // by round and number
+  pub ballots: store.Table<Seat, Private<Ballot>> = store.Table(),
 }
 
 pub State is store.Tables
@@ -46,7 +49,7 @@ pub State is saved_state.Stored {
   // This runs after every change, whichever route made it. If a rule is broken, nothing is saved.
   fn rules(before: State, after: State, edit tx: Tx) {
     // A new table won't compile until it's listed here.
-    State { rounds, attendees, projects } = after
+    State { rounds, attendees, projects, ballots } = after
 
     terms_are_fixed = rounds.all_changes(before.rounds, (_, was, now) => match (was, now) {
       (none, some(round)) => round.organizer == tx.user_id
@@ -70,8 +73,34 @@ pub State is saved_state.Stored {
     kept_entries =
       tx.keeps_rule("only the organizer enters projects, and they stay", organizer_enters)
     proved require kept_entries
+
+    own_pledges = ballots.all_changes(before.ballots, ((round_id, member_id), _, now) => match now {
+      some(stored) => member_id == tx.user_id and stored.owner == tx.user_id
+      none => after.issued((round_id, member_id)) == 0
+    })
+
+    kept_owner =
+      tx.keeps_rule("pledges are their owner's, and only go with their tokens", own_pledges)
+    proved require kept_owner
+
+    // Overspending could come from either side: a larger ballot, or fewer tokens.
+    reader = private_rows.read_as(tx.user_id)
+    ballots_fit = ballots.all_changes(before.ballots, (seat, _, now) => match now {
+      some(stored) => stored.read(reader) is some(ballot) and ballot.spent() <= after.issued(seat)
+      none => true
+    })
+
+    tokens_cover = attendees.all_changes(before.attendees, (seat, _, _) => {
+      after.issued(seat) >= before.issued(seat) or not ballots.has(seat)
+    })
+
+    kept_budget =
+      tx.keeps_rule("nobody pledges more than they were issued", ballots_fit and tokens_cover)
+    proved require kept_budget
   }
 }
+
+fn State.issued(self, seat: Seat) -> Tokens { @attendees.get(seat)?.tokens else 0 }
 
 fn State.is_run_by(self, round_id: Str, member_id: Str) -> Bool {
   @rounds.get(round_id) is some(round) and round.organizer == member_id

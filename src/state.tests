@@ -9,7 +9,14 @@ fn open_round() -> State {
   state.rounds.put("r", accra)
   for name in ["org", "ama", "kofi"] { issue(edit state, name, 10) }
   state.projects.put(("r", 1), solar)
+  pledge(edit state, "kofi", 6)
   state
+}
+
+fn pledge(edit state: State, name: Str, tokens: Int) {
+  var ballot = Ballot {}
+  ballot.pledges[1] = tokens
+  state.ballots.put(("r", name), Private(name, ballot))
 }
 
 fn issue(edit state: State, name: Str, tokens: Tokens) {
@@ -48,4 +55,28 @@ test "only the organizer enters projects, and they stay" {
   expect not allows(before, "ama", state => state.projects.put(("r", 1), without_ama))
   expect not allows(before, "ama", state => state.projects.put(("r", 2), solar))
   expect not allows(before, "org", state => state.projects.remove(("r", 1)))
+}
+
+test "pledges are their owner's, and only go with their tokens" {
+  before = open_round()
+  expect allows(before, "kofi", state => pledge(edit state, "kofi", 5))
+  expect not allows(before, each("ama", "org"), state => pledge(edit state, "kofi", 5))
+  expect not allows(
+    before,
+    "ama",
+    state => state.ballots.put(("r", "kofi"), Private("ama", Ballot {})),
+  )
+  expect not allows(before, "org", state => state.ballots.remove(("r", "kofi")))
+  expect allows(before, "org", state => {
+    state.ballots.remove(("r", "kofi"))
+    issue(edit state, "kofi", 0)
+  })
+}
+
+test "nobody pledges more than they were issued" {
+  before = open_round()
+  expect allows(before, "kofi", state => pledge(edit state, "kofi", 10))
+  expect not allows(before, "kofi", state => pledge(edit state, "kofi", 11))
+  expect not allows(before, "esi", state => pledge(edit state, "esi", 1))
+  expect not allows(before, "org", state => issue(edit state, "kofi", 5))
 }
