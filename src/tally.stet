@@ -1,0 +1,99 @@
+// Counts a round: from its ballots and teams to each project's award.
+import server/store
+import ./awards
+import ./ballots { Ballot }
+import ./matching { Pledges, Support }
+import ./units { PositiveMoney, Tokens }
+
+// A project, with the ids of its team.
+pub data Entrant { number: Int, team: List<Text> }
+
+// A ballot, with the id of the attendee who cast it.
+pub data Vote { backer: Text, ballot: Ballot }
+
+// How one project did. `before_cap` is what it would have got if there were no cap.
+pub data Line { project: Int, support: Support, before_cap: Int, award: Int }
+
+// Only this module can make an Outcome, and these claims are tested again when one is loaded.
+pub type Outcome {
+  pub readonly pot: PositiveMoney,
+  pub readonly cap: PositiveMoney,
+  pub readonly lines: List<Line>,
+  pub readonly unspent: Int,
+}
+  claim @unspent >= 0 and @lines.sum(line => line.award) + @unspent == @pot
+  claim every line in @lines { 0 <= line.award <= @cap }
+  claim every line in @lines {
+    if line.support.backers < 2 { line.award == 0 }
+  }
+
+pub Outcome is store.Row
+pub Outcome is Equal
+
+// The tokens of a ballot that count toward a project's match.
+fn counted_tokens(vote: Vote, entrant: Entrant) -> Tokens {
+  claim if entrant.team.has(vote.backer) { result == 0 }
+  claim (result > 0) == backs_from_outside(vote, entrant)
+  claim if result > 0 { vote.ballot.pledges.get(entrant.number) == result }
+
+  if entrant.team.has(vote.backer) { return 0 }
+  vote.ballot.pledges.get(entrant.number) else 0
+}
+
+fn counted_pledges(entrants: [Entrant], votes: [Vote]) -> List<Pledges> {
+  claim result.size == votes.size
+  claim every v in 0..votes.size {
+    result[v].size == entrants.size
+      and every e in 0..entrants.size { result[v][e] == counted_tokens(votes[v], entrants[e]) }
+  }
+
+  votes.map(vote => entrants.map(entrant => counted_tokens(vote, entrant)))
+}
+
+// Returns a line for each entrant, in the same order. Each attendee may have only one vote.
+pub fn count(
+  pot: PositiveMoney,
+  cap: PositiveMoney,
+  entrants: [Entrant],
+  votes: [Vote],
+) -> Outcome {
+  claim result.pot == pot and result.cap == cap and result.lines.size == entrants.size
+  claim every e in 0..entrants.size {
+    result.lines[e].project == entrants[e].number
+      and result.lines[e].support.earned == matching.match_for(e, counted_pledges(entrants, votes))
+  }
+
+  // A team can't get money by its own pledges, even with one friend's help.
+  claim every e in 0..entrants.size {
+    if votes.count(vote => backs_from_outside(vote, entrants[e])) < 2 { result.lines[e].award == 0 }
+  }
+
+  claim result.unspent == 0
+    or every line in result.lines { line.support.earned == 0 or line.award == cap }
+
+  // A project below the cap gets as much for its match as any other does, give or take a unit each.
+  claim every a in result.lines {
+    every b in result.lines {
+      if b.award < cap {
+        (a.award - 1) * b.support.earned <= (b.award + 1) * a.support.earned
+      }
+    }
+  }
+
+  supports = matching.weigh(entrants.size, counted_pledges(entrants, votes))
+  matches = supports.map(support => support.earned)
+  before_cap = awards.scale(pot, matches)
+  awarded = awards.share_pot(pot, cap, matches)
+  lines = List.filled_by(entrants.size, e => Line {
+    project: entrants[e].number,
+    support: supports[e],
+    before_cap: before_cap[e],
+    award: awarded[e],
+  })
+
+  Outcome { pot, cap, lines, unspent: pot - awarded.sum() }
+}
+
+spec fn backs_from_outside(vote: Vote, entrant: Entrant) -> Bool {
+  vote.ballot.pledges.has(entrant.number) and every member in entrant.team { member != vote.backer }
+}

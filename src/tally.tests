@@ -1,0 +1,50 @@
+// Ama is on the first project's team, Kofi is on the second's, and both are on the third's.
+const entrants: List<Entrant> = [
+  Entrant { number: 1, team: ["ama"] },
+  Entrant { number: 2, team: ["kofi"] },
+  Entrant { number: 3, team: ["ama", "kofi"] },
+]
+
+// `tokens` has the pledge to each of the three projects, or 0 for none.
+fn vote(backer: Str, tokens: [Tokens; 3]) -> Vote {
+  var ballot = Ballot {}
+  for at, pledged in tokens {
+    if pledged > 0 { ballot.pledges[at + 1] = pledged }
+  }
+
+  Vote { backer, ballot }
+}
+
+fn awarded(outcome: Outcome) -> List<Int> { outcome.lines.map(line => line.award) }
+
+test "a round is counted from its pledges to its awards" {
+  votes = [vote("esi", [9, 4, 0]), vote("yaw", [9, 4, 0]), vote("kofi", [1, 50, 0])]
+  outcome = count(1250, 1000, entrants, votes)
+
+  // Esi and Yaw share two projects, so they earn the first 9 / 2. Each earns it 3 more with Kofi.
+  support = Support { backers: 3, tokens: 19, before_discount: 15_000_000, earned: 10_500_000 }
+  expect outcome.lines[0] == Line { project: 1, support, before_cap: 1050, award: 1000 }
+  expect awarded(outcome) == [1000, 250, 0] and outcome.unspent == 0
+}
+
+test "a team and one friend earn nothing" {
+  votes = [vote("ama", [500, 0, 500]), vote("kofi", [0, 0, 1000]), vote("esi", [500, 0, 500])]
+  outcome = count(100, 100, entrants, votes)
+  expect awarded(outcome) == [0, 0, 0] and outcome.unspent == 100
+}
+
+test "a round with no pledges, or no projects, leaves the pot unspent" {
+  expect count(100, 50, entrants, []).unspent == 100
+  expect count(100, 50, [], [vote("esi", [0, 0, 0])]).unspent == 100
+}
+
+test "pledges to one's own team change nothing in the outcome" (
+  ama: [Tokens; 3],
+  kofi: [Tokens; 3],
+  others: [[Tokens; 3]],
+) {
+  rest = List.filled_by(others.size, i => vote("guest {i}", others[i]))
+  with_own = rest + [vote("ama", ama), vote("kofi", kofi)]
+  without_own = rest + [vote("ama", [0, ama[1], 0]), vote("kofi", [kofi[0], 0, 0])]
+  expect count(10_000, 6000, entrants, with_own) == count(10_000, 6000, entrants, without_own)
+}
