@@ -29,11 +29,16 @@ pub fn viewer_for(state: State, caller: http.SignedIn<Text>, round_id: Str) -> V
   admit(state, private_rows.read_as(caller.id), round_id)
 }
 
-// Use this inside a change, so that a proof of the rules knows who it's for.
+// Every change to a round begins with this, so none is made once it has closed.
 pub fn writer_for(state: State, tx: Tx, round_id: Str) -> Viewer {
   claim if succeeds { result.reader.owner == tx.user_id }
 
-  admit(state, private_rows.read_as(tx.user_id), round_id)
+  viewer = admit(state, private_rows.read_as(tx.user_id), round_id)
+  if viewer.round.is_closed {
+    fail error.conflict("The round has closed.", code: "round_closed")
+  }
+
+  viewer
 }
 
 pub fn Viewer.check_is_organizer(self) {

@@ -1,7 +1,7 @@
 // A service that shares a sponsor's pot among a hackathon's projects, by sealed pledges.
 //
 // What must never happen, and what stops it:
-// - A round's pot or cap changes after people have seen it. `State.rules` refuses that.
+// - A round's pot or cap changes, or anything in it does after closing. `State.rules` refuses that.
 // - Someone other than the organizer issues tokens or changes a team. `State.rules` refuses that.
 // - Someone pledges more than they were issued, or in another's name. `State.rules` refuses that.
 // - Someone reads another's pledges. The claim below and those in access.stet refuse that.

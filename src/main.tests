@@ -63,6 +63,8 @@ fn Hackathon.take_back(self, name: Str) -> Reply {
   @organizer.delete("{@path}/attendees/{name}/tokens")
 }
 
+fn Hackathon.close(self) -> Reply { @organizer.post("{@path}/close", "") }
+
 // Opens a round with two projects, whose team is its organizer.
 fn round_with_projects() -> Hackathon {
   round = open_round(sign_up("org"))
@@ -265,6 +267,30 @@ test "nobody else can tell what Ama pledged, or whether she did" with scenarios 
     )
 
     _ = (round.issue("ama", 6), round.pledge(kofi, [(1, 2)]))
+  })
+}
+
+// ## Closing
+
+test "only the organizer closes a round, and then nothing in it changes" with scenarios {
+  with_server(() => {
+    round = round_with_projects()
+    ama = round.admit("ama")
+    saved = round.pledge(ama, [(1, 3)])
+    expect refusal(Hackathon { ..round, organizer: ama }.close()) == "403 not_organizer"
+    expect ama.get(round.path).text_at("status") == "open"
+    expect round.close().status() == 202
+
+    late = [
+      round.close(),
+      round.pledge(ama, []),
+      round.issue("ama", 200),
+      round.take_back("ama"),
+      round.enter("Late", ["ama"]),
+      round.correct(1, "Solar", ["ama"]),
+    ]
+    for reply in late { expect refusal(reply) == "409 round_closed" }
+    expect round.ballot(ama).body == saved.body
   })
 }
 

@@ -14,13 +14,24 @@ pub fn add_routes(edit router: http.Router<Text>) {
   router.write("POST /rounds", open)
   router.read("GET /rounds", list)
   router.read("GET /rounds/:round", show)
+  router.write("POST /rounds/:round/close", close)
 }
 
-data RoundView is Json { id: Text, name: Text, organizer: Text, pot: Money, cap: Money }
+type Status = open | closed
+
+data RoundView is Json {
+  id: Text,
+  name: Text,
+  organizer: Text,
+  pot: Money,
+  cap: Money,
+  status: Status,
+}
 
 fn view(state: State, id: Str, round: Round) -> RoundView {
   organizer = state.attendee_name(id, round.organizer)
-  RoundView { id, name: round.name, organizer, pot: round.pot, cap: round.cap }
+  status: Status = if round.is_closed { :closed } else { :open }
+  RoundView { id, name: round.name, organizer, pot: round.pot, cap: round.cap, status }
 }
 
 data NewRound is Json { name: Title, pot: PositiveMoney, cap: PositiveMoney }
@@ -41,6 +52,16 @@ fn open(caller: SignedIn<Text>, request: Request, new: NewRound) -> Response {
     organizer = tx.members.get(tx.user_id) else panic("a signed-in caller is a member")
     state.attendees.insert((id, tx.user_id), Attendee { name: organizer.name, tokens: 0 })
     Created(view(state, id, round)).respond()
+  })
+}
+
+fn close(caller: SignedIn<Text>, request: Request, round: Str) -> Response {
+  database.write(request, caller, (state, tx) => {
+    viewer = access.writer_for(state, tx, round)
+    viewer.check_is_organizer()
+    closed = Round { ..viewer.round, is_closed: true }
+    state.rounds.put(round, closed)
+    http.json_of(202, view(state, round, closed))
   })
 }
 

@@ -9,7 +9,13 @@ pub type Title = Text
   where not it.is_blank() and it.char_count() <= 100, "must be 1 to 100 characters"
 
 // One hackathon's pot. `organizer` is the id of the member who opened it.
-pub data Round { organizer: Text, name: Title, pot: PositiveMoney, cap: PositiveMoney }
+pub data Round {
+  organizer: Text,
+  name: Title,
+  pot: PositiveMoney,
+  cap: PositiveMoney,
+  is_closed: Bool = false,
+}
 
 pub data RoundIndexes { organizer: store.Index<Text> }
 
@@ -53,10 +59,13 @@ pub State is saved_state.Stored {
 
     terms_are_fixed = rounds.all_changes(before.rounds, (_, was, now) => match (was, now) {
       (none, some(round)) => round.organizer == tx.user_id
-      _ => false
+      (some(earlier), some(round)) => earlier.organizer == tx.user_id
+        and round == Round { ..earlier, is_closed: true }
+      (_, none) => false
     })
 
-    kept_terms = tx.keeps_rule("a round keeps the terms that its organizer set", terms_are_fixed)
+    kept_terms =
+      tx.keeps_rule("a round's only change is that its organizer closes it", terms_are_fixed)
     proved require kept_terms
 
     organizer_issues = attendees.all_changes(before.attendees, ((round_id, _), _, now) => {
@@ -97,10 +106,25 @@ pub State is saved_state.Stored {
     kept_budget =
       tx.keeps_rule("nobody pledges more than they were issued", ballots_fit and tokens_cover)
     proved require kept_budget
+
+    only_while_open = attendees.all_changes(
+      before.attendees,
+      ((round_id, _), _, _) => after.is_open(round_id),
+    )
+      and projects.all_changes(before.projects, ((round_id, _), _, _) => after.is_open(round_id))
+      and ballots.all_changes(before.ballots, ((round_id, _), _, _) => after.is_open(round_id))
+
+    kept_closed =
+      tx.keeps_rule("a closed round's tokens, teams and pledges are final", only_while_open)
+    proved require kept_closed
   }
 }
 
 fn State.issued(self, seat: Seat) -> Tokens { @attendees.get(seat)?.tokens else 0 }
+
+fn State.is_open(self, round_id: Str) -> Bool {
+  @rounds.get(round_id) is some(round) and not round.is_closed
+}
 
 fn State.is_run_by(self, round_id: Str, member_id: Str) -> Bool {
   @rounds.get(round_id) is some(round) and round.organizer == member_id

@@ -13,6 +13,14 @@ fn open_round() -> State {
   state
 }
 
+fn close(edit state: State) { state.rounds.put("r", Round { ..accra, is_closed: true }) }
+
+fn closed_round() -> State {
+  var state = open_round()
+  close(edit state)
+  state
+}
+
 fn pledge(edit state: State, name: Str, tokens: Int) {
   var ballot = Ballot {}
   ballot.pledges[1] = tokens
@@ -31,13 +39,16 @@ fn allows(before: State, user_id: Str, make_edit: fn(edit State)) -> Bool {
   tx.broken_rule is none
 }
 
-test "a round keeps the terms that its organizer set" {
+test "a round's only change is that its organizer closes it" {
   before = open_round()
   expect allows(before, "org", state => state.rounds.put("new", accra))
   expect not allows(before, "ama", state => state.rounds.put("new", accra))
   expect not allows(before, "org", state => state.rounds.put("r", Round { ..accra, pot: 99 }))
   expect not allows(before, "org", state => state.rounds.put("r", Round { ..accra, cap: 61 }))
   expect not allows(before, "org", state => state.rounds.remove("r"))
+  expect allows(before, "org", state => close(edit state))
+  expect not allows(before, "ama", state => close(edit state))
+  expect not allows(closed_round(), "org", state => state.rounds.put("r", accra))
 }
 
 test "only the organizer admits people, and they stay" {
@@ -79,4 +90,11 @@ test "nobody pledges more than they were issued" {
   expect not allows(before, "kofi", state => pledge(edit state, "kofi", 11))
   expect not allows(before, "esi", state => pledge(edit state, "esi", 1))
   expect not allows(before, "org", state => issue(edit state, "kofi", 5))
+}
+
+test "a closed round's tokens, teams and pledges are final" {
+  before = closed_round()
+  expect not allows(before, "kofi", state => pledge(edit state, "kofi", 5))
+  expect not allows(before, "org", state => issue(edit state, "kofi", 20))
+  expect not allows(before, "org", state => state.projects.put(("r", 2), solar))
 }
