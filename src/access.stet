@@ -6,6 +6,7 @@ import server/private_rows { Reader }
 import server/saved_state { Tx }
 import ./ballots { Ballot }
 import ./state { Round, State }
+import ./tally { Entrant, Outcome, Vote }
 import ./units { Tokens }
 
 // Someone who is in a round. Their `reader` opens their own ballot, and nobody else's.
@@ -50,4 +51,24 @@ pub fn Viewer.check_is_organizer(self) {
 pub fn Viewer.own_ballot(self, state: State) -> Ballot {
   stored = state.ballots.get((@round_id, @reader.owner)) else return Ballot {}
   stored.read(@reader) else panic("a ballot is saved under its owner's id")
+}
+
+// The one place that opens everyone's ballots. It does so only for a closed round, and only its
+// totals come out.
+pub fn count_sealed(state: State, round_id: Str) -> Outcome {
+  round = state.rounds.get(round_id) else panic("a round is never removed")
+  if not round.is_closed { panic("only a closed round is counted") }
+
+  entrants = state.projects.all()
+    .under(round_id)
+    .to_list()
+    .map((((_, number), project)) => { Entrant { number, team: project.team } })
+
+  votes = state.ballots.all().under(round_id).to_list().map((((_, backer), stored)) => {
+    ballot =
+      stored.read(private_rows.read_as(backer)) else panic("a ballot is saved under its owner's id")
+    Vote { backer, ballot }
+  })
+
+  tally.count(round.pot, round.cap, entrants, votes)
 }

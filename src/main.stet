@@ -5,6 +5,8 @@
 // - Someone other than the organizer issues tokens or changes a team. `State.rules` refuses that.
 // - Someone pledges more than they were issued, or in another's name. `State.rules` refuses that.
 // - Someone reads another's pledges. The claim below and those in access.stet refuse that.
+// - The awards don't add up, or one is over the cap. The claims on `tally.Outcome` refuse that.
+// - A team's own pledges, or a lone backer's, earn a match. `tally.count` claims that they don't.
 
 import cores
 import settings
@@ -18,15 +20,19 @@ import server/saved_state
 import ./access
 import ./accounts
 import ./attendees
+import ./counting
 import ./pledges
 import ./projects
+import ./results
 import ./rounds
 import ./state { database }
 
-// A saved ballot can only be opened for its owner, and by the rules, which send nothing.
+// A saved ballot can only be opened for its owner, to count a closed round, and by the rules, which
+// send nothing.
 claim never uses private_rows.read_as except [
   access.viewer_for,
   access.writer_for,
+  access.count_sealed,
   state.State.rules,
 ]
 
@@ -36,6 +42,8 @@ fn add_routes(edit router: http.Router<Text>) {
   attendees.add_routes(edit router)
   projects.add_routes(edit router)
   pledges.add_routes(edit router)
+  results.add_routes(edit router)
+  counting.add_worker(edit router)
   router.health("/healthz", () => true)
 }
 

@@ -3,7 +3,7 @@ import json
 import tasks
 import server/access_test { Customer }
 import server/request_search
-import server/scenarios { Reply, TestClient, anonymous, as_user, kill, start }
+import server/scenarios { Reply, TestClient, anonymous, as_user, becomes_true, kill, start, wait }
 import server/two_worlds
 
 fn with_server(scenario: fn()) { scenarios.run(main, scenario) }
@@ -64,6 +64,16 @@ fn Hackathon.take_back(self, name: Str) -> Reply {
 }
 
 fn Hackathon.close(self) -> Reply { @organizer.post("{@path}/close", "") }
+
+// Waits for the count, and returns the results.
+fn Hackathon.results(self) -> Reply {
+  expect becomes_true(15m, () => @organizer.get(@path).text_at("status") == "closed")
+  @organizer.get("{@path}/results")
+}
+
+fn awards_in(results: Reply) -> List<Int> {
+  List.filled_by(results.int_at("awards.size"), i => results.int_at("awards.{i}.award"))
+}
 
 // Opens a round with two projects, whose team is its organizer.
 fn round_with_projects() -> Hackathon {
@@ -294,19 +304,120 @@ test "only the organizer closes a round, and then nothing in it changes" with sc
   })
 }
 
+// ## Results
+
+// A round that's ready to close, and its attendees.
+data Weekend { round: Hackathon, ama: TestClient, kofi: TestClient, esi: TestClient }
+
+// Solar earns 10.5, as in tally.tests, and Trotro earns 2. Clinic has only one backer who isn't on
+// its team.
+fn weekend() -> Weekend {
+  round = open_round(sign_up("org"), pot: 125_000, cap: 100_000)
+  (ama, kofi, esi, yaw) =
+    (round.admit("ama"), round.admit("kofi"), round.admit("esi"), round.admit("yaw"))
+  _ = (
+    round.enter("Solar", ["ama"]),
+    round.enter("Trotro", ["kofi"]),
+    round.enter("Clinic", ["esi", "yaw"]),
+  )
+  replies = [
+    round.pledge(esi, [(1, 9), (2, 4), (3, 80)]),
+    round.pledge(yaw, [(1, 9), (2, 4), (3, 80)]),
+    round.pledge(kofi, [(1, 1), (2, 50)]),
+    round.pledge(ama, [(1, 30), (3, 70)]),
+  ]
+  expect replies.all(reply => reply.status() == 200)
+  Weekend { round, ama, kofi, esi }
+}
+
+test "closing shares the pot, and every attendee sees the awards" with scenarios {
+  with_server(() => {
+    Weekend { round, ama, .. } = weekend()
+    expect refusal(round.organizer.get("{round.path}/results")) == "409 round_open"
+    expect round.close().text_at("status") == "counting"
+
+    results = round.results()
+    expect awards_in(results) == [100_000, 25_000, 0] and results.int_at("unspent") == 0
+    expect results.json_at("awards.1") == `{"project":2,"name":"Trotro","award":25000}`
+
+    kill()
+    start([])
+    expect ama.get("{round.path}/results").body == results.body
+    expect sign_up("stranger").get("{round.path}/results").status() == 404
+  })
+}
+
+test "the count goes by the teams and the tokens as they are at closing" with scenarios {
+  with_server(() => {
+    round = weekend().round
+    expect round.correct(2, "Trotro", ["kofi", "esi"]).status() == 200
+    expect round.take_back("ama").status() == 204
+    expect round.correct(3, "Clinic", ["yaw"]).status() == 200
+    _ = round.close()
+    results = round.results()
+    expect awards_in(results) == [100_000, 0, 0] and results.int_at("unspent") == 25_000
+  })
+}
+
+test "a round's count leaves out its attendees' pledges in another round" with scenarios {
+  with_server(() => {
+    Weekend { round, ama, kofi, .. } = weekend()
+    other = open_round(round.organizer)
+    _ = (other.issue("ama", 9), other.issue("kofi", 9), other.enter("Solar", ["org"]))
+    expect other.pledge(kofi, [(1, 9)]).status() == 200 and other.ballot(ama).int_at("left") == 9
+    _ = other.close()
+    expect awards_in(other.results()) == [0]
+  })
+}
+
+test "a pledge that races with closing is either counted or refused" with scenarios {
+  with_server(() => {
+    round = round_with_projects()
+    (ama, kofi) = (round.admit("ama"), round.admit("kofi"))
+    _ = round.pledge(ama, [(1, 4)])
+    statuses = simulate(only: [], () => tasks.map_index(3, i => {
+      if i == 0 { round.pledge(kofi, [(1, 4)]).status() } else { round.close().status() }
+    }))
+
+    expect statuses[1..].sorted() == [202, 409]
+    expect (statuses[0], awards_in(round.results())[0]) is (200, 1000) | (409, 0)
+  })
+}
+
+// This runs many times, each with a crash, a power loss or a disk fault at a different point.
+test "whatever fails, a round that has closed gets counted" with scenarios {
+  with_server(() => {
+    round = weekend().round
+    reply = simulate(() => {
+      closing = round.close()
+      wait(5s)
+      closing
+    })
+
+    if reply.end is not :status(202) { _ = round.close() }
+    expect awards_in(round.results()) == [100_000, 25_000, 0]
+  })
+}
+
 // ## Every route
 
-// Creates one customer, which here is a round and its people. The next two tests find each route by
-// themselves. If one of them can't make a request work, send that route one here.
+// Creates one customer, which here is an organizer's rounds and their people. The next two tests
+// find each route by themselves. If one of them can't make a request work, send that route one
+// here.
 fn set_up_customer(name: Str) -> Customer {
   (organizer, spare) = (sign_up(name), log_in(name))
-  round = open_round(organizer, 1000, 600)
-  attendee = round.admit("{name}-guest", 5)
-  _ = round.enter("{name}'s project", [name])
-  _ = round.correct(1, "{name}'s first project", [name])
-  for backer in [organizer, attendee] {
-    _ = round.issue(backer.name, 5)
-    _ = round.pledge(backer, [(1, 4)])
+  attendee = sign_up("{name}-guest")
+  for is_closed in [true, false] {
+    round = open_round(organizer, 1000, 600)
+    _ = round.enter("{name}'s project", [name])
+    _ = round.correct(1, "{name}'s first project", [name])
+    _ = round.take_back(name)
+    for backer in [organizer, attendee] {
+      _ = round.issue(backer.name, 5)
+      _ = round.pledge(backer, [(1, 4)])
+    }
+
+    if is_closed { _ = (round.close(), round.results()) }
   }
 
   Customer {

@@ -5,6 +5,7 @@ import json { Json }
 import server/http { Created, Reply, Request, Response, SignedIn }
 import server/verbs { Verbs }
 import ./access
+import ./counting
 import ./state { Attendee, database, Round, State, Title }
 import ./units { Money, PositiveMoney }
 
@@ -17,7 +18,7 @@ pub fn add_routes(edit router: http.Router<Text>) {
   router.write("POST /rounds/:round/close", close)
 }
 
-type Status = open | closed
+type Status = open | counting | closed
 
 data RoundView is Json {
   id: Text,
@@ -28,9 +29,13 @@ data RoundView is Json {
   status: Status,
 }
 
+fn status_of(state: State, id: Str, round: Round) -> Status {
+  if not round.is_closed { :open } else if state.outcomes.has(id) { :closed } else { :counting }
+}
+
 fn view(state: State, id: Str, round: Round) -> RoundView {
   organizer = state.attendee_name(id, round.organizer)
-  status: Status = if round.is_closed { :closed } else { :open }
+  status = status_of(state, id, round)
   RoundView { id, name: round.name, organizer, pot: round.pot, cap: round.cap, status }
 }
 
@@ -61,6 +66,7 @@ fn close(caller: SignedIn<Text>, request: Request, round: Str) -> Response {
     viewer.check_is_organizer()
     closed = Round { ..viewer.round, is_closed: true }
     state.rounds.put(round, closed)
+    counting.schedule(edit tx, round)
     http.json_of(202, view(state, round, closed))
   })
 }

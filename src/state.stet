@@ -3,6 +3,7 @@ import server/private_rows { Private }
 import server/saved_state { Tx }
 import server/store
 import ./ballots { Ballot }
+import ./tally { Outcome }
 import ./units { PositiveMoney, Tokens }
 
 pub type Title = Text
@@ -43,6 +44,7 @@ pub type State {
   pub attendees: store.Table<Seat, Attendee, store.InMemory, AttendeeIndexes> = store.Table(),
   pub projects: store.Table<(Text, Int), Project> = store.Table(),  // by round and number
   pub ballots: store.Table<Seat, Private<Ballot>> = store.Table(),
+  pub outcomes: store.Table<Text, Outcome> = store.Table(),
 }
 
 pub State is store.Tables
@@ -51,11 +53,12 @@ pub const database = saved_state.Database<State>.new()
 
 pub State is saved_state.Stored {
   keeps_members = true
+  keeps_jobs = true
 
   // This runs after every change, whichever route made it. If a rule is broken, nothing is saved.
   fn rules(before: State, after: State, edit tx: Tx) {
     // A new table won't compile until it's listed here.
-    State { rounds, attendees, projects, ballots } = after
+    State { rounds, attendees, projects, ballots, outcomes } = after
 
     terms_are_fixed = rounds.all_changes(before.rounds, (_, was, now) => match (was, now) {
       (none, some(round)) => round.organizer == tx.user_id
@@ -117,6 +120,18 @@ pub State is saved_state.Stored {
     kept_closed =
       tx.keeps_rule("a closed round's tokens, teams and pledges are final", only_while_open)
     proved require kept_closed
+
+    counted_once = outcomes.all_changes(before.outcomes, (round_id, was, now) => {
+      was is none
+        and now is some(outcome)
+        and rounds.get(round_id) is some(round)
+        and round.is_closed
+        and outcome.pot == round.pot
+        and outcome.cap == round.cap
+    })
+
+    kept_outcome = tx.keeps_rule("a round's pot is shared once, after it closes", counted_once)
+    proved require kept_outcome
   }
 }
 

@@ -98,3 +98,17 @@ test "a closed round's tokens, teams and pledges are final" {
   expect not allows(before, "org", state => issue(edit state, "kofi", 20))
   expect not allows(before, "org", state => state.projects.put(("r", 2), solar))
 }
+
+test "a round's pot is shared once, after it closes" {
+  outcome = tally.count(100, 60, [], [])
+  var before = closed_round()
+  expect allows(before, "", state => state.outcomes.put("r", outcome))
+  expect not allows(open_round(), "", state => state.outcomes.put("r", outcome))
+  expect not allows(before, "", state => state.outcomes.put("r", tally.count(99, 60, [], [])))
+  expect not allows(before, "", state => state.outcomes.put("r", tally.count(100, 61, [], [])))
+
+  before.outcomes.put("r", outcome)
+  recount = tally.count(100, 60, [tally.Entrant { number: 1, team: [] }], [])
+  expect not allows(before, "", state => state.outcomes.put("r", recount))
+  expect not allows(before, "", state => state.outcomes.remove("r"))
+}
