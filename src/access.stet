@@ -5,7 +5,7 @@ import server/http
 import server/private_rows { Reader }
 import server/saved_state { Tx }
 import ./ballots { Ballot }
-import ./state { Round, State }
+import ./state { Project, Round, State }
 import ./tally { Entrant, Outcome, Vote }
 import ./units { Tokens }
 
@@ -45,6 +45,12 @@ pub fn writer_for(state: State, tx: Tx, round_id: Str) -> Viewer {
 pub fn Viewer.check_is_organizer(self) {
   if @reader.owner != @round.organizer {
     fail error.forbidden("Only the round's organizer can do that.", code: "not_organizer")
+  }
+}
+
+pub fn Viewer.check_sees_breakdown(self, project: Project) {
+  if not project.team.has(@reader.owner) and @reader.owner != @round.organizer {
+    fail error.forbidden("A breakdown is for the project's team.", code: "not_on_team")
   }
 }
 

@@ -71,6 +71,10 @@ fn Hackathon.results(self) -> Reply {
   @organizer.get("{@path}/results")
 }
 
+fn Hackathon.breakdown(self, asker: TestClient, number: Int) -> Reply {
+  asker.get("{@path}/projects/{number}/breakdown")
+}
+
 fn awards_in(results: Reply) -> List<Int> {
   List.filled_by(results.int_at("awards.size"), i => results.int_at("awards.{i}.award"))
 }
@@ -396,6 +400,57 @@ test "whatever fails, a round that has closed gets counted" with scenarios {
 
     if reply.end is not :status(202) { _ = round.close() }
     expect awards_in(round.results()) == [100_000, 25_000, 0]
+  })
+}
+
+// ## Breakdowns
+
+test "a team sees how its pledges became its award" with scenarios {
+  with_server(() => {
+    Weekend { round, ama, kofi, esi } = weekend()
+    _ = (round.close(), round.results())
+    expect round.breakdown(ama, 1).body
+      == `{"project":1,"name":"Solar","backers":3,"tokens":19,`
+        + `"match_before_discount":15.000000,"overlap_discount":4.500000,"match":10.500000,`
+        + `"all_matches":12.500000,"share_of_pot":105000,"redistributed":-5000,"award":100000}`
+
+    trotro = round.breakdown(kofi, 2)
+    expect trotro.int_at("share_of_pot") == 20_000 and trotro.int_at("redistributed") == 5000
+
+    clinic = round.breakdown(esi, 3)
+    expect clinic.int_at("backers") == 1 and clinic.json_at("tokens") == "null"
+  })
+}
+
+test "a breakdown is for its team and the organizer, after closing" with scenarios {
+  with_server(() => {
+    Weekend { round, ama, kofi, .. } = weekend()
+    expect refusal(round.breakdown(ama, 1)) == "409 round_open"
+    _ = (round.close(), round.results())
+    expect refusal(round.breakdown(kofi, 1)) == "403 not_on_team"
+    expect round.breakdown(round.organizer, 1).body == round.breakdown(ama, 1).body
+    expect round.breakdown(round.organizer, 4).status() == 404
+  })
+}
+
+test "after closing, nobody can tell what a lone backer or a team's own member pledged"
+    with scenarios {
+  two_worlds.run(with_server, worlds => {
+    Weekend { round, ama, kofi, esi } = weekend()
+    _ = worlds.secretly_either(
+      owner: ama,
+      outsiders: [round.organizer, kofi, esi],
+      () => round.pledge(ama, [(1, 30), (3, 70)]),
+      () => round.pledge(ama, [(3, 5)]),
+    )
+
+    for outsider in [round.organizer, kofi, esi] {
+      attempt = Hackathon { ..round, organizer: outsider }
+      _ = (attempt.correct(1, "Solar lamp", ["ama"]), attempt.take_back("org"))
+    }
+
+    _ = (round.close(), round.results())
+    worlds.also_get([1, 2, 3].map(number => "{round.path}/projects/{number}/breakdown"))
   })
 }
 
