@@ -60,7 +60,10 @@ fn main() {
 
   // Check the settings first, since opening the data may upgrade it, and that can't be undone.
   http_config.validate(host)
-  with saved_state.Store = database.open() {
+
+  // A whole hackathon may sign up from the venue's one address.
+  sign_ups = members.Options { max_hourly_sign_ups_per_ip: 2 * attendees.max_attendees }
+  with saved_state.Store = database.open(saved_state.Options { members: sign_ups }) {
     cores.each(config.core_count(port), _ => {
       http.serve(
         host,

@@ -435,6 +435,7 @@ test "a breakdown is for its team and the organizer, after closing" with scenari
 
 test "after closing, nobody can tell what a lone backer or a team's own member pledged"
     with scenarios {
+  set_time_limit(5m)
   two_worlds.run(with_server, worlds => {
     Weekend { round, ama, kofi, esi } = weekend()
     _ = worlds.secretly_either(

@@ -1,14 +1,28 @@
-// Tries the built server, on real sockets and files. It starts in an empty folder, with the
-// program's path in PROGRAM, a free port in PORT, and its address in URL.
+// Runs the largest round that the limits allow through the built server, on real sockets and files:
+// 1,000 attendees who each back all 200 projects. It starts in an empty folder, with the program's
+// path in PROGRAM, a free port in PORT, and its address in URL.
 import exec
 import json { Json }
 import settings
+import tasks
 import unix
 import web
 
+const attendee_count = 1000
+const project_count = 200
+const pot = 1_000_000_000_000
+const cap = pot / 150
+
 data Login is Json { name: Text, password: Text }
 data Joined is Json { token: Text }
-data Round is Json { name: Text, pot: Int, cap: Int }
+data NewRound is Json { name: Text, pot: Int, cap: Int }
+data Round is Json { id: Text, status: Text }
+data Entry is Json { name: Text, team: List<Text> }
+data Pledge is Json { project: Int, tokens: Int }
+data Pledges is Json { pledges: List<Pledge> }
+data Award is Json { award: Int }
+data Results is Json { unspent: Int, awards: List<Award> }
+data Breakdown is Json { backers: Int, award: Int }
 
 // Starts the server, and waits until it says that it's ready.
 fn start() -> exec.Child {
@@ -19,18 +33,86 @@ fn start() -> exec.Child {
   server
 }
 
+fn name_of(attendee: Int) -> Text { "attendee-{attendee}" }
+
+fn sign_up(url: Url, attendee: Int) -> web.Client {
+  var api = web.Client { site: web.site(url) }
+  login = Login { name: name_of(attendee), password: "a long password" }
+  api.auth = web.bearer_from_secret(api.post_json<Joined>("/join", json.encode(login)).token, url)
+  api
+}
+
+fn issue_tokens(organizer: web.Client, round: Str, attendee: Int) -> u16? {
+  put = web.Request { method: "PUT", body: :json(`{"tokens":1000}`) }
+  organizer.send("/rounds/{round}/attendees/{name_of(attendee)}", put).status()
+}
+
+fn check(holds: Bool, what: Str) {
+  if not holds { panic("expected that {what}") }
+}
+
+// Fills a round to every limit, and returns its id. The first of `people` organizes it.
+fn fill_round(people: [web.Client]) -> Text {
+  organizer = people[0]
+  terms = NewRound { name: "Accra", pot, cap }
+  round = organizer.post_json<Round>("/rounds", json.encode(terms)).id
+  statuses = tasks.map_index(attendee_count, 8, i => issue_tokens(organizer, round, i))
+  check(statuses.all(status => status == 200), "there's room for everyone")
+  check(issue_tokens(organizer, round, attendee_count) == 409, "there's no room for one more")
+
+  for project in 0..project_count {
+    team = List.filled_by(50, i => name_of((project * 5 + i) % attendee_count))
+    entry = Entry { name: "ɛ".repeat(100), team }
+    _ = organizer.post_json<Entry>("/rounds/{round}/projects", json.encode(entry))
+  }
+
+  pledges = List.filled_by(project_count, i => Pledge { project: i + 1, tokens: 1 + i % 9 })
+  ballot = json.encode(Pledges { pledges })
+  _ = tasks.map_index(attendee_count, 8, i => {
+    people[i].request("/rounds/{round}/pledges", web.Request {
+      method: "PUT",
+      body: :json(ballot),
+    }).status
+  })
+
+  for list in ["attendees", "projects", "pledges"] { _ = organizer.get("/rounds/{round}/{list}") }
+  round
+}
+
+fn wait_for_count(organizer: web.Client, round: Str) {
+  began = Clock.monotonic()
+  while organizer.get_json<Round>("/rounds/{round}").status != "closed" {
+    check(Clock.monotonic() - began < 60s, "the round is counted within a minute")
+    _ = Timer.sleep(50ms)
+  }
+
+  Console.print("counted in {Clock.monotonic() - began}")
+}
+
 fn main() {
   url = settings.url("URL") else panic("URL isn't set")
-  var api = web.Client { site: web.site(url) }, server = start()
-  login = Login { name: "ann", password: "a long password" }
-  token = api.post_json<Joined>("/join", json.encode(login)).token
-  api.auth = web.bearer_from_secret(copy token, url)
-  round = Round { name: "Accra", pot: 1000, cap: 600 }
-  if api.post_json<Round>("/rounds", json.encode(round)) != round { panic("the round is wrong") }
+  var server = start()
+  people = tasks.map_index(attendee_count + 1, 4, i => sign_up(url, i))
+  round = fill_round(people)
+  organizer = people[0]
+
+  // The server is killed as it counts, and has to finish after a restart.
+  _ = organizer.post("/rounds/{round}/close", :empty)
+  _ = exec.stop(server, :kill, 0s)
+  server = start()
+  wait_for_count(organizer, round)
+
+  results = organizer.get_json<Results>("/rounds/{round}/results")
+  awards = results.awards.map(line => line.award)
+  check(awards.size == project_count, "every project has an award")
+  check(awards.sum() == pot and results.unspent == 0, "the whole pot is awarded")
+  check(awards.max() == cap and awards[8] == cap, "the best supported projects are at the cap")
+  check(0 < awards[0] < awards[1], "larger pledges earn more")
+
+  breakdown = organizer.get_json<Breakdown>("/rounds/{round}/projects/1/breakdown")
+  check(breakdown == Breakdown { backers: 950, award: awards[0] }, "a team's own 50 are left out")
 
   // On Windows, :term is a kill.
   stopped = exec.stop(server, :term, 10s)
-  if stopped is not :exited(0) and Process.system() is not :windows {
-    panic("the server didn't stop cleanly")
-  }
+  check(stopped is :exited(0) or Process.system() is :windows, "the server stops cleanly")
 }
