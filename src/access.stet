@@ -68,7 +68,7 @@ pub fn count_sealed(state: State, round_id: Str) -> Outcome {
   entrants = state.projects.all()
     .under(round_id)
     .to_list()
-    .map((((_, number), project)) => { Entrant { number, team: project.team } })
+    .map((((_, number), project)) => Entrant { number, team: project.team })
 
   votes = state.ballots.all().under(round_id).to_list().map((((_, backer), stored)) => {
     ballot =

@@ -25,6 +25,12 @@ data Award is Json { project: Int, name: Text, award: Int }
 data Results is Json { pot: Int, cap: Int, unspent: Int, awards: List<Award> }
 
 fn results_of(state: State, round: Str, outcome: Outcome) -> Results {
+  claim result.pot == outcome.pot and result.cap == outcome.cap
+  claim result.awards.size == outcome.lines.size
+  claim every i, line in outcome.lines {
+    result.awards[i].project == line.project and result.awards[i].award == line.award
+  }
+
   claim result.awards.sum(line => line.award) + result.unspent == result.pot
   claim every line in result.awards { line.award <= result.cap }
 
