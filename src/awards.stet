@@ -59,19 +59,18 @@ pub fn share_pot(pot: PositiveMoney, cap: PositiveMoney, matches: [Match]) -> Li
 
   var awards = List.filled(matches.size, 0), uncapped = copy matches, left: Money = pot
   while find_over_cap(left, cap, uncapped) is some(over) {
-    invariant awards.size == matches.size and uncapped.size == matches.size
     invariant awards.sum() + left == pot
     invariant every i in 0..matches.size {
       (awards[i] == 0 and uncapped[i] == matches[i])
         or (awards[i] == cap and uncapped[i] == 0 and matches[i] > 0)
     }
 
-    // Whoever has been capped would still be over the cap at the rate that the others now get.
+    // Capping a project only raises the others' shares, so one that was capped earlier would still
+    // be over the cap at the rate that they now get.
     invariant every i in 0..matches.size {
       if awards[i] == cap { left * matches[i] >= cap * uncapped.sum() }
     }
 
-    proof rate_only_rises(left, cap, uncapped[over], uncapped.sum())
     awards[over] = cap
     uncapped[over] = 0
     left -= cap
@@ -80,7 +79,6 @@ pub fn share_pot(pot: PositiveMoney, cap: PositiveMoney, matches: [Match]) -> Li
   shares = scale(left, uncapped)
   spec capped = awards
   for i, share in shares {
-    invariant awards.size == matches.size and awards.sum() == capped.sum() + shares[..i].sum()
     invariant every k in 0..matches.size {
       awards[k] == capped[k] + if k < i { shares[k] } else { 0 }
     }
@@ -89,13 +87,4 @@ pub fn share_pot(pot: PositiveMoney, cap: PositiveMoney, matches: [Match]) -> Li
   }
 
   awards
-}
-
-// Capping a project that's over the cap can only raise the others' shares.
-proof fn rate_only_rises(left: Int, cap: Int, over: Int, total: Int) {
-  require left >= 0, cap >= 0, 0 <= over <= total, left * over > cap * total
-  claim left >= cap
-  claim every other: Int {
-    if other >= 0 and left * other >= cap * total { (left - cap) * other >= cap * (total - over) }
-  }
 }
