@@ -12,6 +12,7 @@ SPEC.md leaves these open. Each has the answer that the service gives today.
   that earned a match is at the cap, or none earned one.
 - **Who says who attended, and who is on a team?** The round's organizer, who is trusted with both.
   The service can't tell that two accounts are one person, or that a team has an unlisted member.
+  An organizer who wanted to could rig a round, or learn a pledge by rearranging the teams.
 - **Are pledges unsealed at closing?** No. A team sees its totals, and never who pledged. If a
   project has very few backers, its totals may still let someone work out what one of them pledged.
 
@@ -21,5 +22,25 @@ SPEC.md leaves these open. Each has the answer that the service gives today.
 3. A pledge to my own team earns it no match.
 4. A project's lone backer earns it no match.
 5. Nobody pledges more tokens than they were issued.
-6. Nobody else can read or change my pledges, not even the organizer.
+6. Nobody else can read or set my pledges. The organizer can only discard them, with all my tokens.
 7. Once a round closes, its pledges, its teams and its awards never change.
+
+## Other rules
+- Any member may organize rounds, and may admit any other member without asking them.
+- The organizer is an attendee from the start, with no tokens until they issue themselves some.
+- To someone who isn't in a round, it gets 404. An attendee or a project is never removed.
+- An attendee's tokens can't be lowered, only taken back in full. A refusal that depended on their
+  pledges would tell the organizer how much they had pledged.
+- Everyone on a team is an attendee, perhaps with 0 tokens, and may be on several teams. The count
+  goes by the teams as they are at closing.
+- A round has no deadline. It closes when its organizer says so, and can't be opened again.
+- A cap may be more than the pot, and then limits nothing.
+- What a pair earns is rounded down to a millionth of a token.
+- Shares are rounded down to whole units. The odd units go to the largest remainders, and in a tie to
+  the project that was entered first. A breakdown's `redistributed` includes any change in that.
+- A breakdown leaves out the team's own pledges, and its `tokens` is null if there's one backer.
+- An account can't be renamed or deleted, and a forgotten password can't be reset.
+- Limits: a member organizes 100 rounds. A round has 1,000 attendees, counting its organizer, and 200
+  projects. A team has 1 to 50 members, and a round's or a project's name has 1 to 100 characters. An
+  attendee has up to 1,000 tokens, and a pledge is a whole number of them from 1 up. A pot or a cap
+  is 1 to 1,000,000,000,000. One address may make 2,000 sign-ups an hour.
