@@ -59,22 +59,90 @@ pub fn Viewer.own_ballot(self, state: State) -> Ballot {
   stored.read(@reader) else panic("a ballot is saved under its owner's id")
 }
 
-// The one place that opens everyone's ballots. It does so only for a closed round, and only its
-// totals come out.
-pub fn count_sealed(state: State, round_id: Str) -> Outcome {
-  round = state.rounds.get(round_id) else panic("a round is never removed")
-  if not round.is_closed { panic("only a closed round is counted") }
+// Returns each of a round's projects once, in the order that they were entered.
+fn entrants_in(state: State, round_id: Str) -> List<Entrant> {
+  claim tally.is_in_order(result)
+  claim every entrant in result {
+    state.projects.row((round_id, entrant.number)) is some(project) and project.team == entrant.team
+  }
 
-  entrants = state.projects.all()
-    .under(round_id)
-    .to_list()
-    .map((((_, number), project)) => Entrant { number, team: project.team })
+  claim every number: Int {
+    if state.projects.row((round_id, number)) is not none {
+      any entrant in result { entrant.number == number }
+    }
+  }
 
-  votes = state.ballots.all().under(round_id).to_list().map((((_, backer), stored)) => {
+  rows = state.projects.all().under(round_id).to_list()
+  rows.map((((_, number), project)) => Entrant { number, team: project.team })
+}
+
+// Returns each of a round's ballots once.
+fn votes_in(state: State, round_id: Str) -> List<Vote> {
+  claim tally.has_no_repeated_backer(result)
+  claim every vote in result {
+    saved_ballot(state, round_id, vote.backer) is some(ballot) and identical(ballot, vote.ballot)
+  }
+
+  claim every backer: Text {
+    if state.ballots.row((round_id, backer)) is not none {
+      any vote in result { vote.backer == backer }
+    }
+  }
+
+  rows = state.ballots.all().under(round_id).to_list()
+  rows.map((((_, backer), stored)) => {
     ballot =
       stored.read(private_rows.read_as(backer)) else panic("a ballot is saved under its owner's id")
     Vote { backer, ballot }
   })
+}
 
-  tally.count(round.pot, round.cap, entrants, votes)
+// The one place that opens everyone's ballots. It does so only for a closed round, and only its
+// totals come out.
+pub fn count_sealed(state: State, round_id: Str) -> Outcome {
+  claim state.rounds.row(round_id) is some(round)
+    and result
+      == tally.count(round.pot, round.cap, entrants_in(state, round_id), votes_in(state, round_id))
+
+  // It takes two different people from outside a project's team to get it any money.
+  claim every line in result.lines {
+    if line.award > 0 {
+      any one: Text {
+        any other: Text {
+          one != other
+            and backs_from_outside(state, round_id, one, line.project)
+            and backs_from_outside(state, round_id, other, line.project)
+        }
+      }
+    }
+  }
+
+  round = state.rounds.get(round_id) else panic("a round is never removed")
+  if not round.is_closed { panic("only a closed round is counted") }
+
+  (entrants, votes) = (entrants_in(state, round_id), votes_in(state, round_id))
+  outcome = tally.count(round.pot, round.cap, entrants, votes)
+  prove every entrant in entrants {
+    every vote in votes {
+      if tally.backs_from_outside(vote, entrant) {
+        backs_from_outside(state, round_id, vote.backer, entrant.number)
+      }
+    }
+  }
+
+  outcome
+}
+
+// ## For claims
+
+pub spec fn saved_ballot(state: State, round_id: Str, member_id: Str) -> Ballot? {
+  stored = try state.ballots.row((round_id, member_id))
+  stored.read(private_rows.read_as(member_id))
+}
+
+spec fn backs_from_outside(state: State, round_id: Str, member_id: Str, number: Int) -> Bool {
+  saved_ballot(state, round_id, member_id) is some(ballot)
+    and ballot.pledges.has(number)
+    and state.projects.row((round_id, number)) is some(project)
+    and not project.team.has(member_id)
 }

@@ -7,6 +7,7 @@
 // - Someone reads another's pledges. The claim below and those in access.stet refuse that.
 // - The awards don't add up, or one is over the cap. The claims on `tally.Outcome` refuse that.
 // - A team's own pledges, or a lone backer's, earn a match. `tally.count` claims that they don't.
+// - A ballot is counted twice, or not at all. The claims in access.stet refuse that.
 
 import cores
 import settings

@@ -50,13 +50,16 @@ fn counted_pledges(entrants: [Entrant], votes: [Vote]) -> List<Pledges> {
   votes.map(vote => entrants.map(entrant => counted_tokens(vote, entrant)))
 }
 
-// Returns a line for each entrant, in the same order. Each attendee may have only one vote.
+// Returns a line for each entrant, in the same order.
 pub fn count(
   pot: PositiveMoney,
   cap: PositiveMoney,
   entrants: [Entrant],
   votes: [Vote],
 ) -> Outcome {
+  // A repeated vote would make a pair with itself, and a repeated entrant would be paid twice.
+  proved require has_no_repeated_backer(votes)
+  proved require is_in_order(entrants)
   claim result.pot == pot and result.cap == cap and result.lines.size == entrants.size
   claim every e in 0..entrants.size {
     result.lines[e].project == entrants[e].number
@@ -66,6 +69,12 @@ pub fn count(
   // A team can't get money by its own pledges, even with one friend's help.
   claim every e in 0..entrants.size {
     if votes.count(vote => backs_from_outside(vote, entrants[e])) < 2 { result.lines[e].award == 0 }
+  }
+
+  claim every e in 0..entrants.size {
+    if result.lines[e].award > 0 { has_two_outside_backers(entrants[e], votes) }
+  } by {
+    two_votes_are_two_people(entrants[e], votes)
   }
 
   claim result.unspent == 0
@@ -94,6 +103,41 @@ pub fn count(
   Outcome { pot, cap, lines, unspent: pot - awarded.sum() }
 }
 
-spec fn backs_from_outside(vote: Vote, entrant: Entrant) -> Bool {
+pub spec fn backs_from_outside(vote: Vote, entrant: Entrant) -> Bool {
   vote.ballot.pledges.has(entrant.number) and every member in entrant.team { member != vote.backer }
+}
+
+pub spec fn has_no_repeated_backer(votes: [Vote]) -> Bool {
+  every j in 0..votes.size {
+    every i in 0..j { votes[i].backer != votes[j].backer }
+  }
+}
+
+pub spec fn is_in_order(entrants: [Entrant]) -> Bool {
+  every j in 0..entrants.size {
+    every i in 0..j { entrants[i].number < entrants[j].number }
+  }
+}
+
+pub spec fn has_two_outside_backers(entrant: Entrant, votes: [Vote]) -> Bool {
+  any one in votes {
+    any other in votes {
+      one.backer != other.backer
+        and backs_from_outside(one, entrant)
+        and backs_from_outside(other, entrant)
+    }
+  }
+}
+
+proof fn two_votes_are_two_people(entrant: Entrant, votes: [Vote]) {
+  require has_no_repeated_backer(votes)
+  claim if votes.count(vote => backs_from_outside(vote, entrant)) >= 2 {
+    has_two_outside_backers(entrant, votes)
+  }
+
+  if votes.find_where(vote => backs_from_outside(vote, entrant)) is some(first) {
+    prove votes[..first].count(vote => backs_from_outside(vote, entrant)) == 0
+    prove votes.count(vote => backs_from_outside(vote, entrant))
+      == 1 + votes[first + 1..].count(vote => backs_from_outside(vote, entrant))
+  }
 }
