@@ -21,6 +21,8 @@ pub fn add_worker(edit router: http.Router<Text>) {
 pub fn schedule(edit tx: Tx, round_id: Str) { Counts {}.add(edit tx, tx.user_id, round_id) }
 
 fn count(job: jobs.Job<Text>) -> Outcome {
+  claim before access.count_sealed(_, round_id) { round_id == job.value }
+
   state = database.state()
   cores.compute(() => access.count_sealed(state, job.value))
     else fail error.new(503, "the count was interrupted")

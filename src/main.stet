@@ -7,7 +7,8 @@
 // - Someone reads another's pledges. The claim below and those in access.stet refuse that.
 // - The awards don't add up, or one is over the cap. The claims on `tally.Outcome` refuse that.
 // - A team's own pledges, or a lone backer's, earn a match. `tally.count` claims that they don't.
-// - A ballot is counted twice, or not at all. The claims in access.stet refuse that.
+// - A ballot is counted twice, or not at all. The claims in access.stet and `State.rules` refuse
+//   that.
 
 import cores
 import settings
@@ -27,6 +28,7 @@ import ./projects
 import ./results
 import ./rounds
 import ./state { database }
+import ./tally
 
 // A saved ballot can only be opened for its owner, to count a closed round, and by the rules, which
 // send nothing.
@@ -36,6 +38,10 @@ claim never uses private_rows.read_as except [
   access.count_sealed,
   state.State.rules,
 ]
+
+// Every outcome is the count of a closed round's saved rows, and no route can ask for one.
+claim never uses tally.count except [access.count_sealed]
+claim never uses access.count_sealed except [counting.count]
 
 fn add_routes(edit router: http.Router<Text>) {
   accounts.add_routes(edit router)

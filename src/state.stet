@@ -3,7 +3,7 @@ import server/private_rows { Private }
 import server/saved_state { Tx }
 import server/store
 import ./ballots { Ballot }
-import ./tally { Outcome }
+import ./tally { Line, Outcome }
 import ./units { PositiveMoney, Tokens }
 
 pub type Title = Text
@@ -132,7 +132,45 @@ pub State is saved_state.Stored {
 
     kept_outcome = tx.keeps_rule("a round's pot is shared once, after it closes", counted_once)
     proved require kept_outcome
+
+    // The count runs between two changes, where a proof can't follow it, so this is only checked.
+    counted_in_full = outcomes.all_changes(before.outcomes, (round_id, _, now) => match now {
+      some(outcome) => outcome.lines.map(turnout_of) == after.turnouts(round_id)
+      none => true
+    })
+
+    tx.guard_rule("an outcome has its round's projects, backers and tokens", counted_in_full)
   }
+}
+
+// How many people from outside its team back a project, and with how many tokens.
+data Turnout { project: Int, backers: Int = 0, tokens: Int = 0 }
+
+fn turnout_of(line: Line) -> Turnout {
+  Turnout { project: line.project, backers: line.support.backers, tokens: line.support.tokens }
+}
+
+// This shares no code with the count, which it checks. It leaves out the matches, since going
+// through every pair of backers again would hold up other changes.
+fn State.turnouts(self, round_id: Str) -> List<Turnout> {
+  var turnouts = Map<Int, Turnout>(), own_projects = Map<Text, Set<Int>>()
+  for ((_, number), project) in @projects.all().under(round_id).to_list() {
+    turnouts[number] = Turnout { project: number }
+    for member_id in project.team { own_projects.get_or_insert(member_id, Set()).add(number) }
+  }
+
+  for stored in @ballots.all().under(round_id).values() {
+    ballot = stored.read(private_rows.read_as(stored.owner)) else panic("its owner can read it")
+    own = own_projects.get(stored.owner) else Set()
+    for number, tokens in ballot.pledges {
+      if not own.has(number) and edit turnouts.get(number) is some(turnout) {
+        turnout.backers += 1
+        turnout.tokens += tokens
+      }
+    }
+  }
+
+  turnouts.values()
 }
 
 fn State.issued(self, seat: Seat) -> Tokens { @attendees.get(seat)?.tokens else 0 }

@@ -99,16 +99,58 @@ test "a closed round's tokens, teams and pledges are final" {
   expect not allows(before, "org", state => state.projects.put(("r", 2), solar))
 }
 
-test "a round's pot is shared once, after it closes" {
-  outcome = tally.count(100, 60, [], [])
-  var before = closed_round()
-  expect allows(before, "", state => state.outcomes.put("r", outcome))
-  expect not allows(open_round(), "", state => state.outcomes.put("r", outcome))
-  expect not allows(before, "", state => state.outcomes.put("r", tally.count(99, 60, [], [])))
-  expect not allows(before, "", state => state.outcomes.put("r", tally.count(100, 61, [], [])))
+fn vote(backer: Str, tokens: Int) -> tally.Vote {
+  var ballot = Ballot {}
+  ballot.pledges[1] = tokens
+  tally.Vote { backer, ballot }
+}
 
+// Counts these votes for the round's one project.
+fn count_solar(votes: [tally.Vote], pot: Int = 100, cap: Int = 60) -> Outcome {
+  tally.count(pot, cap, [tally.Entrant { number: 1, team: solar.team }], votes)
+}
+
+fn allows_outcome(before: State, outcome: Outcome) -> Bool {
+  allows(before, "", state => state.outcomes.put("r", outcome))
+}
+
+test "a round's pot is shared once, after it closes" {
+  votes = [vote("kofi", 6), vote("org", 4)]
+  outcome = count_solar(votes)
+  var before = open_round()
+  pledge(edit before, "org", 4)
+  expect not allows_outcome(before, outcome)
+
+  close(edit before)
+  expect allows_outcome(before, outcome)
+  expect not allows_outcome(before, count_solar(votes, pot: 99))
+  expect not allows_outcome(before, count_solar(votes, cap: 61))
+
+  // The recount has the same backers and tokens, so only this rule refuses it.
   before.outcomes.put("r", outcome)
-  recount = tally.count(100, 60, [tally.Entrant { number: 1, team: [] }], [])
-  expect not allows(before, "", state => state.outcomes.put("r", recount))
+  expect not allows_outcome(before, count_solar([vote("kofi", 5), vote("org", 5)]))
   expect not allows(before, "", state => state.outcomes.remove("r"))
+}
+
+test "an outcome has its round's projects, backers and tokens" {
+  var before = closed_round()
+  pledge(edit before, "ama", 9)
+  before.projects.put(("r2", 2), solar)
+  before.ballots.put(("r2", "esi"), Private("esi", vote("esi", 1).ballot))
+
+  votes = [vote("ama", 9), vote("kofi", 6)]
+  expect allows_outcome(before, count_solar(votes))
+  expect not allows_outcome(before, count_solar([vote("ama", 9)]))
+  expect not allows_outcome(before, count_solar([vote("kofi", 7)]))
+  expect not allows_outcome(before, count_solar([vote("kofi", 3), vote("kofi again", 3)]))
+  expect not allows_outcome(before, count_solar([vote("kofi", 6), vote("esi", 1)]))
+
+  entrant = tally.Entrant { number: 1, team: solar.team }
+  second = tally.Entrant { ..entrant, number: 2 }
+  expect not allows_outcome(before, tally.count(100, 60, [], votes))
+  expect not allows_outcome(before, tally.count(100, 60, [entrant, second], votes))
+  expect not allows_outcome(
+    before,
+    tally.count(100, 60, [tally.Entrant { number: 1, team: [] }], votes),
+  )
 }
