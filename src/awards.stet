@@ -1,8 +1,6 @@
 // Turns the projects' matches into money.
 import ./units { Match, Money, PositiveMoney }
 
-type WholeUnits = Decimal(0)
-
 // Scales the matches so that they add up to the pot. Each share is rounded down, and the units that
 // are left go to the shares that lost the most, or to the earlier of two that lost the same.
 pub fn scale(pot: Money, matches: [Match]) -> List<Int> {
@@ -20,9 +18,68 @@ pub fn scale(pot: Money, matches: [Match]) -> List<Int> {
     }
   }
 
-  // There are no shares if every match is 0.
-  shares = WholeUnits.units(pot).split_by_weights(matches) else return List.filled(matches.size, 0)
-  shares.map(share => share.units)
+  claim is_scaled(pot, matches, result)
+
+  // `Decimal.split_by_weights` does this too, but it makes no claim about the odd units.
+  whole = matches.sum()
+  if whole == 0 { return List.filled(matches.size, 0) }
+  rounded_down = matches.map(earned => Int(i128(pot) * earned / whole))
+  lost = matches.map(earned => Int(i128(pot) * earned % whole))
+  prove every i in 0..matches.size {
+    rounded_down[i] * whole + lost[i] == pot * matches[i]
+      and 0 <= lost[i] < whole
+      and rounded_down[i] >= 0
+  }
+
+  prove rounded_down.sum() * whole + lost.sum() == pot * whole by {
+    parts_add_up(pot, whole, matches, rounded_down, lost)
+  }
+
+  odd_units = pick_largest(lost, pot - rounded_down.sum(), proof_only(whole))
+  shares = List.filled_by(matches.size, i => rounded_down[i] + odd_units[i])
+  prove every i in 0..matches.size {
+    (shares[i] * total > pot * matches[i]) == (odd_units[i] == 1)
+  }
+
+  shares
+}
+
+// Returns 1 for each of the `count` largest remainders, and 0 for the others. They're fractions of
+// `whole` that add up to `count`.
+fn pick_largest(remainders: [Int], count: Int, whole: ProofOnly<Int>) -> List<Int> {
+  proved require whole > 0 and every remainder in remainders { 0 <= remainder < whole }
+  proved require remainders.sum() == count * whole
+  claim result.size == remainders.size and result.sum() == count
+  claim every i in 0..remainders.size { result[i] == 0 or (result[i] == 1 and remainders[i] > 0) }
+  claim every i in 0..remainders.size {
+    every j in 0..remainders.size {
+      if result[i] > result[j] { is_ahead(remainders[i], i, remainders[j], j) }
+    }
+  }
+
+  var picked = List.filled(remainders.size, 0), waiting = copy remainders
+  for done in 0..count {
+    invariant picked.sum() == done and waiting.sum() >= (count - done) * whole
+    invariant every i in 0..remainders.size {
+      (picked[i] == 0 and waiting[i] == remainders[i])
+        or (picked[i] == 1 and waiting[i] == 0 and remainders[i] > 0)
+    }
+
+    invariant every i in 0..remainders.size {
+      every j in 0..remainders.size {
+        if picked[i] > picked[j] { is_ahead(remainders[i], i, remainders[j], j) }
+      }
+    }
+
+    next =
+      waiting.find_max_by(remainder => remainder) else panic("an odd unit comes from a remainder")
+    prove waiting.sum() > 0
+    prove waiting[next] > 0
+    picked[next] = 1
+    waiting[next] = 0
+  }
+
+  picked
 }
 
 // Finds a project whose exact share of `pot` would be more than the cap.
@@ -87,4 +144,44 @@ pub fn share_pot(pot: PositiveMoney, cap: PositiveMoney, matches: [Match]) -> Li
   }
 
   awards
+}
+
+// ## For the claims above
+
+// An odd unit goes to the share that lost more in rounding, or in a tie to the earlier one.
+spec fn is_ahead(lost: Int, position: Int, other_lost: Int, other_position: Int) -> Bool {
+  lost > other_lost or (lost == other_lost and position < other_position)
+}
+
+// The shares use up the pot, if there's any match. Each is less than one unit from the exact one,
+// and is rounded up only if each share that's ahead of it for an odd unit is too.
+pub spec fn is_scaled(pot: Int, matches: [Int], shares: [Int]) -> Bool {
+  opaque
+  total = matches.sum()
+  if shares.size != matches.size { return false }
+  if total <= 0 {
+    return every share in shares { share == 0 }
+  }
+
+  shares.sum() == pot
+    and every i in 0..matches.size {
+      (shares[i] - 1) * total < pot * matches[i] < (shares[i] + 1) * total
+    }
+    and every i in 0..matches.size {
+      every j in 0..matches.size {
+        if shares[i] * total > pot * matches[i] and shares[j] * total <= pot * matches[j] {
+          is_ahead(pot * matches[i] % total, i, pot * matches[j] % total, j)
+        }
+      }
+    }
+}
+
+proof fn parts_add_up(pot: Int, whole: Int, matches: [Match], rounded_down: [Int], lost: [Int]) {
+  require rounded_down.size == matches.size and lost.size == matches.size
+  require every i in 0..matches.size { rounded_down[i] * whole + lost[i] == pot * matches[i] }
+  claim rounded_down.sum() * whole + lost.sum() == pot * matches.sum()
+
+  if not matches.is_empty() {
+    parts_add_up(pot, whole, matches[1..], rounded_down[1..], lost[1..])
+  }
 }

@@ -76,3 +76,13 @@ test "a larger match never gets a smaller award" (pot: SmallMoney, cap: SmallMon
     }
   }
 }
+
+type WholeUnits = Decimal(0)
+
+// Small matches often tie, and `factor` takes them up to the largest that a round can have.
+test "scaling agrees with the library's largest remainder method" (pot: Money, drawn: [u8]) {
+  factor = each(1, 2_000_000_000_000)
+  matches: List<Match> = drawn.map(earned => Int(earned) * factor)
+  shares = WholeUnits.units(pot).split_by_weights(matches) else return
+  expect scale(pot, matches) == shares.map(share => share.units)
+}
