@@ -1,4 +1,6 @@
 // Turns the projects' matches into money.
+part proofs/awards
+
 import ./units { Match, Money, PositiveMoney }
 
 // Scales the matches so that they add up to the pot. Each share is rounded down, and the units that
@@ -98,6 +100,7 @@ fn find_over_cap(pot: Money, cap: Money, matches: [Match]) -> Int? {
 // the pot is shared again among the others, which may put another one over.
 pub fn share_pot(pot: PositiveMoney, cap: PositiveMoney, matches: [Match]) -> List<Int> {
   claim result.size == matches.size
+  claim is_shared(pot, cap, matches, result)
   claim result.sum() <= pot
   claim every award in result { 0 <= award <= cap }
   claim every i in 0..matches.size {
@@ -116,7 +119,7 @@ pub fn share_pot(pot: PositiveMoney, cap: PositiveMoney, matches: [Match]) -> Li
 
   var awards = List.filled(matches.size, 0), uncapped = copy matches, left: Money = pot
   while find_over_cap(left, cap, uncapped) is some(over) {
-    invariant awards.sum() + left == pot
+    invariant awards.sum() + left == pot and left > 0
     invariant every i in 0..matches.size {
       (awards[i] == 0 and uncapped[i] == matches[i])
         or (awards[i] == cap and uncapped[i] == 0 and matches[i] > 0)
@@ -125,13 +128,26 @@ pub fn share_pot(pot: PositiveMoney, cap: PositiveMoney, matches: [Match]) -> Li
     // Capping a project only raises the others' shares, so one that was capped earlier would still
     // be over the cap at the rate that they now get.
     invariant every i in 0..matches.size {
-      if awards[i] == cap { left * matches[i] >= cap * uncapped.sum() }
+      if awards[i] == cap { left * matches[i] > cap * uncapped.sum() }
     }
 
     awards[over] = cap
     uncapped[over] = 0
     left -= cap
   }
+
+  prove every i in 0..matches.size {
+    (awards[i] == cap) == is_capped(pot, cap, matches, matches[i])
+  } by {
+    caps_the_right_ones(pot, cap, matches, awards, uncapped, i)
+  }
+
+  proof sum_of_caps(cap, awards)
+  prove awards.count(award => award == cap)
+    == matches.count(earned => is_capped(pot, cap, matches, earned))
+  prove left == pot - cap * matches.count(earned => is_capped(pot, cap, matches, earned))
+  prove uncapped
+    == matches.map(earned => if is_capped(pot, cap, matches, earned) { 0 } else { earned })
 
   shares = scale(left, uncapped)
   spec capped = awards
@@ -141,6 +157,22 @@ pub fn share_pot(pot: PositiveMoney, cap: PositiveMoney, matches: [Match]) -> Li
     }
 
     awards[i] += share
+  }
+
+  prove shares == range_list(0, matches.size)
+    .map(i => if is_capped(pot, cap, matches, matches[i]) { 0 } else { awards[i] })
+  spec total = uncapped.sum()
+  prove every i in 0..matches.size {
+    every j in 0..matches.size {
+      if awards[j] < cap and matches[j] > 0 {
+        (awards[i] - 1) * matches[j] <= (awards[j] + 1) * matches[i]
+      }
+    }
+  } by {
+    prove total >= uncapped[j] > 0
+    prove (awards[i] - 1) * total <= left * matches[i]
+    prove left * matches[j] <= (awards[j] + 1) * total
+    same_rate(left, total, awards[i] - 1, matches[i], awards[j] + 1, matches[j])
   }
 
   awards
@@ -176,12 +208,23 @@ pub spec fn is_scaled(pot: Int, matches: [Int], shares: [Int]) -> Bool {
     }
 }
 
-proof fn parts_add_up(pot: Int, whole: Int, matches: [Match], rounded_down: [Int], lost: [Int]) {
-  require rounded_down.size == matches.size and lost.size == matches.size
-  require every i in 0..matches.size { rounded_down[i] * whole + lost[i] == pot * matches[i] }
-  claim rounded_down.sum() * whole + lost.sum() == pot * matches.sum()
+// Whether the cap holds back a project that earned this much. It does if some of the pot would be
+// left after paying every project, up to the cap, at the rate that brings this one just to it.
+spec fn is_capped(pot: Int, cap: Int, matches: [Int], earned: Int) -> Bool {
+  opaque
+  cap * matches.sum(other => min(other, earned)) < pot * earned
+}
 
-  if not matches.is_empty() {
-    parts_add_up(pot, whole, matches[1..], rounded_down[1..], lost[1..])
+// Each project that the cap holds back gets the cap, and the rest of the pot is scaled to the
+// others.
+pub spec fn is_shared(pot: Int, cap: Int, matches: [Int], awards: [Int]) -> Bool {
+  opaque
+  if awards.size != matches.size { return false }
+  rest = pot - cap * matches.count(earned => is_capped(pot, cap, matches, earned))
+  others = matches.map(earned => if is_capped(pot, cap, matches, earned) { 0 } else { earned })
+  shares = range_list(0, matches.size)
+    .map(i => if is_capped(pot, cap, matches, matches[i]) { 0 } else { awards[i] })
+  is_scaled(rest, others, shares) and every i in 0..matches.size {
+    if is_capped(pot, cap, matches, matches[i]) { awards[i] == cap }
   }
 }
