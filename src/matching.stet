@@ -41,22 +41,25 @@ fn support_for(project: Int, backers: [Pledges], shared: [List<Int>]) -> Support
       and every i in 0..j { shared[j][i] == shared_projects(backers[i], backers[j]) }
   }
 
-  claim result.earned == match_for(project, backers)
+  claim is_support_for(project, backers, result)
   claim result.earned <= result.before_discount
-  claim result.backers == backers.count(pledges => pledges[project] > 0)
   claim if result.backers < 2 { result.earned == 0 }
 
   pledged = backers.map(pledges => pledges[project])
   var before_discount: Match = 0, earned: Match = 0
   for j, later in pledged {
     invariant earned == range_list(0, j).sum(k => earned_with_first(k, k, project, backers))
+    invariant before_discount
+      == range_list(0, j).sum(k => in_full_with_first(k, k, project, backers))
     invariant earned <= before_discount
     invariant if pledged[..j].count(tokens => tokens > 0) < 2 { earned == 0 }
 
     if later == 0 { continue }
     spec so_far = earned
+    spec in_full_so_far = before_discount
     for i, earlier in pledged[..j] {
       invariant earned == so_far + earned_with_first(i, j, project, backers)
+      invariant before_discount == in_full_so_far + in_full_with_first(i, j, project, backers)
       invariant earned <= before_discount
       invariant if pledged[..j].count(tokens => tokens > 0) == 0 { earned == 0 }
 
@@ -79,10 +82,7 @@ fn support_for(project: Int, backers: [Pledges], shared: [List<Int>]) -> Support
 pub fn weigh(project_count: Size, backers: [Pledges]) -> List<Support> {
   require every pledges in backers { pledges.size == project_count }
   claim result.size == project_count
-  claim every project in 0..project_count {
-    result[project].earned == match_for(project, backers)
-      and result[project].backers == backers.count(pledges => pledges[project] > 0)
-  }
+  claim every project in 0..project_count { is_support_for(project, backers, result[project]) }
 
   claim every support in result { support.earned <= support.before_discount }
   claim every support in result {
@@ -116,6 +116,27 @@ spec fn earned_with_first(count: Int, j: Int, project: Int, backers: [Pledges]) 
 }
 
 // A project's match is what every pair of backers earns it, with each pair taken once.
-pub spec fn match_for(project: Int, backers: [Pledges]) -> Int {
+spec fn match_for(project: Int, backers: [Pledges]) -> Int {
   range_list(0, backers.size).sum(j => earned_with_first(j, j, project, backers))
+}
+
+spec fn in_full_by_pair(project: Int, a: [Tokens], b: [Tokens]) -> Int {
+  if backs(a, project) and backs(b, project) { root_product(a[project], b[project]) } else { 0 }
+}
+
+spec fn in_full_with_first(count: Int, j: Int, project: Int, backers: [Pledges]) -> Int {
+  range_list(0, count)
+    .sum(i => in_full_by_pair(project, backers.get(i) else [], backers.get(j) else []))
+}
+
+// What its match would be if no pair were discounted.
+spec fn match_in_full(project: Int, backers: [Pledges]) -> Int {
+  range_list(0, backers.size).sum(j => in_full_with_first(j, j, project, backers))
+}
+
+pub spec fn is_support_for(project: Int, backers: [Pledges], support: Support) -> Bool {
+  support.backers == backers.count(pledges => backs(pledges, project))
+    and support.tokens == backers.sum(pledges => pledges.get(project) else 0)
+    and support.before_discount == match_in_full(project, backers)
+    and support.earned == match_for(project, backers)
 }

@@ -42,10 +42,16 @@ fn results_of(state: State, round: Str, outcome: Outcome) -> Results {
   Results { pot: outcome.pot, cap: outcome.cap, unspent: outcome.unspent, awards }
 }
 
+fn results_for(state: State, caller: SignedIn<Text>, round: Str) -> Results {
+  claim if succeeds {
+    state.outcomes.row(round) is some(outcome) and result == results_of(state, round, outcome)
+  }
+
+  results_of(state, round, outcome_for(state, access.viewer_for(state, caller, round)))
+}
+
 fn show_results(caller: SignedIn<Text>, request: Request, round: Str) -> Results {
-  database.read(request, state => {
-    results_of(state, round, outcome_for(state, access.viewer_for(state, caller, round)))
-  })
+  database.read(request, state => results_for(state, caller, round))
 }
 
 // A match, in tokens.
@@ -73,6 +79,8 @@ Breakdown is Json {
 }
 
 fn breakdown_of(outcome: Outcome, line: Line, name: Str) -> Breakdown {
+  claim shows(result, outcome, line)
+
   support = line.support
   Breakdown {
     project: line.project,
@@ -89,14 +97,47 @@ fn breakdown_of(outcome: Outcome, line: Line, name: Str) -> Breakdown {
   }
 }
 
+fn breakdown_for(state: State, caller: SignedIn<Text>, round: Str, number: Int) -> Breakdown {
+  claim if succeeds {
+    result.project == number
+      and state.outcomes.row(round) is some(outcome)
+      and any line in outcome.lines { shows(result, outcome, line) }
+  }
+
+  // The results list this project, and only with the same award.
+  claim if succeeds and results_for(state, caller, round) returns results {
+    results.awards.any(listed => listed.project == number) and every listed in results.awards {
+      if listed.project == number { listed.award == result.award }
+    }
+  }
+
+  viewer = access.viewer_for(state, caller, round)
+  project = error.found(state.projects.get((round, number)))
+  viewer.check_sees_breakdown(project)
+  outcome = outcome_for(state, viewer)
+  line =
+    outcome.lines.first_where(line => line.project == number) else panic("every project is counted")
+  breakdown_of(outcome, line, project.name)
+}
+
 fn show_breakdown(caller: SignedIn<Text>, request: Request, round: Str, number: Int) -> Breakdown {
-  database.read(request, state => {
-    viewer = access.viewer_for(state, caller, round)
-    project = error.found(state.projects.get((round, number)))
-    viewer.check_sees_breakdown(project)
-    outcome = outcome_for(state, viewer)
-    line = outcome.lines.first_where(line => line.project == number)
-      else panic("every project is counted")
-    breakdown_of(outcome, line, project.name)
-  })
+  database.read(request, state => breakdown_for(state, caller, round, number))
+}
+
+// The breakdown has the line's figures, and its steps add up to the match and to the award.
+spec fn shows(shown: Breakdown, outcome: Outcome, line: Line) -> Bool {
+  shown.project == line.project
+    and shown.backers == line.support.backers
+    and (if shown.backers == 1 {
+      shown.tokens is none
+    } else {
+      shown.tokens == line.support.tokens
+    })
+    and shown.match_before_discount.units == line.support.before_discount
+    and shown.match_before_discount.units - shown.overlap_discount.units == shown.earned.units
+    and shown.earned.units == line.support.earned
+    and shown.all_matches.units == outcome.lines.sum(other => other.support.earned)
+    and shown.share_of_pot == line.before_cap
+    and shown.share_of_pot + shown.redistributed == shown.award
+    and shown.award == line.award
 }

@@ -26,6 +26,11 @@ pub type Outcome {
   claim every line in @lines {
     if line.support.backers < 2 { line.award == 0 }
   }
+  // No project has two lines.
+  // allow(slow-guard): a round has at most 200 projects
+  claim every j in 0..@lines.size {
+    every i in 0..j { @lines[i].project != @lines[j].project }
+  }
 
 pub Outcome is store.Row
 pub Outcome is Equal
@@ -63,12 +68,17 @@ pub fn count(
   claim result.pot == pot and result.cap == cap and result.lines.size == entrants.size
   claim every e in 0..entrants.size {
     result.lines[e].project == entrants[e].number
-      and result.lines[e].support.earned == matching.match_for(e, counted_pledges(entrants, votes))
+      and matching.is_support_for(e, counted_pledges(entrants, votes), result.lines[e].support)
   }
 
-  // A team can't get money by its own pledges, even with one friend's help.
+  claim awards.is_scaled(pot, matches_in(result.lines), result.lines.map(line => line.before_cap))
+  claim awards.is_shared(pot, cap, matches_in(result.lines), result.lines.map(line => line.award))
+
+  // A team can't get a match or money by its own pledges, even with one friend's help.
   claim every e in 0..entrants.size {
-    if votes.count(vote => backs_from_outside(vote, entrants[e])) < 2 { result.lines[e].award == 0 }
+    if votes.count(vote => backs_from_outside(vote, entrants[e])) < 2 {
+      result.lines[e].support.earned == 0 and result.lines[e].award == 0
+    }
   }
 
   claim every e in 0..entrants.size {
@@ -90,6 +100,10 @@ pub fn count(
   }
 
   supports = matching.weigh(entrants.size, counted_pledges(entrants, votes))
+  prove every e in 0..entrants.size {
+    supports[e].backers == votes.count(vote => backs_from_outside(vote, entrants[e]))
+  }
+
   matches = supports.map(support => support.earned)
   before_cap = awards.scale(pot, matches)
   awarded = awards.share_pot(pot, cap, matches)
@@ -100,8 +114,15 @@ pub fn count(
     award: awarded[e],
   })
 
+  prove matches_in(lines) == matches
+  prove lines.map(line => line.before_cap) == before_cap
+  prove lines.map(line => line.award) == awarded
   Outcome { pot, cap, lines, unspent: pot - awarded.sum() }
 }
+
+// ## For the claims above
+
+spec fn matches_in(lines: [Line]) -> [Int] { lines.map(line => Int(line.support.earned)) }
 
 pub spec fn backs_from_outside(vote: Vote, entrant: Entrant) -> Bool {
   vote.ballot.pledges.has(entrant.number) and every member in entrant.team { member != vote.backer }
