@@ -3,10 +3,11 @@ import error
 import json { Json }
 import server/http { Request, Response, SignedIn }
 import server/private_rows { Private }
+import server/saved_state { Tx }
 import server/verbs { Verbs }
 import ./access
 import ./ballots { Ballot }
-import ./state { database }
+import ./state { database, State }
 import ./units { PositiveTokens, Tokens }
 
 pub fn add_routes(edit router: http.Router<Text>) {
@@ -18,20 +19,83 @@ data Pledge is Json { project: Int, tokens: PositiveTokens }
 data BallotView is Json { issued: Tokens, left: Int, pledges: List<Pledge> }
 
 fn view(issued: Tokens, ballot: Ballot) -> BallotView {
+  claim holds(ballot, result.pledges)
+  claim result.issued == issued and result.left == issued - total(result.pledges)
+
   pledges = ballot.pledges.map((project, tokens) => Pledge { project, tokens })
   BallotView { issued, left: issued - ballot.spent(), pledges }
 }
 
+fn pledges_for(state: State, caller: SignedIn<Text>, round: Str) -> BallotView {
+  claim if succeeds {
+    holds(access.saved_ballot(state, round, caller.id) else Ballot {}, result.pledges)
+      and state.attendees.row((round, caller.id))?.tokens == result.issued
+      and result.left == result.issued - total(result.pledges)
+  }
+
+  viewer = access.viewer_for(state, caller, round)
+  view(viewer.tokens, viewer.own_ballot(state))
+}
+
 fn show(caller: SignedIn<Text>, request: Request, round: Str) -> BallotView {
-  database.read(request, state => {
-    viewer = access.viewer_for(state, caller, round)
-    view(viewer.tokens, viewer.own_ballot(state))
-  })
+  database.read(request, state => pledges_for(state, caller, round))
+}
+
+fn ballot_of(state: State, round: Str, pledges: [Pledge]) -> Ballot {
+  claim succeeds == are_for_different_projects(state, round, pledges)
+  claim if succeeds { holds(result, pledges) }
+
+  var ballot = Ballot {}
+  for at, Pledge { project, tokens } in pledges {
+    invariant holds(ballot, pledges[..at])
+      and are_for_different_projects(state, round, pledges[..at])
+
+    if not state.projects.has((round, project)) {
+      fail error.bad_request("There's no project {project}.", code: "unknown_project")
+    }
+
+    if ballot.pledges.has(project) {
+      fail error.bad_request("Project {project} is listed twice.", code: "repeated_project")
+    }
+
+    ballot.pledges[project] = tokens
+  }
+
+  ballot
+}
+
+// The new pledges take the place of all the caller's earlier ones, so an empty list withdraws them.
+fn save_pledges(edit state: State, tx: Tx, round: Str, pledges: [Pledge]) -> BallotView {
+  claim succeeds == may_pledge(old state, round, tx.user_id, pledges)
+  claim if succeeds {
+    access.saved_ballot(state, round, tx.user_id) is some(saved)
+      and holds(saved, pledges)
+      and result.pledges == pledges
+  }
+
+  // Nothing else changes.
+  claim identical(state, State { ..old state, ballots: state.ballots })
+  claim if succeeds {
+    state.ballots.differs_only_at(old state.ballots, (round, tx.user_id))
+  }
+
+  claim if fails { identical(state, old state) }
+
+  viewer = access.writer_for(state, tx, round)
+  ballot = ballot_of(state, round, pledges)
+  if ballot.spent() > viewer.tokens {
+    fail error.conflict(
+      "That's {ballot.spent()} tokens, and you were issued {viewer.tokens}.",
+      code: "not_enough_tokens",
+    )
+  }
+
+  state.ballots.put((round, tx.user_id), Private(tx.user_id, ballot))
+  view(viewer.tokens, ballot)
 }
 
 data NewPledges is Json { pledges: List<Pledge> }
 
-// The new pledges take the place of all the caller's earlier ones, so an empty list withdraws them.
 fn replace_pledges(
   caller: SignedIn<Text>,
   request: Request,
@@ -39,28 +103,32 @@ fn replace_pledges(
   new: NewPledges,
 ) -> Response {
   database.write(request, caller, (state, tx) => {
-    viewer = access.writer_for(state, tx, round)
-    var ballot = Ballot {}
-    for Pledge { project, tokens } in new.pledges {
-      if not state.projects.has((round, project)) {
-        fail error.bad_request("There's no project {project}.", code: "unknown_project")
-      }
-
-      if ballot.pledges.has(project) {
-        fail error.bad_request("Project {project} is listed twice.", code: "repeated_project")
-      }
-
-      ballot.pledges[project] = tokens
-    }
-
-    if ballot.spent() > viewer.tokens {
-      fail error.conflict(
-        "That's {ballot.spent()} tokens, and you were issued {viewer.tokens}.",
-        code: "not_enough_tokens",
-      )
-    }
-
-    state.ballots.put((round, tx.user_id), Private(tx.user_id, ballot))
-    http.json_of(200, view(viewer.tokens, ballot))
+    http.json_of(200, save_pledges(edit state, tx, round, new.pledges))
   })
+}
+
+// ## For the claims above
+
+spec fn total(pledges: [Pledge]) -> Int { pledges.sum(pledge => pledge.tokens) }
+
+// The ballot has just these pledges, in this order.
+spec fn holds(ballot: Ballot, pledges: [Pledge]) -> Bool {
+  entries = ballot.pledges.entry_list()
+  entries.size == pledges.size and every i in 0..pledges.size {
+    entries[i].key == pledges[i].project and entries[i].value == pledges[i].tokens
+  }
+}
+
+spec fn are_for_different_projects(state: State, round: Str, pledges: [Pledge]) -> Bool {
+  every j in 0..pledges.size {
+    state.projects.row((round, pledges[j].project)) is not none
+      and every i in 0..j { pledges[i].project != pledges[j].project }
+  }
+}
+
+spec fn may_pledge(state: State, round: Str, member_id: Str, pledges: [Pledge]) -> Bool {
+  state.rounds.row(round)?.is_closed == false
+    and state.attendees.row((round, member_id)) is some(attendee)
+    and total(pledges) <= attendee.tokens
+    and are_for_different_projects(state, round, pledges)
 }
