@@ -39,6 +39,7 @@ SPEC.md leaves these open. Each has the answer that the service gives today.
 - Shares are rounded down to whole units. The odd units go to the largest remainders, and in a tie to
   the project that was entered first. A breakdown's `redistributed` includes any change in that.
 - A breakdown leaves out the team's own pledges, and its `tokens` is null if there's one backer.
+- An organizer who has pledges in a round gets 403 for the breakdowns of teams that they aren't on.
 - An account can't be renamed or deleted, and a forgotten password can't be reset.
 - Limits: a member organizes 100 rounds. A round has 1,000 attendees, counting its organizer, and 200
   projects. A team has 1 to 50 members, and a round's or a project's name has 1 to 100 characters. An

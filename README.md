@@ -68,7 +68,7 @@ Solar lamp earns 24 and Trotro map earns 6, so their shares are 400,000 and 100,
 | `PUT /rounds/:round/pledges` | An attendee | Replaces all their `pledges` |
 | `POST /rounds/:round/close` | The organizer | Closes the round. Counting takes about a second at most |
 | `GET /rounds/:round/results` | An attendee | Shows every award, and what's `unspent` |
-| `GET /rounds/:round/projects/:number/breakdown` | Its team, or the organizer | Shows how its award came about |
+| `GET /rounds/:round/projects/:number/breakdown` | Its team, or an organizer who has no pledges | Shows how its award came about |
 | `GET /healthz` | Anyone | Says that the server is up |
 
 A refusal looks like `{"error":"round_closed","message":"The round has closed."}`. A change to a

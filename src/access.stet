@@ -48,9 +48,19 @@ pub fn Viewer.check_is_organizer(self) {
   }
 }
 
-pub fn Viewer.check_sees_breakdown(self, project: Project) {
-  if not project.team.has(@reader.owner) and @reader.owner != @round.organizer {
+pub fn Viewer.check_sees_breakdown(self, state: State, project: Project) {
+  if project.team.has(@reader.owner) { return }
+  if @reader.owner != @round.organizer {
     fail error.forbidden("A breakdown is for the project's team.", code: "not_on_team")
+  }
+
+  // They could take their own pledge out of the totals, and be left with someone else's. That goes
+  // for a project that they don't back too, as its breakdown has the sum of all the matches.
+  if not @own_ballot(state).pledges.is_empty() {
+    fail error.forbidden(
+      "An organizer who has pledged sees only their own teams' breakdowns.",
+      code: "has_pledged",
+    )
   }
 }
 
@@ -140,9 +150,23 @@ pub spec fn saved_ballot(state: State, round_id: Str, member_id: Str) -> Ballot?
   stored.read(private_rows.read_as(member_id))
 }
 
-spec fn backs_from_outside(state: State, round_id: Str, member_id: Str, number: Int) -> Bool {
+pub spec fn backs_from_outside(state: State, round_id: Str, member_id: Str, number: Int) -> Bool {
   saved_ballot(state, round_id, member_id) is some(ballot)
     and ballot.pledges.has(number)
     and state.projects.row((round_id, number)) is some(project)
     and not project.team.has(member_id)
+}
+
+pub spec fn may_see_results(state: State, round_id: Str, member_id: Str) -> Bool {
+  state.rounds.row(round_id)?.is_closed == true
+    and state.outcomes.row(round_id) is not none
+    and state.attendees.row((round_id, member_id)) is not none
+}
+
+pub spec fn may_see_breakdown(state: State, round_id: Str, member_id: Str, number: Int) -> Bool {
+  project = state.projects.row((round_id, number)) else return false
+  is_organizer = state.rounds.row(round_id) is some(round) and round.organizer == member_id
+  has_pledged = saved_ballot(state, round_id, member_id) is some(ballot) and ballot.pledges.size > 0
+  may_see_results(state, round_id, member_id)
+    and (project.team.has(member_id) or (is_organizer and not has_pledged))
 }

@@ -433,6 +433,40 @@ test "a breakdown is for its team and the organizer, after closing" with scenari
   })
 }
 
+test "an organizer who has pledged sees only their own teams' breakdowns" with scenarios {
+  with_server(() => {
+    round = weekend().round
+    _ = (round.issue("org", 1), round.enter("Library", ["org"]))
+    expect round.pledge(round.organizer, [(1, 1)]).status() == 200
+    _ = (round.close(), round.results())
+    for number in 1..=3 {
+      expect refusal(round.breakdown(round.organizer, number)) == "403 has_pledged"
+    }
+
+    expect round.breakdown(round.organizer, 4).status() == 200
+  })
+}
+
+test "an organizer who backs a project can't tell what its other backer pledged" with scenarios {
+  set_time_limit(5m)
+  two_worlds.run(with_server, worlds => {
+    round = open_round(sign_up("org"))
+    (ama, _) = (round.admit("ama"), round.admit("kofi"))
+    _ = (round.issue("org", 1), round.enter("Solar", ["kofi"]), round.enter("Trotro", ["kofi"]))
+    expect round.pledge(round.organizer, [(1, 1)]).status() == 200
+    _ = worlds.secretly_either(
+      owner: ama,
+      outsiders: [round.organizer],
+      () => round.pledge(ama, [(1, 37)]),
+      () => round.pledge(ama, [(1, 5)]),
+    )
+
+    _ = (round.correct(1, "Solar lamp", ["kofi"]), round.take_back("kofi"))
+    _ = (round.close(), round.results())
+    worlds.also_get([1, 2].map(number => "{round.path}/projects/{number}/breakdown"))
+  })
+}
+
 test "after closing, nobody can tell what a lone backer or a team's own member pledged"
     with scenarios {
   set_time_limit(5m)

@@ -43,6 +43,7 @@ fn results_of(state: State, round: Str, outcome: Outcome) -> Results {
 }
 
 fn results_for(state: State, caller: SignedIn<Text>, round: Str) -> Results {
+  claim succeeds == access.may_see_results(state, round, caller.id)
   claim if succeeds {
     state.outcomes.row(round) is some(outcome) and result == results_of(state, round, outcome)
   }
@@ -98,6 +99,10 @@ fn breakdown_of(outcome: Outcome, line: Line, name: Str) -> Breakdown {
 }
 
 fn breakdown_for(state: State, caller: SignedIn<Text>, round: Str, number: Int) -> Breakdown {
+  claim succeeds == access.may_see_breakdown(state, round, caller.id, number)
+
+  // Nobody is shown the breakdown of a project that counted a pledge of theirs.
+  claim if access.backs_from_outside(state, round, caller.id, number) { fails }
   claim if succeeds {
     result.project == number
       and state.outcomes.row(round) is some(outcome)
@@ -113,7 +118,7 @@ fn breakdown_for(state: State, caller: SignedIn<Text>, round: Str, number: Int) 
 
   viewer = access.viewer_for(state, caller, round)
   project = error.found(state.projects.get((round, number)))
-  viewer.check_sees_breakdown(project)
+  viewer.check_sees_breakdown(state, project)
   outcome = outcome_for(state, viewer)
   line =
     outcome.lines.first_where(line => line.project == number) else panic("every project is counted")
