@@ -15,8 +15,8 @@ pub fn add_routes(edit router: http.Router<Text>) {
   router.write("PUT /rounds/:round/pledges", replace_pledges)
 }
 
-data Pledge is Json { project: Int, tokens: PositiveTokens }
-data BallotView is Json { issued: Tokens, left: Int, pledges: List<Pledge> }
+pub data Pledge is Json { project: Int, tokens: PositiveTokens }
+pub data BallotView is Json { issued: Tokens, left: Int, pledges: List<Pledge> }
 
 fn view(issued: Tokens, ballot: Ballot) -> BallotView {
   claim holds(ballot, result.pledges)
@@ -26,7 +26,7 @@ fn view(issued: Tokens, ballot: Ballot) -> BallotView {
   BallotView { issued, left: issued - ballot.spent(), pledges }
 }
 
-fn pledges_for(state: State, caller: SignedIn<Text>, round: Str) -> BallotView {
+pub fn pledges_for(state: State, caller: SignedIn<Text>, round: Str) -> BallotView {
   claim if succeeds {
     holds(access.saved_ballot(state, round, caller.id) else Ballot {}, result.pledges)
       and state.attendees.row((round, caller.id))?.tokens == result.issued
@@ -65,7 +65,7 @@ fn ballot_of(state: State, round: Str, pledges: [Pledge]) -> Ballot {
 }
 
 // The new pledges take the place of all the caller's earlier ones, so an empty list withdraws them.
-fn save_pledges(edit state: State, tx: Tx, round: Str, pledges: [Pledge]) -> BallotView {
+pub fn save_pledges(edit state: State, tx: Tx, round: Str, pledges: [Pledge]) -> BallotView {
   claim succeeds == may_pledge(old state, round, tx.user_id, pledges)
   claim if succeeds {
     access.saved_ballot(state, round, tx.user_id) is some(saved)

@@ -14,28 +14,30 @@ pub fn add_routes(edit router: http.Router<Text>) {
   router.write("PUT /rounds/:round/projects/:number", correct)
 }
 
-data ProjectView is Json { number: Int, name: Text, team: List<Text> }
-data ProjectList is Json { projects: List<ProjectView> }
+pub data ProjectView is Json { number: Int, name: Text, team: List<Text> }
+pub data ProjectList is Json { projects: List<ProjectView> }
 
 fn view(state: State, round: Str, number: Int, project: Project) -> ProjectView {
   team = project.team.map(member_id => state.attendee_name(round, member_id))
   ProjectView { number, name: project.name, team }
 }
 
-fn list(caller: SignedIn<Text>, request: Request, round: Str) -> ProjectList {
-  database.read(request, state => {
-    _ = access.viewer_for(state, caller, round)
-    rows = state.projects.all().under(round).to_list()
-    ProjectList {
-      projects: rows.map((((_, number), project)) => view(state, round, number, project)),
-    }
-  })
+pub fn projects_for(state: State, caller: SignedIn<Text>, round: Str) -> ProjectList {
+  _ = access.viewer_for(state, caller, round)
+  rows = state.projects.all().under(round).to_list()
+  ProjectList {
+    projects: rows.map((((_, number), project)) => view(state, round, number, project)),
+  }
 }
 
-type TeamNames = List<Text> where 1 <= it.size <= 50, "must have 1 to 50 names"
-data Entry is Json { name: Title, team: TeamNames }
+fn list(caller: SignedIn<Text>, request: Request, round: Str) -> ProjectList {
+  database.read(request, state => projects_for(state, caller, round))
+}
 
-fn project_for(state: State, tx: Tx, round: Str, entry: Entry) -> Project {
+pub type TeamNames = List<Text> where 1 <= it.size <= 50, "must have 1 to 50 names"
+pub data Entry is Json { name: Title, team: TeamNames }
+
+fn project_of(state: State, tx: Tx, round: Str, entry: Entry) -> Project {
   var team = List<Text>()
   for name in entry.team {
     member = tx.members.by_name(name) else fail not_an_attendee()
@@ -50,15 +52,31 @@ fn not_an_attendee() -> error.Error {
   error.bad_request("Everyone on a team has to be an attendee.", code: "not_an_attendee")
 }
 
+pub fn save_entry(edit state: State, tx: Tx, round: Str, entry: Entry) -> Response {
+  access.writer_for(state, tx, round).check_is_organizer()
+  project = project_of(state, tx, round, entry)
+  number = ProjectNumber.of(state.projects.count_under(round) + 1)
+    else fail error.conflict("A round has at most {max_projects} projects.", code: "round_full")
+  state.projects.insert((round, number), project)
+  Created(view(state, round, number, project)).respond()
+}
+
 fn enter(caller: SignedIn<Text>, request: Request, round: Str, entry: Entry) -> Response {
-  database.write(request, caller, (state, tx) => {
-    access.writer_for(state, tx, round).check_is_organizer()
-    project = project_for(state, tx, round, entry)
-    number = ProjectNumber.of(state.projects.count_under(round) + 1)
-      else fail error.conflict("A round has at most {max_projects} projects.", code: "round_full")
-    state.projects.insert((round, number), project)
-    Created(view(state, round, number, project)).respond()
-  })
+  database.write(request, caller, (state, tx) => save_entry(edit state, tx, round, entry))
+}
+
+pub fn save_correction(
+  edit state: State,
+  tx: Tx,
+  round: Str,
+  number: Int,
+  entry: Entry,
+) -> Response {
+  access.writer_for(state, tx, round).check_is_organizer()
+  if not state.projects.has((round, number)) { fail error.not_found() }
+  project = project_of(state, tx, round, entry)
+  state.projects.put((round, number), project)
+  http.json_of(200, view(state, round, number, project))
 }
 
 fn correct(
@@ -68,11 +86,9 @@ fn correct(
   number: Int,
   entry: Entry,
 ) -> Response {
-  database.write(request, caller, (state, tx) => {
-    access.writer_for(state, tx, round).check_is_organizer()
-    if not state.projects.has((round, number)) { fail error.not_found() }
-    project = project_for(state, tx, round, entry)
-    state.projects.put((round, number), project)
-    http.json_of(200, view(state, round, number, project))
-  })
+  database.write(
+    request,
+    caller,
+    (state, tx) => save_correction(edit state, tx, round, number, entry),
+  )
 }

@@ -21,8 +21,8 @@ fn outcome_for(state: State, viewer: Viewer) -> Outcome {
     else fail error.conflict("The round is being counted. Try again in a moment.", code: "counting")
 }
 
-data Award is Json { project: Int, name: Text, award: Int }
-data Results is Json { pot: Int, cap: Int, unspent: Int, awards: List<Award> }
+pub data Award is Json { project: Int, name: Text, award: Int }
+pub data Results is Json { pot: Int, cap: Int, unspent: Int, awards: List<Award> }
 
 fn results_of(state: State, round: Str, outcome: Outcome) -> Results {
   claim result.pot == outcome.pot and result.cap == outcome.cap
@@ -42,7 +42,7 @@ fn results_of(state: State, round: Str, outcome: Outcome) -> Results {
   Results { pot: outcome.pot, cap: outcome.cap, unspent: outcome.unspent, awards }
 }
 
-fn results_for(state: State, caller: SignedIn<Text>, round: Str) -> Results {
+pub fn results_for(state: State, caller: SignedIn<Text>, round: Str) -> Results {
   claim succeeds == access.may_see_results(state, round, caller.id)
   claim if succeeds {
     state.outcomes.row(round) is some(outcome) and result == results_of(state, round, outcome)
@@ -56,11 +56,11 @@ fn show_results(caller: SignedIn<Text>, request: Request, round: Str) -> Results
 }
 
 // A match, in tokens.
-type MatchShown = Decimal(6)
+pub type MatchShown = Decimal(6)
 
 // How a project's pledges became its award, step by step. It has nothing of the team's own pledges,
 // since one member could subtract theirs and learn the other's.
-data Breakdown {
+pub data Breakdown {
   project: Int,
   name: Text,
   backers: Int,
@@ -98,7 +98,7 @@ fn breakdown_of(outcome: Outcome, line: Line, name: Str) -> Breakdown {
   }
 }
 
-fn breakdown_for(state: State, caller: SignedIn<Text>, round: Str, number: Int) -> Breakdown {
+pub fn breakdown_for(state: State, caller: SignedIn<Text>, round: Str, number: Int) -> Breakdown {
   claim succeeds == access.may_see_breakdown(state, round, caller.id, number)
 
   // Nobody is shown the breakdown of a project that counted a pledge of theirs.

@@ -3,6 +3,7 @@ import codec
 import error
 import json { Json }
 import server/http { Created, Reply, Request, Response, SignedIn }
+import server/saved_state { Tx }
 import server/verbs { Verbs }
 import ./access
 import ./counting
@@ -18,9 +19,9 @@ pub fn add_routes(edit router: http.Router<Text>) {
   router.write("POST /rounds/:round/close", close)
 }
 
-type Status = open | counting | closed
+pub type Status = open | counting | closed
 
-data RoundView is Json {
+pub data RoundView is Json {
   id: Text,
   name: Text,
   organizer: Text,
@@ -39,56 +40,69 @@ fn view(state: State, id: Str, round: Round) -> RoundView {
   RoundView { id, name: round.name, organizer, pot: round.pot, cap: round.cap, status }
 }
 
-data NewRound is Json { name: Title, pot: PositiveMoney, cap: PositiveMoney }
+pub data NewRound is Json { name: Title, pot: PositiveMoney, cap: PositiveMoney }
+
+pub fn save_round(edit state: State, tx: Tx, id: Str, new: NewRound) -> Response {
+  if state.rounds.count_by(it => it.organizer, tx.user_id) >= max_rounds_per_organizer {
+    fail error.conflict(
+      "A member can organize at most {max_rounds_per_organizer} rounds.",
+      code: "too_many_rounds",
+    )
+  }
+
+  round = Round { organizer: tx.user_id, name: new.name, pot: new.pot, cap: new.cap }
+  state.rounds.insert(id, round)
+  organizer = tx.members.get(tx.user_id) else panic("a signed-in caller is a member")
+  state.attendees.insert((id, tx.user_id), Attendee { name: organizer.name, tokens: 0 })
+  Created(view(state, id, round)).respond()
+}
 
 fn open(caller: SignedIn<Text>, request: Request, new: NewRound) -> Response {
   // An id from `tx.new_id()` would tell how many changes other people have made.
   id = codec.hex(Random.bytes(16))
-  database.write(request, caller, (state, tx) => {
-    if state.rounds.count_by(it => it.organizer, tx.user_id) >= max_rounds_per_organizer {
-      fail error.conflict(
-        "A member can organize at most {max_rounds_per_organizer} rounds.",
-        code: "too_many_rounds",
-      )
-    }
+  database.write(request, caller, (state, tx) => save_round(edit state, tx, id, new))
+}
 
-    round = Round { organizer: tx.user_id, name: new.name, pot: new.pot, cap: new.cap }
-    state.rounds.insert(id, round)
-    organizer = tx.members.get(tx.user_id) else panic("a signed-in caller is a member")
-    state.attendees.insert((id, tx.user_id), Attendee { name: organizer.name, tokens: 0 })
-    Created(view(state, id, round)).respond()
-  })
+pub fn save_closing(edit state: State, tx: Tx, round: Str) -> Response {
+  viewer = access.writer_for(state, tx, round)
+  viewer.check_is_organizer()
+  closed = Round { ..viewer.round, is_closed: true }
+  state.rounds.put(round, closed)
+  http.json_of(202, view(state, round, closed))
 }
 
 fn close(caller: SignedIn<Text>, request: Request, round: Str) -> Response {
   database.write(request, caller, (state, tx) => {
-    viewer = access.writer_for(state, tx, round)
-    viewer.check_is_organizer()
-    closed = Round { ..viewer.round, is_closed: true }
-    state.rounds.put(round, closed)
+    reply = save_closing(edit state, tx, round)
     counting.schedule(edit tx, round)
-    http.json_of(202, view(state, round, closed))
+    reply
   })
+}
+
+pub fn round_for(state: State, caller: SignedIn<Text>, round: Str) -> RoundView {
+  view(state, round, access.viewer_for(state, caller, round).round)
 }
 
 fn show(caller: SignedIn<Text>, request: Request, round: Str) -> RoundView {
-  database.read(request, state => view(state, round, access.viewer_for(state, caller, round).round))
+  database.read(request, state => round_for(state, caller, round))
 }
 
-type PageSize = Int where 1 <= it <= 200
-data Wanted is http.Query { from: Text = "", limit: PageSize = 50 }
+pub type PageSize = Int where 1 <= it <= 200
+pub data Wanted is http.Query { from: Text = "", limit: PageSize = 50 }
 
-data RoundList { rounds: List<RoundView>, next: Text? }
+pub data RoundList { rounds: List<RoundView>, next: Text? }
 RoundList is Json { writes_null = true }
 
 // Lists the rounds that the caller is in.
-fn list(caller: SignedIn<Text>, request: Request, wanted: Wanted) -> RoundList {
-  database.read(request, state => {
-    seats = state.attendees.all_with_key(it => it.member, caller.id)
-    page = seats.page(wanted.from, wanted.limit, ((id, _), _) => {
-      view(state, id, access.viewer_for(state, caller, id).round)
-    })
-
-    RoundList { rounds: page.items, next: page.next }
+pub fn rounds_for(state: State, caller: SignedIn<Text>, wanted: Wanted) -> RoundList {
+  seats = state.attendees.all_with_key(it => it.member, caller.id)
+  page = seats.page(wanted.from, wanted.limit, ((id, _), _) => {
+    view(state, id, access.viewer_for(state, caller, id).round)
   })
+
+  RoundList { rounds: page.items, next: page.next }
+}
+
+fn list(caller: SignedIn<Text>, request: Request, wanted: Wanted) -> RoundList {
+  database.read(request, state => rounds_for(state, caller, wanted))
 }
