@@ -489,6 +489,23 @@ test "after closing, nobody can tell what a lone backer or a team's own member p
   })
 }
 
+// This is the open question at the top of NOTES.md. It uses only the awards and a team's own match.
+test "a team member can work out the one other pledge to a project that they back" with scenarios {
+  with_server(() => {
+    round = open_round(sign_up("org"), pot: 500_000, cap: 500_000)
+    (ama, esi, yaw) = (round.admit("ama"), round.admit("esi"), round.admit("yaw"))
+    _ = (round.enter("Solar", ["ama"]), round.enter("Trotro", ["esi"]))
+    _ = (round.pledge(ama, [(2, 1)]), round.pledge(esi, [(1, 36)]))
+    _ = round.pledge(yaw, [(1, 16), (2, 37)])
+    _ = round.close()
+
+    awards = awards_in(round.results())
+    expect round.breakdown(ama, 1).json_at("match") == "24.000000"
+    trotro_match = 24.0 * F64(awards[1]) / F64(awards[0])
+    expect (trotro_match * trotro_match).round() == 37.0
+  })
+}
+
 // ## Every route
 
 // Creates one customer, which here is an organizer's rounds and their people. The next two tests

@@ -1,8 +1,12 @@
 // Proves how much the replies can tell someone of other people's pledges. Nothing calls this code.
+//
+// A ballot reaches other people only through its round's outcome, and of that, each of them is told
+// no more than `looks_the_same` lists.
 import error
 import server/http { Response, SignedIn }
 import server/private_rows { Private }
 import server/saved_state { Tx }
+import ./access
 import ./attendees
 import ./ballots { Ballot }
 import ./pledges
@@ -10,6 +14,7 @@ import ./projects
 import ./results
 import ./rounds
 import ./state { Seat, State }
+import ./tally { Line, Outcome }
 
 // Every route that reads the State, with its inputs. Add a case for each new one.
 pub type Read =
@@ -32,10 +37,10 @@ pub type Write =
   | pledge(round: Text, listed: List<pledges.Pledge>)
 
 // A refusal could give a pledge away too, so those are compared as well.
-type Answer = replied(Response) | refused(error.Error)
+type Answer<T> = replied(T) | refused(error.Error)
 
-fn answer_read(state: State, caller: SignedIn<Text>, request: Read) -> Answer {
-  :replied(reply_to_read(state, caller, request) catch refusal { return :refused(refusal) })
+fn answer_of<T>(reply: fn() -> T fails error.Error) -> Answer<T> {
+  :replied(reply() catch refusal { return :refused(refusal) })
 }
 
 fn reply_to_read(state: State, caller: SignedIn<Text>, request: Read) -> Response {
@@ -49,10 +54,6 @@ fn reply_to_read(state: State, caller: SignedIn<Text>, request: Read) -> Respons
     :breakdown(round, number) =>
       http.json_of(200, results.breakdown_for(state, caller, round, number))
   }
-}
-
-fn answer_write(edit state: State, tx: Tx, request: Write) -> Answer {
-  :replied(reply_to_write(edit state, tx, request) catch refusal { return :refused(refusal) })
 }
 
 fn reply_to_write(edit state: State, tx: Tx, request: Write) -> Response {
@@ -85,9 +86,9 @@ pub fn ballot_changes_no_read(
   claim result
 
   if seat.1 == caller.id { return proof_only(true) }
-  before = answer_read(state, caller, request)
+  before = answer_of(() => reply_to_read(state, caller, request))
   set_ballot(edit state, seat, ballot)
-  after = answer_read(state, caller, request)
+  after = answer_of(() => reply_to_read(state, caller, request))
   proof_only(identical(before, after))
 }
 
@@ -106,13 +107,128 @@ pub fn ballot_changes_no_write(
 
   // allow(lost-edit): the copy is only there to be compared
   set_ballot(edit other, seat, ballot)
-  answer = answer_write(edit state, tx, request)
-  other_answer = answer_write(edit other, tx, request)
+  answer = answer_of(() => reply_to_write(edit state, tx, request))
+  other_answer = answer_of(() => reply_to_write(edit other, tx, request))
   proof_only(
     identical(answer, other_answer)
       and identical(state, State { ..other, ballots: state.ballots })
       and every key: Seat {
         key == seat or identical(state.ballots.row(key), other.ballots.row(key))
       },
+  )
+}
+
+// Whether two outcomes of a round agree on all that this member may be told.
+spec fn looks_the_same(state: State, round: Str, member_id: Str, a: Outcome, b: Outcome) -> Bool {
+  if not access.may_see_results(state, round, member_id) { return true }
+  a.pot == b.pot
+    and a.cap == b.cap
+    and a.unspent == b.unspent
+    and a.lines.size == b.lines.size
+    and every i, line in a.lines {
+      line.project == b.lines[i].project
+        and line.award == b.lines[i].award
+        and if access.may_see_breakdown(state, round, member_id, line.project) {
+          has_same_totals(line, b.lines[i]) and all_matches(a) == all_matches(b)
+        }
+    }
+}
+
+spec fn has_same_totals(a: Line, b: Line) -> Bool {
+  a.support.backers == b.support.backers
+    and (a.support.tokens == b.support.tokens or a.support.backers == 1)
+    and a.support.before_discount == b.support.before_discount
+    and a.support.earned == b.support.earned
+    and a.before_cap == b.before_cap
+}
+
+spec fn all_matches(outcome: Outcome) -> Int { outcome.lines.sum(line => line.support.earned) }
+
+// Any other difference in a round's outcome makes none to the results that the caller is shown.
+pub fn rest_of_outcome_changes_no_results(
+  edit state: State,
+  caller: SignedIn<Text>,
+  asked_round: Str,
+  round: Str,
+  other: Outcome,
+) -> ProofOnly<Bool> fails nothing {
+  claim result
+
+  outcome = state.outcomes.get(round) else return proof_only(true)
+  spec is_hidden = looks_the_same(state, round, caller.id, outcome, other)
+  before = answer_of(() => results.results_for(state, caller, asked_round))
+  state.outcomes.put(round, other)
+  after = answer_of(() => results.results_for(state, caller, asked_round))
+  prove if is_hidden and before is :replied(a) and after is :replied(b) {
+    a.awards.size == b.awards.size and every i in 0..a.awards.size { a.awards[i] == b.awards[i] }
+  }
+
+  proof_only(if is_hidden { identical(before, after) })
+}
+
+// Nor does it to a breakdown.
+pub fn rest_of_outcome_changes_no_breakdown(
+  edit state: State,
+  caller: SignedIn<Text>,
+  asked_round: Str,
+  number: Int,
+  round: Str,
+  other: Outcome,
+) -> ProofOnly<Bool> fails nothing {
+  claim result
+
+  outcome = state.outcomes.get(round) else return proof_only(true)
+  spec is_hidden = looks_the_same(state, round, caller.id, outcome, other)
+  prove if is_hidden and access.may_see_results(state, round, caller.id) {
+    outcome.lines.find_where(line => line.project == number)
+      == other.lines.find_where(line => line.project == number)
+  }
+
+  before = answer_of(() => results.breakdown_for(state, caller, asked_round, number))
+  state.outcomes.put(round, other)
+  after = answer_of(() => results.breakdown_for(state, caller, asked_round, number))
+  proof_only(if is_hidden { identical(before, after) })
+}
+
+// The other reads don't depend on what's in an outcome at all.
+pub fn outcome_changes_no_other_read(
+  edit state: State,
+  caller: SignedIn<Text>,
+  request: Read,
+  round: Str,
+  other: Outcome,
+) -> ProofOnly<Bool> fails nothing {
+  claim result
+
+  if request is :results(_) | :breakdown(_, _) or not state.outcomes.has(round) {
+    return proof_only(true)
+  }
+
+  before = answer_of(() => reply_to_read(state, caller, request))
+  state.outcomes.put(round, other)
+  after = answer_of(() => reply_to_read(state, caller, request))
+  proof_only(identical(before, after))
+}
+
+// Nor does a write.
+pub fn outcome_changes_no_write(
+  edit state: State,
+  tx: Tx,
+  request: Write,
+  round: Str,
+  outcome: Outcome,
+) -> ProofOnly<Bool> fails nothing {
+  claim result
+
+  if not state.outcomes.has(round) { return proof_only(true) }
+  var other = copy state
+
+  // allow(lost-edit): the copy is only there to be compared
+  other.outcomes.put(round, outcome)
+  answer = answer_of(() => reply_to_write(edit state, tx, request))
+  other_answer = answer_of(() => reply_to_write(edit other, tx, request))
+  proof_only(
+    identical(answer, other_answer)
+      and identical(state, State { ..other, outcomes: state.outcomes }),
   )
 }

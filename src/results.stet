@@ -25,10 +25,14 @@ pub data Award is Json { project: Int, name: Text, award: Int }
 pub data Results is Json { pot: Int, cap: Int, unspent: Int, awards: List<Award> }
 
 fn results_of(state: State, round: Str, outcome: Outcome) -> Results {
-  claim result.pot == outcome.pot and result.cap == outcome.cap
+  claim result.pot == outcome.pot
+    and result.cap == outcome.cap
+    and result.unspent == outcome.unspent
   claim result.awards.size == outcome.lines.size
   claim every i, line in outcome.lines {
-    result.awards[i].project == line.project and result.awards[i].award == line.award
+    result.awards[i].project == line.project
+      and result.awards[i].award == line.award
+      and state.projects.row((round, line.project))?.name == result.awards[i].name
   }
 
   claim result.awards.sum(line => line.award) + result.unspent == result.pot

@@ -96,11 +96,14 @@ RoundList is Json { writes_null = true }
 // Lists the rounds that the caller is in.
 pub fn rounds_for(state: State, caller: SignedIn<Text>, wanted: Wanted) -> RoundList {
   seats = state.attendees.all_with_key(it => it.member, caller.id)
-  page = seats.page(wanted.from, wanted.limit, ((id, _), _) => {
-    view(state, id, access.viewer_for(state, caller, id).round)
+  page = seats.page(wanted.from, wanted.limit, ((id, _), _) => id)
+
+  // privacy.stet can follow the outcomes through a list's `map` that never fails, but not a `page`.
+  rounds = page.items.map(id => round_for(state, caller, id) catch _ {
+    panic("an attendee can see their round")
   })
 
-  RoundList { rounds: page.items, next: page.next }
+  RoundList { rounds, next: page.next }
 }
 
 fn list(caller: SignedIn<Text>, request: Request, wanted: Wanted) -> RoundList {

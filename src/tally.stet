@@ -120,7 +120,36 @@ pub fn count(
   Outcome { pot, cap, lines, unspent: pot - awarded.sum() }
 }
 
+// The outcome depends on the pledges from outside each team, and not on who made them, or on what
+// anyone pledged to their own team.
+pub proof fn only_outside_pledges_matter(
+  pot: PositiveMoney,
+  cap: PositiveMoney,
+  entrants: [Entrant],
+  a: [Vote],
+  b: [Vote],
+) {
+  require is_in_order(entrants) and has_no_repeated_backer(a) and has_no_repeated_backer(b)
+  require a.size == b.size
+  require every v in 0..a.size {
+    every entrant in entrants {
+      outside_pledge(a[v], entrant) == outside_pledge(b[v], entrant)
+    }
+  }
+
+  claim if count(pot, cap, entrants, a) returns first
+      and count(pot, cap, entrants, b) returns second {
+    first == second
+  } by {
+    prove counted_pledges(entrants, a) == counted_pledges(entrants, b)
+  }
+}
+
 // ## For the claims above
+
+spec fn outside_pledge(vote: Vote, entrant: Entrant) -> Int {
+  if backs_from_outside(vote, entrant) { vote.ballot.pledges[entrant.number] } else { 0 }
+}
 
 spec fn matches_in(lines: [Line]) -> [Int] { lines.map(line => Int(line.support.earned)) }
 

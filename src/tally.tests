@@ -48,3 +48,21 @@ test "pledges to one's own team change nothing in the outcome" (
   without_own = rest + [vote("ama", [0, ama[1], 0]), vote("kofi", [kofi[0], 0, 0])]
   expect count(10_000, 6000, entrants, with_own) == count(10_000, 6000, entrants, without_own)
 }
+
+test "the outcome doesn't show which guest cast which ballot" (ballots: [[Tokens; 3]]) {
+  cast = List.filled_by(ballots.size, i => vote("guest {i}", ballots[i]))
+  passed_on = List.filled_by(ballots.size, i => vote("guest {i}", ballots[(i + 1) % ballots.size]))
+  expect count(10_000, 6000, entrants, cast) == count(10_000, 6000, entrants, passed_on)
+}
+
+test "how much a lone backer pledged shows only in their project's tokens" (
+  pledged: units.PositiveTokens,
+  esi: [Tokens; 2],
+  others: [[Tokens; 2]],
+) {
+  rest = List.filled_by(others.size, i => vote("guest {i}", [0, others[i][0], others[i][1]]))
+  outcome = count(10_000, 6000, entrants, rest + [vote("esi", [pledged, esi[0], esi[1]])])
+  var expected = copy count(10_000, 6000, entrants, rest + [vote("esi", [1, esi[0], esi[1]])]).lines
+  expected[0].support.tokens = pledged
+  expect outcome.lines == expected
+}
