@@ -5,6 +5,7 @@ import server/access_test { Customer }
 import server/request_search
 import server/scenarios { Reply, TestClient, anonymous, as_user, becomes_true, kill, start, wait }
 import server/two_worlds
+import ./model { Model, Person, Pledged }
 
 fn with_server(scenario: fn()) { scenarios.run(main, scenario) }
 
@@ -48,8 +49,6 @@ fn Hackathon.correct(self, number: Int, name: Str, team: List<Text>) -> Reply {
   entry = json.object().put("name", name).put("team", team)
   @organizer.put("{@path}/projects/{number}", entry.finish())
 }
-
-data Pledged is json.Json { project: Int, tokens: Int }
 
 // Each pledge is a project's number and the tokens for it.
 fn Hackathon.pledge(self, backer: TestClient, pledges: [(Int, Int)]) -> Reply {
@@ -503,6 +502,102 @@ test "a team member can work out the one other pledge to a project that they bac
     expect round.breakdown(ama, 1).json_at("match") == "24.000000"
     trotro_match = 24.0 * F64(awards[1]) / F64(awards[0])
     expect (trotro_match * trotro_match).round() == 37.0
+  })
+}
+
+// ## Against a plain model
+
+// The numbers are small, so that matches tie and budgets are met exactly.
+type FewTokens = Int where 0 <= it <= 4
+type SmallPledge = Int where 1 <= it <= 8
+type Budget = Int where 8 <= it <= 16
+type EarlyProject = Int where 1 <= it <= 4
+type SmallMoney = Int where 1 <= it <= 1000
+type FewPledges = List<(EarlyProject, SmallPledge)> where it.size <= 3
+
+// How a round begins: the team of each of three projects, and what each person pledges to them.
+data Opening { pot: SmallMoney, cap: SmallMoney, teams: [Person; 3], pledges: [[FewTokens; 3]; 5] }
+
+type Action =
+  | issue(Person, Budget)
+  | take_back(Person)
+  | enter(Person)
+  | correct(EarlyProject, Person, Person)
+  | pledge(Person, FewPledges)
+  | close
+
+type WhichRound = Int where 0 <= it <= 1
+type Actions = List<(WhichRound, Action)> where it.size <= 12
+
+// A round on the server, and the same round in the model.
+data Twin { round: Hackathon, model: Model, clients: List<TestClient> }
+
+fn Twin.open(clients: [TestClient], opening: Opening) -> Twin {
+  Opening { pot, cap, teams, pledges } = opening
+  round = open_round(clients[Int(Person.org)], pot, cap)
+  var twin = Twin { round, model: Model { pot, cap }, clients: copy clients }
+  for person in Person.all { twin.act(:issue(person, 12)) }
+  for member in teams { twin.act(:enter(member)) }
+  for person in Person.all {
+    var listed = List<(EarlyProject, SmallPledge)>()
+    for at, tokens in pledges[Int(person)] {
+      if tokens > 0 { listed.push((at + 1, tokens)) }
+    }
+
+    twin.act(:pledge(person, listed))
+  }
+
+  twin
+}
+
+fn Twin.act(edit self, action: Action) {
+  (reply, status) = match action {
+    :issue(person, tokens) => (@round.issue(person.name, tokens), @model.issue(person, tokens))
+    :take_back(person) => (@round.take_back(person.name), @model.take_back(person))
+    :enter(member) => (@round.enter("Solar", [member.name]), @model.enter([member]))
+    :correct(project, a, b) =>
+      (@round.correct(project, "Solar", [a.name, b.name]), @model.correct(project, [a, b]))
+    :pledge(person, drawn) => {
+      listed: List<(Int, Int)> = drawn.map(((project, tokens)) => (Int(project), Int(tokens)))
+      (@round.pledge(@clients[Int(person)], listed), @model.pledge(person, listed))
+    }
+    :close => (@round.close(), @model.close())
+  }
+
+  expect reply.status() == status
+}
+
+fn Twin.compare_after_closing(self) {
+  results = @round.results()
+  expect awards_in(results) == @model.awards()
+  expect results.int_at("unspent") == @model.pot - @model.awards().sum()
+  for person in Person.all {
+    client = @clients[Int(person)]
+    expect @round.ballot(client).json_at("pledges") == json.encode(@model.ballot(person))
+    for project in @model.projects() {
+      shown = @round.breakdown(client, project)
+      if @model.sees_breakdown(person, project) {
+        for (name, figure) in @model.breakdown(project) { expect shown.json_at(name) == figure }
+      } else {
+        expect shown.status() == 403
+      }
+    }
+  }
+}
+
+test "two rounds of the same people come out as a plain model's do" (
+  openings: [Opening; 2],
+  actions: Actions,
+) with scenarios {
+  with_server(() => {
+    clients = Person.all.map(person => sign_up(person.name))
+    var twins = openings.map(opening => Twin.open(clients, opening))
+    for (which, action) in actions { twins[which].act(action) }
+    for edit twin in twins { twin.act(:close) }
+
+    kill()
+    start([])
+    for twin in twins { twin.compare_after_closing() }
   })
 }
 

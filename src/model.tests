@@ -1,0 +1,135 @@
+// A slow, plain model of one round, from README.md and NOTES.md. It shares no code with the server.
+import json { Json }
+
+pub type Person = org | ama | kofi | esi | yaw
+
+pub data Pledged is Json { project: Int, tokens: Int }
+
+pub data Model {
+  pot: Int,
+  cap: Int,
+  issued: Map<Person, Int> = Map(),
+  teams: List<List<Person>> = [],
+  pledges: Map<Person, List<Pledged>> = Map(),
+  is_closed: Bool = false,
+}
+
+// ## Requests, each of which returns its status
+
+pub fn Model.issue(edit self, person: Person, tokens: Int) -> Int {
+  if @is_closed or tokens < (@issued.get(person) else 0) { return 409 }
+  @issued[person] = tokens
+  200
+}
+
+pub fn Model.take_back(edit self, person: Person) -> Int {
+  if @is_closed { return 409 }
+  @issued[person] = 0
+  @pledges[person] = []
+  204
+}
+
+pub fn Model.enter(edit self, team: [Person]) -> Int {
+  if @is_closed { return 409 }
+  @teams.push(copy team)
+  201
+}
+
+pub fn Model.correct(edit self, project: Int, team: [Person]) -> Int {
+  if @is_closed { return 409 }
+  if project > @teams.size { return 404 }
+  @teams[project - 1] = copy team
+  200
+}
+
+pub fn Model.pledge(edit self, person: Person, pledges: [(Int, Int)]) -> Int {
+  if @is_closed { return 409 }
+  for (project, _) in pledges {
+    if project > @teams.size or pledges.count(other => other.0 == project) > 1 { return 400 }
+  }
+
+  if pledges.sum(pledge => pledge.1) > (@issued.get(person) else 0) { return 409 }
+  @pledges[person] = pledges.map(((project, tokens)) => Pledged { project, tokens })
+  200
+}
+
+pub fn Model.close(edit self) -> Int {
+  if @is_closed { return 409 }
+  @is_closed = true
+  202
+}
+
+// ## What people are shown
+
+pub fn Model.projects(self) -> List<Int> { List.filled_by(@teams.size, i => i + 1) }
+
+pub fn Model.ballot(self, person: Person) -> List<Pledged> { @pledges.get(person) else [] }
+
+fn Model.counted(self, person: Person, project: Int) -> Int {
+  if @teams[project - 1].has(person) { return 0 }
+  @ballot(person).filter(pledge => pledge.project == project).sum(pledge => pledge.tokens)
+}
+
+// In millionths of a token.
+fn Model.earned(self, project: Int, is_discounted: Bool = true) -> Int {
+  backers = Person.all.filter(person => @counted(person, project) > 0)
+  var total = 0
+  for i, a in backers {
+    for b in backers[i + 1..] {
+      in_common = @projects().count(other => @counted(a, other) * @counted(b, other) > 0)
+      root = (@counted(a, project) * @counted(b, project) * 1_000_000_000_000).isqrt()
+      total += if is_discounted { root / in_common } else { root }
+    }
+  }
+
+  total
+}
+
+fn Model.matches(self) -> List<Int> { @projects().map(project => @earned(project)) }
+
+fn split(pot: Int, matches: [Int]) -> List<Int> {
+  total = matches.sum()
+  if total == 0 { return copy matches }
+  var shares = matches.map(earned => pot * earned / total)
+  queue = List.filled_by(matches.size, i => i).sorted_by(i => (-(pot * matches[i] % total), i))
+  for i in queue.first_items(pot - shares.sum()) { shares[i] += 1 }
+  shares
+}
+
+// Caps all the projects that are over at once, and shares the rest again.
+fn split_under_cap(pot: Int, cap: Int, matches: [Int]) -> List<Int> {
+  capped = matches.map(earned => if pot * earned > cap * matches.sum() { cap } else { 0 })
+  if capped.sum() == 0 { return split(pot, matches) }
+  others = List.filled_by(matches.size, i => if capped[i] > 0 { 0 } else { matches[i] })
+  shares = split_under_cap(pot - capped.sum(), cap, others)
+  List.filled_by(matches.size, i => capped[i] + shares[i])
+}
+
+pub fn Model.awards(self) -> List<Int> { split_under_cap(@pot, @cap, @matches()) }
+
+pub fn Model.sees_breakdown(self, person: Person, project: Int) -> Bool {
+  @teams[project - 1].has(person) or (person == :org and @ballot(:org).is_empty())
+}
+
+fn in_tokens(millionths: Int) -> Text {
+  "{millionths / 1_000_000}.{(millionths % 1_000_000).zero_pad(6)}"
+}
+
+// Returns each figure's name and its JSON.
+pub fn Model.breakdown(self, project: Int) -> List<(Text, Text)> {
+  pledged = Person.all.map(person => @counted(person, project)).filter(tokens => tokens > 0)
+  (in_full, earned) = (@earned(project, is_discounted: false), @earned(project))
+  (share, award) = (split(@pot, @matches())[project - 1], @awards()[project - 1])
+  [
+    ("project", "{project}"),
+    ("backers", "{pledged.size}"),
+    ("tokens", if pledged.size == 1 { "null" } else { "{pledged.sum()}" }),
+    ("match_before_discount", in_tokens(in_full)),
+    ("overlap_discount", in_tokens(in_full - earned)),
+    ("match", in_tokens(earned)),
+    ("all_matches", in_tokens(@matches().sum())),
+    ("share_of_pot", "{share}"),
+    ("redistributed", "{award - share}"),
+    ("award", "{award}"),
+  ]
+}
