@@ -283,6 +283,23 @@ test "nobody else can tell what Ama pledged, or whether she did" with scenarios 
   })
 }
 
+// The test above never takes back Ama's own tokens. Here her pledge in a second round is what lets
+// her tell the worlds apart afterward.
+test "taking back Ama's tokens doesn't show whether she pledged" with scenarios {
+  set_time_limit(5m)
+  two_worlds.run(with_server, worlds => {
+    round = round_with_projects()
+    (ama, other) = (round.admit("ama", 10), open_round(round.organizer))
+    _ = (other.issue("ama", 10), other.enter("Solar", ["org"]))
+    _ = worlds.secretly(owner: ama, outsiders: [round.organizer], () => {
+      expect other.pledge(ama, [(1, 7)]).status() == 200
+      round.pledge(ama, [(1, 7)])
+    })
+
+    _ = (round.correct(1, "Solar", ["ama"]), round.take_back("ama"), round.issue("ama", 6))
+  })
+}
+
 // ## Closing
 
 test "only the organizer closes a round, and then nothing in it changes" with scenarios {

@@ -66,3 +66,10 @@ test "how much a lone backer pledged shows only in their project's tokens" (
   expected[0].support.tokens = pledged
   expect outcome.lines == expected
 }
+
+test "the largest match that a project can earn is counted without overflow" {
+  votes = List.filled_by(1000, i => vote("guest {i}", [1000, 0, 0]))
+  outcome = count(units.max_money, units.max_money - 1, entrants, votes)
+  expect outcome.lines[0].support.earned == 499_500 * 1_000_000_000
+  expect awarded(outcome) == [units.max_money - 1, 0, 0] and outcome.unspent == 1
+}
