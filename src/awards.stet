@@ -27,11 +27,6 @@ pub fn scale(pot: Money, matches: [Match]) -> List<Int> {
   if whole == 0 { return List.filled(matches.size, 0) }
   rounded_down = matches.map(earned => Int(i128(pot) * earned / whole))
   lost = matches.map(earned => Int(i128(pot) * earned % whole))
-  prove every i in 0..matches.size {
-    rounded_down[i] * whole + lost[i] == pot * matches[i]
-      and 0 <= lost[i] < whole
-      and rounded_down[i] >= 0
-  }
 
   prove rounded_down.sum() * whole + lost.sum() == pot * whole by {
     parts_add_up(pot, whole, matches, rounded_down, lost)
@@ -67,6 +62,7 @@ fn pick_largest(remainders: [Int], count: Int, whole: ProofOnly<Int>) -> List<In
         or (picked[i] == 1 and waiting[i] == 0 and remainders[i] > 0)
     }
 
+    // Each one that has been picked is ahead of all that haven't.
     invariant every i in 0..remainders.size {
       every j in 0..remainders.size {
         if picked[i] > picked[j] { is_ahead(remainders[i], i, remainders[j], j) }
@@ -75,8 +71,6 @@ fn pick_largest(remainders: [Int], count: Int, whole: ProofOnly<Int>) -> List<In
 
     next =
       waiting.find_max_by(remainder => remainder) else panic("an odd unit comes from a remainder")
-    prove waiting.sum() > 0
-    prove waiting[next] > 0
     picked[next] = 1
     waiting[next] = 0
   }

@@ -225,6 +225,12 @@ pub fn outcome_changes_no_write(
 
   // allow(lost-edit): the copy is only there to be compared
   other.outcomes.put(round, outcome)
+
+  // A write's reply may say whether a round has been counted.
+  prove every id: Text {
+    (state.outcomes.row(id) is none) == (other.outcomes.row(id) is none)
+  }
+
   answer = answer_of(() => reply_to_write(edit state, tx, request))
   other_answer = answer_of(() => reply_to_write(edit other, tx, request))
   proof_only(

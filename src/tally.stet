@@ -184,10 +184,4 @@ proof fn two_votes_are_two_people(entrant: Entrant, votes: [Vote]) {
   claim if votes.count(vote => backs_from_outside(vote, entrant)) >= 2 {
     has_two_outside_backers(entrant, votes)
   }
-
-  if votes.find_where(vote => backs_from_outside(vote, entrant)) is some(first) {
-    prove votes[..first].count(vote => backs_from_outside(vote, entrant)) == 0
-    prove votes.count(vote => backs_from_outside(vote, entrant))
-      == 1 + votes[first + 1..].count(vote => backs_from_outside(vote, entrant))
-  }
 }

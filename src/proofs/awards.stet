@@ -34,14 +34,10 @@ proof fn caps_the_right_ones(
   claim (awards[i] == cap) == is_capped(pot, cap, matches, matches[i])
 
   earned = matches[i]
-  prove total >= uncapped[i]
   if awards[i] == cap {
     paid_at_most(cap, earned, matches, awards, uncapped)
   } else if earned > 0 {
     paid_at_least(cap, earned, left, total, matches, awards, uncapped)
-    prove total * (cap * matches.sum(other => min(other, earned)) - pot * earned) >= 0
-  } else {
-    prove matches.sum(other => min(other, earned)) >= 0
   }
 }
 
@@ -56,7 +52,6 @@ proof fn paid_at_most(cap: Int, earned: Int, matches: [Match], awards: [Int], un
 
   if not matches.is_empty() {
     paid_at_most(cap, earned, matches[1..], awards[1..], uncapped[1..])
-    prove cap * min(matches[0], earned) <= earned * awards[0] + cap * uncapped[0]
   }
 }
 
@@ -81,7 +76,6 @@ proof fn paid_at_least(
 
   if not matches.is_empty() {
     paid_at_least(cap, earned, left, total, matches[1..], awards[1..], uncapped[1..])
-    prove if awards[0] == cap { matches[0] > earned }
     prove total * cap * min(matches[0], earned)
       >= total * earned * awards[0] + left * earned * uncapped[0]
   }
@@ -97,6 +91,4 @@ proof fn sum_of_caps(cap: Int, awards: [Int]) {
 proof fn same_rate(pot: Int, total: Int, low: Int, low_match: Match, high: Int, high_match: Match) {
   require total > 0 and low * total <= pot * low_match and pot * high_match <= high * total
   claim low * high_match <= high * low_match
-
-  prove total * low * high_match <= pot * low_match * high_match <= total * high * low_match
 }
