@@ -3,6 +3,16 @@
 ## Open questions
 SPEC.md leaves these open. Each has the answer that the service gives today.
 
+- **May the totals give a pledge away?** Pledges stay sealed after closing, but the awards and the
+  breakdowns are exact (rule 8), so arithmetic can reveal an amount where a project has few backers:
+  - A team with two backers can work out both amounts from its breakdown.
+  - The awards below the cap are in proportion to the matches. So a team member, who knows one match,
+    can work out the others, from the awards or from `all_matches`. If they're one of a project's two
+    backers, that gives them the other's amount. The awards alone may be enough to guess it.
+
+  No reply says whose pledge it was, though in a small round that may be plain. Hiding a field
+  wouldn't stop this. It would take blurred awards, or more backers before a project earns a match,
+  and both would change who gets what.
 - **How much less does a pair count?** What a pair earns a project is divided by the number of
   projects that both of them back. So a pair who share one project count in full.
 - **Does a pledge to one's own team count as backing?** No. It spends tokens, and is otherwise left
@@ -13,8 +23,6 @@ SPEC.md leaves these open. Each has the answer that the service gives today.
 - **Who says who attended, and who is on a team?** The round's organizer, who is trusted with both.
   The service can't tell that two accounts are one person, or that a team has an unlisted member.
   An organizer who wanted to could rig a round, or learn a pledge by rearranging the teams.
-- **Are pledges unsealed at closing?** No. A team sees its totals, and never who pledged. If a
-  project has very few backers, its totals may still let someone work out what one of them pledged.
 
 ## What must always hold
 1. The awards and the unspent remainder add up to the pot exactly.
@@ -24,6 +32,15 @@ SPEC.md leaves these open. Each has the answer that the service gives today.
 5. Nobody pledges more tokens than they were issued.
 6. Nobody else can read or set my pledges. The organizer can only discard them, with all my tokens.
 7. Once a round closes, its pledges, its teams and its awards never change.
+8. Before the count, no reply depends on anyone else's pledges. After it, an attendee is told only the
+   awards and what's unspent. A breakdown adds only that project's number of backers, its tokens
+   (unless there's one backer), its match before and after the discount, its share before the cap,
+   and the sum of all the matches.
+9. Nobody is shown the breakdown of a project that counted a pledge of theirs.
+10. A round's count takes each of its ballots and projects once, and none from another round.
+11. A breakdown has the figures that were counted, and the same award as the results.
+12. An attendee's pledges in an open round are accepted, and saved as they were sent, if they're to
+    different projects of that round and within their tokens.
 
 ## Other rules
 - Any member may organize rounds, and may admit any other member without asking them.

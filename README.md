@@ -76,26 +76,69 @@ round may carry an `idempotency-key` header, so that it's safe to send again.
 
 ## What's proved, and what's tested
 
-**Proved of the count,** for any pledges and teams that it's given:
-- The awards and the unspent remainder add up to the pot exactly, and no award is over the cap.
-- A project's match is the sum in step 2, with each pair's part rounded down and with pledges to
-  one's own team taken as 0.
-- A project gets nothing unless two people from outside its team back it.
-- Money is left unspent only if every project that earned a match is at the cap.
-- A project below the cap gets as much for its match as any other, give or take a unit each.
+### Proved
 
-**Proved of every route,** and checked again as each change is saved:
+**Of the count:**
+- It takes each of the round's saved ballots and teams exactly once, and none from another round.
+- A project's backers, its tokens, and its match before and after the discount are as in steps 1 and
+  2, with each pair's part rounded down.
+- A project earns no match and gets nothing unless two different people from outside its team back it.
+- What someone pledges to their own team makes no difference to any figure. Nor does the name on a
+  ballot, beyond saying which teams are their own.
+- The awards and the unspent remainder add up to the pot exactly, and no award is over the cap.
+- The projects that the cap holds back get the cap. The others get their exact shares of the rest,
+  rounded down, with the odd units going to the largest remainders, and in a tie to the project that
+  was entered first. `share_of_pot` is the whole pot shared in that way, with no cap.
+- Money is left unspent only if every project that earned a match is at the cap.
+
+**Of every route,** and checked again as each change is saved:
 - Nobody's saved pledges add up to more than they were issued.
 - Only their owner can set someone's pledges. They're discarded only along with all their tokens.
 - Only a round's organizer issues its tokens, sets its teams and closes it.
 - A round's pot and cap never change. After closing, nor do its tokens, teams or pledges, and its
   awards are saved at most once.
 
-The compiler checks that saved pledges are opened only for their owner, for those checks and for the
-count. That the round has closed is checked on every count.
+**Of the replies:**
+- Pledges are accepted just when they're an attendee's in an open round, are to different projects of
+  that round, and are within their tokens. They're saved and read back as they were sent, and nothing
+  else changes.
+- Once a round is counted, its results are shown to its attendees and nobody else. A breakdown is
+  shown just to those in the table above, so never to someone whose pledge that project counted.
+- The results and a breakdown have the figures of the saved count, and agree on the award.
 
-**Only tested:** gathering a round's pledges and teams for the count, the figures in a breakdown, who
-may read what, that replies don't give a pledge away, requests that race, and that a round still gets
-counted after a crash or a disk fault. So is that the arithmetic doesn't overflow, which is also
-checked at run time: test/run.stet counts a round of the largest size. Signing in and the store are
-the library's, and are taken on trust.
+**Of what the replies give away:**
+- Apart from the saved count, someone else's ballot makes no difference to any reply or refusal, or
+  to anything else that a request saves.
+- Of the count, an attendee is told only the awards and what's unspent. A breakdown adds only that
+  project's `backers`, its `tokens` (unless there's one backer), its match before and after the
+  discount, its `share_of_pot`, and `all_matches`.
+
+That doesn't mean that nothing can be deduced. **Where a project has few backers, those figures can
+reveal the amount of a pledge.** NOTES.md says how, and a test does it.
+
+### Where the proofs stop
+- A proof of a reply is about the function that its handler calls. That the handler passes it the real
+  caller and inputs, and sends its answer as the right JSON, is only tested.
+- The proofs of what's given away cover the routes that src/privacy.stet lists, which today are all
+  that touch a round. They say nothing of timing, panics or the operator, who can read the data.
+- The count is saved by a later change, and no proof follows it there. The next section says what's
+  checked then.
+- The proofs are about calls that don't panic. Signing in, the job queue and the store are the
+  library's, and are taken on trust.
+
+### Checked
+The compiler checks that saved pledges are opened only for their owner, for the store's rules and for
+the count, and that only the counting job counts a round.
+
+At run time, every count checks that its round has closed. Before it's saved, its projects, and each
+one's backers and tokens, are compared with the round's rows. The matches aren't worked out again.
+Arithmetic is checked for overflow.
+
+### Only tested
+- The whole server gives a plain model's statuses, awards and breakdowns, on generated rounds.
+- The order of the ballots makes no difference to the count, and the size of a lone backer's pledge
+  shows only in the `tokens` that's withheld.
+- Who may read a round's terms, its projects and its attendees, and that an organizer's valid changes
+  are accepted.
+- Requests that race, and that a round still gets counted after a crash or a disk fault.
+- Nothing overflows in the largest match, or in the largest round, which test/run.stet counts.
