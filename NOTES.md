@@ -6,9 +6,10 @@ SPEC.md leaves these open. Each has the answer that the service gives today.
 - **May the totals give a pledge away?** Pledges stay sealed after closing, but the awards and the
   breakdowns are exact (rule 8), so arithmetic can reveal an amount where a project has few backers:
   - A team with two backers can work out both amounts from its breakdown.
-  - The awards below the cap are in proportion to the matches. So a team member, who knows one match,
-    can work out the others, from the awards or from `all_matches`. If they're one of a project's two
-    backers, that gives them the other's amount. The awards alone may be enough to guess it.
+  - The awards below the cap are in proportion to the matches. So a team member, who knows one
+    match, may work out another from the awards or from `all_matches`. If they're one of that
+    project's two backers, that gives them the other's amount. The awards alone may be enough for a
+    good guess.
 
   No reply says whose pledge it was, though in a small round that may be plain. Hiding a field
   wouldn't stop this. It would take blurred awards, or more backers before a project earns a match,

@@ -5,12 +5,10 @@
 // - Someone other than the organizer issues tokens or changes a team. `State.rules` refuses that.
 // - Someone pledges more than they were issued, or in another's name. `State.rules` refuses that.
 // - Someone reads another's pledges. The claim below and those in access.stet refuse that.
-// - A reply depends on another's ballot, other than by the count. privacy.stet proves that none
-//   does.
+// - A reply depends on another's ballot, other than by the count. privacy.stet rules that out.
 // - The awards don't add up, or one is over the cap. The claims on `tally.Outcome` refuse that.
 // - A team's own pledges, or a lone backer's, earn a match. `tally.count` claims that they don't.
-// - A ballot is counted twice, or not at all. The claims in access.stet and `State.rules` refuse
-//   that.
+// - A ballot is counted twice, or not at all. access.stet's claims and `State.rules` refuse that.
 
 import cores
 import settings
