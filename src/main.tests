@@ -9,9 +9,12 @@ import ./model { Model, Person, Pledged }
 
 fn with_server(scenario: fn()) { scenarios.run(main, scenario) }
 
-fn sign_up(name: Str) -> TestClient {
-  as_user(name).with_login(anonymous().post("/join", "name={name}&password={name}+password", :form))
+fn post_join(name: Str) -> Reply {
+  login = json.object().put("name", name).put("password", "{name} password")
+  anonymous().post("/join", login.finish())
 }
+
+fn sign_up(name: Str) -> TestClient { as_user(name).with_login(post_join(name)) }
 
 fn log_in(name: Str) -> TestClient {
   as_user(name)
@@ -87,6 +90,17 @@ fn round_with_projects() -> Hackathon {
 
 // Returns a refusal's status and code, as in "409 round_closed".
 fn refusal(reply: Reply) -> Text { "{reply.status()} {reply.text_at("error")}" }
+
+// ## Accounts
+
+test "an email address is refused as a name, and no account is made" with scenarios {
+  with_server(() => {
+    name = each("ama@example.com", "ama@home")
+    expect post_join(name).status() == 400
+    expect refusal(post_join(name)) == "400 bad_name"
+    expect anonymous().post("/login", "name={name}&password={name}+password", :form).status() == 401
+  })
+}
 
 // ## Rounds
 
