@@ -102,6 +102,36 @@ test "an email address is refused as a name, and no account is made" with scenar
   })
 }
 
+// Joins by this name, and takes part in the round by it. Returns false if the name is refused.
+fn Hackathon.try_name(self, name: Str) -> Bool {
+  joined = post_join(name)
+  if joined.status() == 400 { return false }
+
+  in_path = name.percent_encode()
+  expect @issue(in_path, 7).text_at("name") == name
+  expect @ballot(as_user(name).with_login(joined)).int_at("issued") == 7
+  expect @enter("Solar", [name]).text_at("team.0") == name
+  expect @take_back(in_path).status() == 204
+  true
+}
+
+test "whoever can join can take part, whichever ASCII character their name has" with scenarios {
+  with_server(() => {
+    round = open_round(sign_up("org"))
+    for name in ["Nii-Ayi", "Ɛsi Kɔfi", "O'Neil", "@ama"] { expect round.try_name(name) }
+
+    // The numbers keep the names apart, whatever their case.
+    for mark in 32..127 { _ = round.try_name("ama{Char(u8(mark))}{mark}.gh") }
+  })
+}
+
+test "whoever can join can take part, whatever their name begins and ends with" (
+  first: Char,
+  last: Char,
+) with scenarios {
+  with_server(() => { _ = open_round(sign_up("org")).try_name("{first}ama{last}") })
+}
+
 // ## Rounds
 
 test "a round is opened once for each idempotency key, even across a crash" with scenarios {
