@@ -42,6 +42,7 @@ SPEC.md leaves these open. Each has the answer that the service gives today.
 11. A breakdown has the figures that were counted, and the same award as the results.
 12. An attendee's pledges in an open round are accepted, and saved as they were sent, if they're to
     different projects of that round and within their tokens.
+13. Whoever can join can be admitted to a round, and put on a team, by the name that they joined with.
 
 ## Other rules
 - Any member may organize rounds, and may admit any other member without asking them.
@@ -58,6 +59,8 @@ SPEC.md leaves these open. Each has the answer that the service gives today.
   the project that was entered first. A breakdown's `redistributed` includes any change in that.
 - A breakdown leaves out the team's own pledges, and its `tokens` is null if there's one backer.
 - An organizer who has pledges in a round gets 403 for the breakdowns of teams that they aren't on.
+- A member's name has up to 64 bytes, and its case is ignored. It can't have a slash, or an @ after
+  its first character, so it's never an email address.
 - An account can't be renamed or deleted, and a forgotten password can't be reset.
 - Limits: a member organizes 100 rounds. A round has 1,000 attendees, counting its organizer, and 200
   projects. A team has 1 to 50 members, and a round's or a project's name has 1 to 100 characters. An

@@ -53,7 +53,7 @@ Solar lamp earns 24 and Trotro map earns 6, so their shares are 400,000 and 100,
 
 | Route | Who | What it does |
 |-|-|-|
-| `POST /join`, `POST /login` | Anyone | Takes a `name` and a `password`, and returns a bearer `token` |
+| `POST /join`, `POST /login` | Anyone | Takes a `name`, which can't be an email address, and a `password`, and returns a bearer `token` |
 | `POST /logout` | A member | Ends the session |
 | `POST /rounds` | A member | Opens a round with a `name`, a `pot` and a `cap`, as its organizer |
 | `GET /rounds` | A member | Lists their rounds, `limit` at a time. Pass `next` as `from` for more |
@@ -140,5 +140,6 @@ Arithmetic is checked for overflow.
   shows only in the `tokens` that's withheld.
 - Who may read a round's terms, its projects and its attendees, and that an organizer's valid changes
   are accepted.
+- Whoever can join can be admitted and put on a team, whatever their name.
 - Requests that race, and that a round still gets counted after a crash or a disk fault.
 - Nothing overflows in the largest match, or in the largest round, which test/run.stet counts.

@@ -1,7 +1,9 @@
 // Signing up, and logging in and out. An account is never renamed or deleted, since rounds refer to
 // it.
+import error
 import server/http { Anyone, NoLimit, Request, Response, SignedIn }
 import server/members
+import server/saved_state
 import server/verbs { Verbs }
 import ./state { database }
 
@@ -17,7 +19,19 @@ pub fn add_routes(edit router: http.Router<Text>) {
 
 // server/members limits the rate of these two itself.
 fn join(_: Anyone<NoLimit>, request: Request) -> Response {
-  members.sign_up_by_name(request, database)
+  login = members.login_in(request, "name")
+  members.sign_up_and_log_in(request, login, database, (saved_state.Draft { tx, .. }, member) => {
+    // Organizers admit people by name. `by_name` skips an email address that hasn't been confirmed,
+    // since anyone could have typed it, and this service confirms none.
+    if tx.members.by_name(member.name) is none {
+      fail error.bad_request(
+        "A name can't be an email address, or have an @ after its first character.",
+        code: "bad_name",
+      )
+    }
+
+    member.to_member().to_response()
+  })
 }
 
 fn log_in(_: Anyone<NoLimit>, request: Request) -> Response {

@@ -9,6 +9,7 @@
 // - The awards don't add up, or one is over the cap. The claims on `tally.Outcome` refuse that.
 // - A team's own pledges, or a lone backer's, earn a match. `tally.count` claims that they don't.
 // - A ballot is counted twice, or not at all. access.stet's claims and `State.rules` refuse that.
+// - Someone joins by a name that no organizer can admit. `accounts.join` refuses that.
 
 import cores
 import settings
