@@ -4,16 +4,20 @@
 SPEC.md leaves these open. Each has the answer that the service gives today.
 
 - **May the totals give a pledge away?** Pledges stay sealed after closing, but the awards and the
-  breakdowns are exact (rule 8), so arithmetic can reveal an amount where a project has few backers:
-  - A team with two backers can work out both amounts from its breakdown.
+  breakdowns are exact (rule 8), so arithmetic can reveal the amounts:
+  - A team, or an organizer who has no pledges, can work out every amount that was pledged to a
+    project from its breakdown. Even with ten backers of up to 30 tokens each, there's usually just
+    one set of amounts that fits its `tokens` and the six places of its `match_before_discount`.
   - The awards below the cap are in proportion to the matches. So a team member, who knows one
     match, may work out another from the awards or from `all_matches`. If they're one of that
     project's two backers, that gives them the other's amount. The awards alone may be enough for a
     good guess.
 
-  No reply says whose pledge it was, though in a small round that may be plain. Hiding a field
-  wouldn't stop this. It would take blurred awards, or more backers before a project earns a match,
-  and both would change who gets what.
+  No reply says whose pledge it was, though in a small round that may be plain. Showing matches in
+  whole tokens would leave dozens of sets that fit a breakdown with four backers, and change no
+  award, but a team could no longer check its share to the unit. Protecting two or three backers
+  would take blurred awards, or more backers before a project earns a match, and both would change
+  who gets what.
 - **How much less does a pair count?** What a pair earns a project is divided by the number of
   projects that both of them back. So a pair who share one project count in full.
 - **Does a pledge to one's own team count as backing?** No. It spends tokens, and is otherwise left

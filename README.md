@@ -113,8 +113,9 @@ round may carry an `idempotency-key` header, so that it's safe to send again.
   project's `backers`, its `tokens` (unless there's one backer), its match before and after the
   discount, its `share_of_pot`, and `all_matches`.
 
-That doesn't mean that nothing can be deduced. **Where a project has few backers, those figures can
-reveal the amount of a pledge.** NOTES.md says how, and a test does it.
+That doesn't mean that nothing can be deduced. **A breakdown can reveal the amount of every pledge
+to its project, even with ten backers, though it names nobody.** Where a project has few backers, the
+awards can reveal an amount too. NOTES.md says how, and two tests do it.
 
 ### Where the proofs stop
 - A proof of a reply is about the function that its handler calls. That the handler passes it the real

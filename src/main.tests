@@ -566,6 +566,44 @@ test "a team member can work out the one other pledge to a project that they bac
   })
 }
 
+// Every way to make up `total` from `count` pledges of `least` or more, each in ascending order.
+fn ways_to_pledge(total: Int, count: Int, least: Int = 1) -> List<List<Int>> {
+  if count == 1 { return [[total]] }
+  var ways = List<List<Int>>()
+  for first in least..=total / count {
+    for rest in ways_to_pledge(total - first, count - 1, first) { ways.push([first] + rest) }
+  }
+
+  ways
+}
+
+// In millionths of a token.
+fn match_before_discount(amounts: [Int]) -> Int {
+  var total = 0
+  for i, a in amounts {
+    for b in amounts[..i] { total += (a * b * 1_000_000_000_000).isqrt() }
+  }
+
+  total
+}
+
+// This is the same open question. It uses only the team's own breakdown.
+test "a team can work out the amounts that its six backers pledged" with scenarios {
+  with_server(() => {
+    round = open_round(sign_up("org"))
+    ama = round.admit("ama")
+    _ = round.enter("Solar", ["ama"])
+    amounts: List<Int> = [2, 3, 7, 10, 11, 19]
+    for i, tokens in amounts { _ = round.pledge(round.admit("guest{i}"), [(1, tokens)]) }
+    _ = (round.close(), round.results())
+
+    shown = round.breakdown(ama, 1)
+    millionths = shown.json_at("match_before_discount").replace(".", "").to_int()
+    ways = ways_to_pledge(shown.int_at("tokens"), shown.int_at("backers"))
+    expect ways.filter(way => match_before_discount(way) == millionths) == [amounts]
+  })
+}
+
 // ## Against a plain model
 
 // The numbers are small, so that matches tie and budgets are met exactly.
