@@ -19,15 +19,26 @@ SPEC.md leaves these open. Each has the answer that the service gives today.
   would take blurred awards, or more backers before a project earns a match, and both would change
   who gets what.
 - **How much less does a pair count?** What a pair earns a project is divided by the number of
-  projects that both of them back. So a pair who share one project count in full.
+  projects that both of them back. So a pair who share one project count in full, and two
+  friends who each give it 100 tokens earn more than eight people who each give another 3.
 - **Does a pledge to one's own team count as backing?** No. It spends tokens, and is otherwise left
   out. It doesn't stop another backer from being alone, or add to the projects that a pair share.
 - **Are tokens money?** No. They only steer the pot, and an award is all that a project gets.
 - **Are matches scaled up, as well as down?** Yes. Money is left unspent only when every project
-  that earned a match is at the cap, or none earned one.
+  that earned a match is at the cap, or none earned one. So if nobody else pledges, two pledges of
+  one token win all that the cap allows.
 - **Who says who attended, and who is on a team?** The round's organizer, who is trusted with both.
   The service can't tell that two accounts are one person, or that a team has an unlisted member.
-  An organizer who wanted to could rig a round, or learn a pledge by rearranging the teams.
+  Nor does it check whose a name is, and two names can look alike. An organizer who wanted to could
+  rig a round, as by giving a project a new name and team, since its pledges stay with it. They could
+  also learn what a named person pledged, by putting the other backers on the project's team just
+  before closing. Freezing the teams once pledging begins would stop those two, but also corrections.
+- **May anyone organize?** Yes, anyone who signs up. So strangers can fill the server: in a trial, two
+  accounts filled 256 MB in half a minute, within the limits below. Another organizer then got 507 on
+  closing their round. Nothing can be deleted to make room. The alternative is for the operator to
+  say who may organize.
+- **Can a project be withdrawn?** No, only renamed. One that's entered twice, as by a retry without
+  an `idempotency-key`, is two projects: its backers are split between them, and each has its own cap.
 
 ## What must always hold
 1. The awards and the unspent remainder add up to the pot exactly.

@@ -82,7 +82,8 @@ round may carry an `idempotency-key` header, so that it's safe to send again.
 - It takes each of the round's saved ballots and teams exactly once, and none from another round.
 - A project's backers, its tokens, and its match before and after the discount are as in steps 1 and
   2, with each pair's part rounded down.
-- A project earns no match and gets nothing unless two different people from outside its team back it.
+- A project earns no match and gets nothing unless two different accounts from outside its team back
+  it. That they're different people, and that the team is listed in full, is up to the organizer.
 - What someone pledges to their own team makes no difference to any figure. Nor does the name on a
   ballot, beyond saying which teams are their own.
 - The awards and the unspent remainder add up to the pot exactly, and no award is over the cap.
