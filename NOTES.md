@@ -31,8 +31,9 @@ SPEC.md leaves these open. Each has the answer that the service gives today.
   The service can't tell that two accounts are one person, or that a team has an unlisted member.
   Nor does it check whose a name is, and two names can look alike. An organizer who wanted to could
   rig a round, as by giving a project a new name and team, since its pledges stay with it. They could
-  also learn what a named person pledged, by putting the other backers on the project's team just
-  before closing. Freezing the teams once pledging begins would stop those two, but also corrections.
+  also learn what a named person pledged, by putting every backer but that person and a friend on the
+  project's team just before closing. Freezing the teams once pledging begins would stop those two,
+  but would stop corrections too.
 - **May anyone organize?** Yes, anyone who signs up. So strangers can fill the server: in a trial, two
   accounts filled 256 MB in half a minute, within the limits below. Another organizer then got 507 on
   closing their round. Nothing can be deleted to make room. The alternative is for the operator to
