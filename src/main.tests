@@ -184,6 +184,30 @@ test "a member sees the rounds that they're in, and no others" with scenarios {
   })
 }
 
+// ## The organizer key
+
+const accra_key = "accra-2027-open-sesame"
+
+fn with_keyed_server(scenario: fn()) {
+  scenarios.run(main, settings: ["ORGANIZER_KEY={accra_key}"], scenario)
+}
+
+// An empty key sends no header.
+fn with_key(member: TestClient, key: Str) -> TestClient { member.with_header("organizer-key", key) }
+
+test "a member whose key is missing or wrong can't open a round" with scenarios {
+  with_keyed_server(() => {
+    kofi = sign_up("kofi")
+    for key in ["", "accra-2027-open-sesam", "ACCRA-2027-OPEN-SESAME"] {
+      reply = post_round(with_key(kofi, key), 1000, 600)
+      expect reply.status() == 403 and reply.text_at("error") == "organizer_key_needed"
+    }
+
+    expect kofi.get("/rounds").json_at("rounds") == "[]"
+    expect post_round(with_key(anonymous(), accra_key), 1000, 600).status() == 401
+  })
+}
+
 // ## Attendees
 
 test "the organizer issues tokens by name, and can top them up" with scenarios {
