@@ -765,3 +765,32 @@ test "each route keeps rounds apart" with scenarios {
 test "no sequence of requests breaks a rule" (seed: request_search.Seed) with scenarios {
   request_search.run(with_server, seed, set_up_customer)
 }
+
+// What the store has a fixed number of, and what signing up and logging in add to it.
+const tables_open_to_strangers: List<Text> = [
+  "kit_store_id",
+  "kit_files_tag",
+  "kit_files_recount",
+  "kit_last_id",
+  "kit_people",
+  "kit_member_sessions.by_key",
+  "kit_member_sessions.by_user",
+]
+
+fn with_server_for_strangers(scenario: fn()) {
+  with_keyed_server(() => {
+    scenario()
+    for row in scenarios.stored_rows() { expect tables_open_to_strangers.has(row.table) }
+  })
+}
+
+fn set_up_strangers(name: Str) -> Customer {
+  Customer {
+    people: [sign_up(name), with_key(sign_up("{name}-guesser"), "open-sesame-if-you-please")],
+  }
+}
+
+test "whatever strangers send, they store only accounts and sessions" (seed: request_search.Seed)
+    with scenarios {
+  request_search.run(with_server_for_strangers, seed, set_up_strangers)
+}
