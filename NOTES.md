@@ -34,10 +34,6 @@ SPEC.md leaves these open. Each has the answer that the service gives today.
   also learn what a named person pledged, by putting every backer but that person and a friend on the
   project's team just before closing. Freezing the teams once pledging begins would stop those two,
   but would stop corrections too.
-- **May anyone organize?** Yes, anyone who signs up. So strangers can fill the server: in a trial, two
-  accounts filled 256 MB in half a minute, within the limits below. Another organizer then got 507 on
-  closing their round. Nothing can be deleted to make room. The alternative is for the operator to
-  say who may organize.
 - **Can a project be withdrawn?** No, only renamed. One that's entered twice, as by a retry without
   an `idempotency-key`, is two projects: its backers are split between them, and each has its own cap.
 
@@ -59,9 +55,15 @@ SPEC.md leaves these open. Each has the answer that the service gives today.
 12. An attendee's pledges in an open round are accepted, and saved as they were sent, if they're to
     different projects of that round and within their tokens.
 13. Whoever can join can be admitted to a round, and put on a team, by the name that they joined with.
+14. While `ORGANIZER_KEY` is set, nobody opens a round without it.
+15. That key is never saved, logged or sent back.
 
 ## Other rules
-- Any member may organize rounds, and may admit any other member without asking them.
+- While a key is set, a member whose `organizer-key` is missing, wrong or sent twice gets 403
+  `organizer_key_needed` from `POST /rounds`. That comes before any fault in the body, and goes for a
+  repeat under an `idempotency-key` too. Wrong guesses aren't limited.
+- While no key is set, any member may organize rounds, and the header is ignored.
+- An organizer may admit any other member without asking them.
 - The organizer is an attendee from the start, with no tokens until they issue themselves some.
 - To someone who isn't in a round, it gets 404. An attendee or a project is never removed.
 - An attendee's tokens can't be lowered, only taken back in full. A refusal that depended on their

@@ -19,7 +19,18 @@ that SPEC.md left open, and the limits.
     tmp/main
 
 It listens on `HOST` and `PORT` (127.0.0.1:8080), and keeps its data in the folder `DATA` (data/).
-Its operator can read the pledges there. In another shell:
+Its operator can read the pledges there.
+
+**Set `ORGANIZER_KEY` before strangers can reach the service.** Without it, anyone who signs up can
+open rounds until the server is full, and then no round can close. While it's set, opening a round
+takes that key in an `organizer-key` header, so give it only to those who may organize. It has 16 to
+200 visible ASCII characters and no spaces, and should be random, as from `openssl rand -hex 16`. With
+any other value, even an empty one, the service exits with 2.
+
+Strangers can still make accounts and sessions, which take up room too. And whoever has opened a
+round goes on running it, even after the key is set or changed.
+
+To try it with no key set, run this in another shell:
 
 ```sh
 url=http://127.0.0.1:8080
@@ -55,7 +66,7 @@ Solar lamp earns 24 and Trotro map earns 6, so their shares are 400,000 and 100,
 |-|-|-|
 | `POST /join`, `POST /login` | Anyone | Takes a `name`, which can't be an email address, and a `password`, and returns a bearer `token` |
 | `POST /logout` | A member | Ends the session |
-| `POST /rounds` | A member | Opens a round with a `name`, a `pot` and a `cap`, as its organizer |
+| `POST /rounds` | A member, with the `organizer-key` if one is set | Opens a round with a `name`, a `pot` and a `cap`, as its organizer |
 | `GET /rounds` | A member | Lists their rounds, `limit` at a time. Pass `next` as `from` for more |
 | `GET /rounds/:round` | An attendee | Shows its terms and its `status`: `open`, `counting` or `closed` |
 | `GET /rounds/:round/attendees` | The organizer | Lists who was issued how many tokens |
@@ -99,6 +110,10 @@ round may carry an `idempotency-key` header, so that it's safe to send again.
 - A round's pot and cap never change. After closing, nor do its tokens, teams or pledges, and its
   awards are saved at most once.
 
+**Of the organizer key:**
+- The key's check passes just when no key is set, or it's given exactly that key, and a member is let
+  through to open a round just when it passes. Reading the setting and the header is only tested.
+
 **Of the replies:**
 - Pledges are accepted just when they're an attendee's in an open round, are to different projects of
   that round, and are within their tokens. They're saved and read back as they were sent, and nothing
@@ -130,7 +145,9 @@ awards can reveal an amount too. NOTES.md says how, and two tests do it.
 
 ### Checked
 The compiler checks that saved pledges are opened only for their owner, for the store's rules and for
-the count, and that only the counting job counts a round.
+the count, and that only the counting job counts a round. It also checks that the function which opens
+a round can't be called without the key's check, and that only src/organizer_key.stet reads the
+operator's key.
 
 At run time, every count checks that its round has closed. Before it's saved, its projects, and each
 one's backers and tokens, are compared with the round's rows. The matches aren't worked out again.
@@ -142,6 +159,8 @@ Arithmetic is checked for overflow.
   shows only in the `tokens` that's withheld.
 - Who may read a round's terms, its projects and its attendees, and that an organizer's valid changes
   are accepted.
+- While a key is set, no route lets a stranger store anything but accounts and sessions. The key is
+  never saved, logged or sent back, and a bad one stops the service before it opens its data.
 - Whoever can join can be admitted and put on a team, whatever their name.
 - Requests that race, and that a round still gets counted after a crash or a disk fault.
 - Nothing overflows in the largest match, or in the largest round, which test/run.stet counts.

@@ -1,13 +1,40 @@
 // Who may do what. Handlers reach a round only through these functions, and don't test the caller
 // themselves.
 import error
+import settings
 import server/http
 import server/private_rows { Reader }
 import server/saved_state { Tx }
+import server/verbs
 import ./ballots { Ballot }
+import ./organizer_key { OrganizerKey }
 import ./state { Project, Round, State }
 import ./tally { Entrant, Outcome, Vote }
 import ./units { Tokens }
+
+// A member who may open a round. As a route's caller, they're checked before its body is read, and
+// before a repeat is given its stored reply.
+pub check Opener { pub readonly caller: http.SignedIn<Text> }
+
+data Presented { request: http.Request }
+
+pub Opener is verbs.Caller<Text> {
+  checks = ["organizer key"]
+  fn admit(take by: http.SignedIn<Text>, given: Presented, edit _tx: verbs.NoDatabase) -> Opener {
+    claim succeeds == (OrganizerKey.admits returned true)
+
+    // A header that's sent twice can't be read, and counts as no key.
+    sent = given.request.header_bytes("organizer-key") catch _ { none }
+    if not settings.Given<OrganizerKey>.get().admits(sent else []) {
+      fail error.forbidden(
+        "Opening a round takes the operator's key.",
+        code: "organizer_key_needed",
+      )
+    }
+
+    Opener { caller: by }
+  }
+}
 
 // Someone who is in a round. Their `reader` opens their own ballot, and nobody else's.
 pub check Viewer {

@@ -10,6 +10,8 @@
 // - A team's own pledges, or a lone backer's, earn a match. `tally.count` claims that they don't.
 // - A ballot is counted twice, or not at all. access.stet's claims and `State.rules` refuse that.
 // - Someone joins by a name that no organizer can admit. `accounts.join` refuses that.
+// - Someone opens a round without the operator's key. `rounds.save_round` takes an `access.Opener`.
+// - That key is saved, logged or sent. Only organizer_key.stet may read it, as package.stet says.
 
 import cores
 import settings
@@ -24,6 +26,7 @@ import ./access
 import ./accounts
 import ./attendees
 import ./counting
+import ./organizer_key
 import ./pledges
 import ./privacy
 import ./projects
@@ -60,7 +63,8 @@ fn sign_in(request: http.SignInRequest) -> auth.SignIn<Text> {
   members.identify_caller(request, database.members())
 }
 
-// HOSTS lists the names that the server answers to, and DATA is the folder for its data.
+// HOSTS lists the names that the server answers to, and DATA is the folder for its data. If
+// ORGANIZER_KEY is set, it takes that key to open a round.
 fn main() {
   system.private_file_modes()  // so that this machine's other users can't read the pledges
   host = settings.host("HOST") else "127.0.0.1"
@@ -69,10 +73,12 @@ fn main() {
 
   // Check the settings first, since opening the data may upgrade it, and that can't be undone.
   http_config.validate(host)
+  key = organizer_key.from_settings()
 
   // A whole hackathon may sign up from the venue's one address.
   sign_ups = members.Options { max_hourly_sign_ups_per_ip: 2 * attendees.max_attendees }
-  with saved_state.Store = database.open(saved_state.Options { members: sign_ups }) {
+  with saved_state.Store = database.open(saved_state.Options { members: sign_ups }),
+      settings.Given = settings.give(key) {
     cores.each(config.core_count(port), _ => {
       http.serve(
         host,

@@ -208,6 +208,136 @@ test "a member whose key is missing or wrong can't open a round" with scenarios 
   })
 }
 
+test "no key will do that's longer, shorter or one character off" (other: Char) with scenarios {
+  with_keyed_server(() => {
+    kofi = sign_up("kofi")
+    mark = if other is '!'..='~' or Int(other) > 127 { other } else { '?' }
+    for at in 0..=accra_key.size {
+      (head, tail) = (accra_key[..at], accra_key[at..])
+      for key in [
+        head,
+        tail,
+        "{head}{mark}{tail}",
+        "{head}{mark}{tail.last_bytes(max(tail.size - 1, 0))}",
+      ] {
+        expect post_round(with_key(kofi, key), 1, 1).status()
+          == if key == accra_key { 201 } else { 403 }
+      }
+    }
+  })
+}
+
+test "the key is checked before the body, and before a repeat is answered" with scenarios {
+  with_keyed_server(() => {
+    kofi = sign_up("kofi").with_header("idempotency-key", "k")
+    expect refusal(kofi.post("/rounds", each("not JSON", `{"name":" "}`)))
+      == "403 organizer_key_needed"
+
+    first = post_round(with_key(kofi, accra_key), 1000, 600)
+    expect first.status() == 201
+    expect refusal(post_round(kofi, 1000, 600)) == "403 organizer_key_needed"
+    expect post_round(with_key(kofi, accra_key), 1000, 600).body == first.body
+  })
+}
+
+// A TestClient sends each header once, so this writes the request itself.
+fn post_with_keys(token: Str, keys: [Text]) -> Reply {
+  body = `{"name":"Accra","pot":1,"cap":1}`
+  var head = "POST /rounds HTTP/1.1\r\nhost: 127.0.0.1\r\nauthorization: Bearer {token}\r\n"
+  head += "content-type: application/json\r\ncontent-length: {body.size}\r\n"
+  for key in keys { head += "organizer-key: {key}\r\n" }
+  scenarios.write("raw", "{head}\r\n{body}", 2s)[0]
+}
+
+test "a key that's sent twice is a wrong one" with scenarios {
+  with_keyed_server(() => {
+    token = post_join("kofi").text_at("token")
+    expect post_with_keys(token, [accra_key]).status() == 201
+    expect refusal(post_with_keys(token, [accra_key, "another"])) == "403 organizer_key_needed"
+    expect refusal(post_with_keys(token, ["another", accra_key])) == "403 organizer_key_needed"
+  })
+}
+
+test "a round is run without the key, even after that changes, and no key is kept" with scenarios {
+  scenarios.run(main, autostart: false, () => {
+    (since, kumasi_key) = (scenarios.checkpoint(), "kumasi-2027-open-sesame")
+    start(["ORGANIZER_KEY={accra_key}"])
+    kofi = sign_up("kofi")
+    opened = post_round(with_key(kofi, accra_key).with_header("idempotency-key", "k"), 1000, 600)
+    expect opened.status() == 201
+
+    round = Hackathon { organizer: kofi, path: "/rounds/{opened.text_at("id")}" }
+    (esi, yaw) = (round.admit("esi"), round.admit("yaw"))
+    expect round.enter("Solar", ["kofi"]).status() == 201
+    for backer in [esi, yaw] { expect round.pledge(backer, [(1, 4)]).status() == 200 }
+    unkeyed = post_round(esi, 1000, 600)
+    expect refusal(unkeyed) == "403 organizer_key_needed"
+
+    start(["ORGANIZER_KEY={kumasi_key}"])
+    stale = post_round(with_key(kofi, accra_key), 1000, 600)
+    expect refusal(stale) == "403 organizer_key_needed"
+    expect round.close().status() == 202
+    expect awards_in(round.results()) == [600]
+    second = post_round(with_key(kofi, kumasi_key), 1000, 600)
+    expect second.status() == 201
+
+    scenarios.send_sigterm()
+    expect scenarios.count_writes_containing("Solar") > 0 and since.was_logged("POST /rounds")
+    for key in [accra_key, kumasi_key] {
+      expect scenarios.count_writes_containing(key) == 0
+      expect since.places_reached(key).is_empty() and not since.output().contains(key)
+      expect not [opened, unkeyed, stale, second].any(reply => reply.contains(key))
+    }
+  })
+}
+
+test "with no key set, anyone opens a round, and still runs it once one is" with scenarios {
+  with_server(() => {
+    round = round_with_projects()
+    token = post_join("kofi").text_at("token")
+    for keys in [List<Text>(), [accra_key], ["ɛ ɔ"], ["one", "another"]] {
+      expect post_with_keys(token, keys).status() == 201
+    }
+
+    start(["ORGANIZER_KEY={accra_key}"])
+    expect refusal(post_round(round.organizer, 1, 1)) == "403 organizer_key_needed"
+    expect round.issue("org", 5).status() == 200 and round.take_back("org").status() == 204
+    expect round.correct(1, "Solar lamp", ["org"]).status() == 200
+    expect round.close().status() == 202 and awards_in(round.results()) == [0, 0]
+  })
+}
+
+test "a bad key stops the server before it opens its data" with scenarios {
+  key: Text = each(
+    "fifteen-letters",
+    "a key with spaces in it",
+    " sixteen-letters!",
+    "sixteen-letters!\n",
+    "sixteen\tletters!",
+    "sixteen-letters\u{7f}",
+    "sixteen-lettersɛ",
+    "k".repeat(201),
+  )
+  scenarios.run(main, autostart: false, settings: ["ORGANIZER_KEY={key}"], () => {
+    // A scene's own data folder is there from the start.
+    ended = scenarios.run_command("DATA=fresh")
+    printed = ended.stdout + ended.stderr
+    expect ended.exit_code == 2 and printed.contains("ORGANIZER_KEY")
+    expect not printed.contains(key.trim())
+    expect not scenarios.main_host().edit_disk(disk => disk.is_folder("fresh"))
+  })
+}
+
+test "a key has 16 to 200 of any visible ASCII characters" with scenarios {
+  visible = List.filled_by(94, i => "{Char(u8(33 + i))}").join("")
+  key: Text = each("sixteen-letters!", "k".repeat(200), visible)
+  scenarios.run(main, settings: ["ORGANIZER_KEY={key}"], () => {
+    kofi = sign_up("kofi")
+    expect post_round(kofi, 1, 1).status() == 403
+    expect post_round(with_key(kofi, key), 1, 1).status() == 201
+  })
+}
+
 // ## Attendees
 
 test "the organizer issues tokens by name, and can top them up" with scenarios {
@@ -792,5 +922,15 @@ fn set_up_strangers(name: Str) -> Customer {
 
 test "whatever strangers send, they store only accounts and sessions" (seed: request_search.Seed)
     with scenarios {
-  request_search.run(with_server_for_strangers, seed, set_up_strangers)
+  // These are still searched. Listing them only says that they aren't meant to save anything here.
+  never_save = [
+    "POST /rounds",
+    "POST /rounds/:round/close",
+    "PUT /rounds/:round/attendees/:name",
+    "DELETE /rounds/:round/attendees/:name/tokens",
+    "POST /rounds/:round/projects",
+    "PUT /rounds/:round/projects/:number",
+    "PUT /rounds/:round/pledges",
+  ]
+  request_search.run(with_server_for_strangers, seed, set_up_strangers, except: never_save)
 }

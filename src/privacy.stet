@@ -28,7 +28,7 @@ pub type Read =
 
 // The same for the routes that change it.
 pub type Write =
-  | open(id: Text, new: rounds.NewRound)
+  | open(opener: access.Opener, id: Text, new: rounds.NewRound)
   | close(round: Text)
   | issue(round: Text, name: Text, issue: attendees.Issue)
   | take_back(round: Text, name: Text)
@@ -58,7 +58,7 @@ fn reply_to_read(state: State, caller: SignedIn<Text>, request: Read) -> Respons
 
 fn reply_to_write(edit state: State, tx: Tx, request: Write) -> Response {
   match request {
-    :open(id, new) => rounds.save_round(edit state, tx, id, new)
+    :open(opener, id, new) => rounds.save_round(edit state, tx, opener, id, new)
     :close(round) => rounds.save_closing(edit state, tx, round)
     :issue(round, name, issue) => attendees.save_tokens(edit state, tx, round, name, issue)
     :take_back(round, name) => attendees.clear_tokens(edit state, tx, round, name)

@@ -5,7 +5,7 @@ import json { Json }
 import server/http { Created, Reply, Request, Response, SignedIn }
 import server/saved_state { Tx }
 import server/verbs { Verbs }
-import ./access
+import ./access { Opener }
 import ./counting
 import ./state { Attendee, database, Round, State, Title }
 import ./units { Money, PositiveMoney }
@@ -42,7 +42,7 @@ fn view(state: State, id: Str, round: Round) -> RoundView {
 
 pub data NewRound is Json { name: Title, pot: PositiveMoney, cap: PositiveMoney }
 
-pub fn save_round(edit state: State, tx: Tx, id: Str, new: NewRound) -> Response {
+pub fn save_round(edit state: State, tx: Tx, _opener: Opener, id: Str, new: NewRound) -> Response {
   if state.rounds.count_by(it => it.organizer, tx.user_id) >= max_rounds_per_organizer {
     fail error.conflict(
       "A member can organize at most {max_rounds_per_organizer} rounds.",
@@ -57,10 +57,10 @@ pub fn save_round(edit state: State, tx: Tx, id: Str, new: NewRound) -> Response
   Created(view(state, id, round)).respond()
 }
 
-fn open(caller: SignedIn<Text>, request: Request, new: NewRound) -> Response {
+fn open(opener: Opener, request: Request, new: NewRound) -> Response {
   // An id from `tx.new_id()` would tell how many changes other people have made.
   id = codec.hex(Random.bytes(16))
-  database.write(request, caller, (state, tx) => save_round(edit state, tx, id, new))
+  database.write(request, opener.caller, (state, tx) => save_round(edit state, tx, opener, id, new))
 }
 
 pub fn save_closing(edit state: State, tx: Tx, round: Str) -> Response {
