@@ -758,6 +758,31 @@ test "a team can work out the amounts that its six backers pledged" with scenari
   })
 }
 
+// Closes a round whose only project gets these pledges, and returns what Ama, its team, is shown.
+fn breakdown_of_pledges(ama: TestClient, guests: [TestClient], amounts: [Int]) -> Reply {
+  round = open_round(ama)
+  _ = round.enter("Solar", ["ama"])
+  for i, guest in guests {
+    _ = round.issue(guest.name, 100)
+    expect round.pledge(guest, [(1, amounts[i])]).status() == 200
+  }
+
+  _ = (round.close(), round.results())
+  round.breakdown(ama, 1)
+}
+
+test "different pledges with nearly the same match get the same breakdown" with scenarios {
+  with_server(() => {
+    (ama, guests) = (sign_up("ama"), List.filled_by(6, i => sign_up("guest{i}")))
+    shown = breakdown_of_pledges(ama, guests, [2, 3, 7, 10, 11, 19])
+    expect breakdown_of_pledges(ama, guests, [5, 5, 5, 5, 8, 24]).body == shown.body
+    expect shown.body
+      == `{"project":1,"name":"Solar","backers":6,"tokens":52,`
+        + `"match_before_discount":113,"overlap_discount":0,"match":113,`
+        + `"all_matches":113,"share_of_pot":1000,"redistributed":0,"award":1000}`
+  })
+}
+
 // ## Against a plain model
 
 // The numbers are small, so that matches tie and budgets are met exactly.
