@@ -137,12 +137,17 @@ spec fn looks_the_same(state: State, round: Str, member_id: Str, a: Outcome, b: 
 spec fn has_same_totals(a: Line, b: Line) -> Bool {
   a.support.backers == b.support.backers
     and (a.support.tokens == b.support.tokens or a.support.backers == 1)
-    and a.support.before_discount == b.support.before_discount
-    and a.support.earned == b.support.earned
+    and rounded_up(a.support.before_discount) == rounded_up(b.support.before_discount)
+    and rounded_up(a.support.earned) == rounded_up(b.support.earned)
     and a.before_cap == b.before_cap
 }
 
-spec fn all_matches(outcome: Outcome) -> Int { outcome.lines.sum(line => line.support.earned) }
+spec fn all_matches(outcome: Outcome) -> Int {
+  rounded_up(outcome.lines.sum(line => line.support.earned))
+}
+
+// A match in whole tokens. Its millionths would say what each backer pledged.
+spec fn rounded_up(millionths: Int) -> Int { (millionths + 999_999) / 1_000_000 }
 
 // Any other difference in a round's outcome makes none to the results that the caller is shown.
 pub fn rest_of_outcome_changes_no_results(
