@@ -3,21 +3,6 @@
 ## Open questions
 SPEC.md leaves these open. Each has the answer that the service gives today.
 
-- **May the totals give a pledge away?** Pledges stay sealed after closing, but the awards and the
-  breakdowns are exact (rule 8), so arithmetic can reveal the amounts:
-  - A team, or an organizer who has no pledges, can work out every amount that was pledged to a
-    project from its breakdown. Even with ten backers of up to 30 tokens each, there's usually just
-    one set of amounts that fits its `tokens` and the six places of its `match_before_discount`.
-  - The awards below the cap are in proportion to the matches. So a team member, who knows one
-    match, may work out another from the awards or from `all_matches`. If they're one of that
-    project's two backers, that gives them the other's amount. The awards alone may be enough for a
-    good guess.
-
-  No reply says whose pledge it was, though in a small round that may be plain. Showing matches in
-  whole tokens would leave dozens of sets that fit a breakdown with four backers, and change no
-  award, but a team could no longer check its share to the unit. Protecting two or three backers
-  would take blurred awards, or more backers before a project earns a match, and both would change
-  who gets what.
 - **How much less does a pair count?** What a pair earns a project is divided by the number of
   projects that both of them back. So a pair who share one project count in full, and two
   friends who each give it 100 tokens earn more than eight people who each give another 3.
@@ -48,10 +33,11 @@ SPEC.md leaves these open. Each has the answer that the service gives today.
 8. Before the count, no reply depends on anyone else's pledges. After it, an attendee is told only the
    awards and what's unspent. A breakdown adds only that project's number of backers, its tokens
    (unless there's one backer), its match before and after the discount, its share before the cap,
-   and the sum of all the matches.
+   and the sum of all the matches. Of any match, it shows only whole tokens, rounded up.
 9. Nobody is shown the breakdown of a project that counted a pledge of theirs.
 10. A round's count takes each of its ballots and projects once, and none from another round.
-11. A breakdown has the figures that were counted, and the same award as the results.
+11. A breakdown has the figures that were counted, apart from that rounding, and the same award as the
+    results. Its steps add up to its match and to its award. How it's shown never alters an award.
 12. An attendee's pledges in an open round are accepted, and saved as they were sent, if they're to
     different projects of that round and within their tokens.
 13. Whoever can join can be admitted to a round, and put on a team, by the name that they joined with.
@@ -76,6 +62,8 @@ SPEC.md leaves these open. Each has the answer that the service gives today.
 - Shares are rounded down to whole units. The odd units go to the largest remainders, and in a tie to
   the project that was entered first. A breakdown's `redistributed` includes any change in that.
 - A breakdown leaves out the team's own pledges, and its `tokens` is null if there's one backer.
+- A small discount may show as an `overlap_discount` of 0, and the matches that teams are shown may add
+  up to more than `all_matches`.
 - An organizer who has pledges in a round gets 403 for the breakdowns of teams that they aren't on.
 - A member's name has up to 64 bytes, and its case is ignored. It can't have a slash, or an @ after
   its first character, so it's never an email address.

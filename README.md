@@ -57,8 +57,13 @@ Solar lamp earns 24 and Trotro map earns 6, so their shares are 400,000 and 100,
 100,000 from the first to the second, and the last call prints:
 
 ```json
-{"project":1,"name":"Solar lamp","backers":2,"tokens":52,"match_before_discount":24.000000,"overlap_discount":0.000000,"match":24.000000,"all_matches":30.000000,"share_of_pot":400000,"redistributed":-100000,"award":300000}
+{"project":1,"name":"Solar lamp","backers":2,"tokens":52,"match_before_discount":24,"overlap_discount":0,"match":24,"all_matches":30,"share_of_pot":400000,"redistributed":-100000,"award":300000}
 ```
+
+A breakdown shows matches in whole tokens. `match_before_discount` and `match` are each rounded up,
+so 0 means that no match was earned, and `overlap_discount` is the first less the second.
+`all_matches` is the exact sum of the round's matches, rounded up once. The count uses the exact
+figures, so a team can check its share only roughly.
 
 ## Routes
 
@@ -120,18 +125,22 @@ round may carry an `idempotency-key` header, so that it's safe to send again.
   else changes.
 - Once a round is counted, its results are shown to its attendees and nobody else. A breakdown is
   shown just to those in the table above, so never to someone whose pledge that project counted.
-- The results and a breakdown have the figures of the saved count, and agree on the award.
+- The results and a breakdown have the figures of the saved count, and agree on the award. A
+  breakdown's matches are rounded up to whole tokens, and its steps add up to its match and its award.
 
 **Of what the replies give away:**
 - Apart from the saved count, someone else's ballot makes no difference to any reply or refusal, or
   to anything else that a request saves.
 - Of the count, an attendee is told only the awards and what's unspent. A breakdown adds only that
-  project's `backers`, its `tokens` (unless there's one backer), its match before and after the
-  discount, its `share_of_pot`, and `all_matches`.
+  project's `backers`, its `tokens` (unless there's one backer), its `share_of_pot`, and three
+  matches, each only as rounded up to whole tokens: its own before and after the discount, and
+  `all_matches`.
 
-That doesn't mean that nothing can be deduced. **A breakdown can reveal the amount of every pledge
-to its project, even with ten backers, though it names nobody.** Where a project has few backers, the
-awards can reveal an amount too. NOTES.md says how, and two tests do it.
+That doesn't mean that nothing can be deduced. **The sums of money are exact, and can still give
+amounts away, above all where backers are few or don't overlap.** Shares are in proportion to the
+exact matches, so someone who can work out one match can work out the others. A test finds a pledge
+in that way. With two or three backers, `tokens` and a rounded match may be enough by themselves. No
+reply says whose pledge it was, though in a small round that may be plain.
 
 ### Where the proofs stop
 - A proof of a reply is about the function that its handler calls. That the handler passes it the real

@@ -6,6 +6,8 @@
 // - Someone pledges more than they were issued, or in another's name. `State.rules` refuses that.
 // - Someone reads another's pledges. The claim below and those in access.stet refuse that.
 // - A reply depends on another's ballot, other than by the count. privacy.stet rules that out.
+// - A reply tells more of a match than its whole tokens, rounded up. privacy.stet rules that out
+//   too.
 // - The awards don't add up, or one is over the cap. The claims on `tally.Outcome` refuse that.
 // - A team's own pledges, or a lone backer's, earn a match. `tally.count` claims that they don't.
 // - A ballot is counted twice, or not at all. access.stet's claims and `State.rules` refuse that.

@@ -625,14 +625,54 @@ test "a team sees how its pledges became its award" with scenarios {
     _ = (round.close(), round.results())
     expect round.breakdown(ama, 1).body
       == `{"project":1,"name":"Solar","backers":3,"tokens":19,`
-        + `"match_before_discount":15.000000,"overlap_discount":4.500000,"match":10.500000,`
-        + `"all_matches":12.500000,"share_of_pot":105000,"redistributed":-5000,"award":100000}`
+        + `"match_before_discount":15,"overlap_discount":4,"match":11,`
+        + `"all_matches":13,"share_of_pot":105000,"redistributed":-5000,"award":100000}`
 
     trotro = round.breakdown(kofi, 2)
     expect trotro.int_at("share_of_pot") == 20_000 and trotro.int_at("redistributed") == 5000
 
     clinic = round.breakdown(esi, 3)
     expect clinic.int_at("backers") == 1 and clinic.json_at("tokens") == "null"
+  })
+}
+
+test "README.md's example prints what it says" with scenarios {
+  with_server(() => {
+    round = open_round(sign_up("org"), pot: 500_000, cap: 300_000)
+    (ama, esi, yaw) = (round.admit("ama"), round.admit("esi"), round.admit("yaw"))
+    _ = (round.enter("Solar lamp", ["ama"]), round.enter("Trotro map", ["esi"]))
+    _ = (round.pledge(ama, [(2, 4)]), round.pledge(esi, [(1, 36)]))
+    _ = round.pledge(yaw, [(1, 16), (2, 9)])
+    _ = (round.close(), round.results())
+    expect round.breakdown(ama, 1).body
+      == `{"project":1,"name":"Solar lamp","backers":2,"tokens":52,`
+        + `"match_before_discount":24,"overlap_discount":0,"match":24,`
+        + `"all_matches":30,"share_of_pot":400000,"redistributed":-100000,"award":300000}`
+  })
+}
+
+test "matches are saved exactly, and rounded up only as they're shown" with scenarios {
+  with_server(() => {
+    round = open_round(sign_up("org"))
+    (ama, esi, yaw) = (round.admit("ama"), round.admit("esi"), round.admit("yaw"))
+    for _ in 0..4 { _ = round.enter("Solar", ["ama"]) }
+    _ = round.pledge(esi, [(1, 1), (2, 1), (3, 3), (4, 5)])
+    _ = round.pledge(yaw, [(1, 2), (2, 1), (3, 3)])
+    _ = (round.close(), round.results())
+
+    // Rounds that closed before matches were shown rounded have rows just like this one.
+    saved = json.parse(scenarios.stored_rows("outcomes")[0].value)
+    earned = saved.at("lines").items().map(line => line.at("support").at("earned").int())
+    expect earned == [471_404, 333_333, 1_000_000, 0]
+
+    kill()
+    start([])
+    columns = ["backers", "tokens", "match_before_discount", "overlap_discount", "match", "award"]
+    for i, row in ["2 3 2 1 1 261", "2 2 1 0 1 185", "2 6 3 2 1 554", "1 null 0 0 0 0"] {
+      shown = round.breakdown(ama, i + 1)
+      expect columns.map(column => shown.json_at(column)).join(" ") == row
+      expect shown.json_at("all_matches") == "2" and shown.json_at("redistributed") == "0"
+    }
   })
 }
 
@@ -703,23 +743,6 @@ test "after closing, nobody can tell what a lone backer or a team's own member p
   })
 }
 
-// This is the open question at the top of NOTES.md. It uses only the awards and a team's own match.
-test "a team member can work out the one other pledge to a project that they back" with scenarios {
-  with_server(() => {
-    round = open_round(sign_up("org"), pot: 500_000, cap: 500_000)
-    (ama, esi, yaw) = (round.admit("ama"), round.admit("esi"), round.admit("yaw"))
-    _ = (round.enter("Solar", ["ama"]), round.enter("Trotro", ["esi"]))
-    _ = (round.pledge(ama, [(2, 1)]), round.pledge(esi, [(1, 36)]))
-    _ = round.pledge(yaw, [(1, 16), (2, 37)])
-    _ = round.close()
-
-    awards = awards_in(round.results())
-    expect round.breakdown(ama, 1).json_at("match") == "24.000000"
-    trotro_match = 24.0 * F64(awards[1]) / F64(awards[0])
-    expect (trotro_match * trotro_match).round() == 37.0
-  })
-}
-
 // Every way to make up `total` from `count` pledges of `least` or more, each in ascending order.
 fn ways_to_pledge(total: Int, count: Int, least: Int = 1) -> List<List<Int>> {
   if count == 1 { return [[total]] }
@@ -741,21 +764,11 @@ fn match_before_discount(amounts: [Int]) -> Int {
   total
 }
 
-// This is the same open question. It uses only the team's own breakdown.
-test "a team can work out the amounts that its six backers pledged" with scenarios {
-  with_server(() => {
-    round = open_round(sign_up("org"))
-    ama = round.admit("ama")
-    _ = round.enter("Solar", ["ama"])
-    amounts: List<Int> = [2, 3, 7, 10, 11, 19]
-    for i, tokens in amounts { _ = round.pledge(round.admit("guest{i}"), [(1, tokens)]) }
-    _ = (round.close(), round.results())
-
-    shown = round.breakdown(ama, 1)
-    millionths = shown.json_at("match_before_discount").replace(".", "").to_int()
-    ways = ways_to_pledge(shown.int_at("tokens"), shown.int_at("backers"))
-    expect ways.filter(way => match_before_discount(way) == millionths) == [amounts]
-  })
+// The amounts that a team can't rule out by its breakdown's backers, tokens and match.
+fn ways_that_fit(shown: Reply) -> List<List<Int>> {
+  ways = ways_to_pledge(shown.int_at("tokens"), shown.int_at("backers"))
+  whole_tokens = shown.int_at("match_before_discount")
+  ways.filter(way => match_before_discount(way).ceil_div(1_000_000) == whole_tokens)
 }
 
 // Closes a round whose only project gets these pledges, and returns what Ama, its team, is shown.
@@ -780,6 +793,32 @@ test "different pledges with nearly the same match get the same breakdown" with 
       == `{"project":1,"name":"Solar","backers":6,"tokens":52,`
         + `"match_before_discount":113,"overlap_discount":0,"match":113,`
         + `"all_matches":113,"share_of_pot":1000,"redistributed":0,"award":1000}`
+
+    fitting = ways_that_fit(shown)
+    expect fitting.has([2, 3, 7, 10, 11, 19]) and fitting.size == 205
+  })
+}
+
+// README.md gives this limit. Ama uses only her team's breakdown, the awards and her own pledge.
+test "a team member can work out the one other pledge to a project that they back" with scenarios {
+  with_server(() => {
+    round = open_round(sign_up("org"), pot: 500_000, cap: 500_000)
+    (ama, esi, yaw) = (round.admit("ama"), round.admit("esi"), round.admit("yaw"))
+    _ = (round.enter("Solar", ["ama"]), round.enter("Trotro", ["esi"]))
+    _ = (round.pledge(ama, [(2, 1)]), round.pledge(esi, [(1, 36)]))
+    _ = round.pledge(yaw, [(1, 16), (2, 37)])
+    _ = round.close()
+
+    trotro_award = awards_in(round.results())[1]
+    var possible = List<Int>()
+    for way in ways_that_fit(round.breakdown(ama, 1)) {
+      for other in 1..=100 {
+        (solar, trotro) = (match_before_discount(way), match_before_discount([1, other]))
+        if (500_000 * trotro / (solar + trotro) - trotro_award).abs() <= 1 { possible.push(other) }
+      }
+    }
+
+    expect possible == [37]
   })
 }
 

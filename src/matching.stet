@@ -5,7 +5,7 @@
 // that it's the same on every machine and in any order.
 import ./units { Match, Tokens }
 
-const million = 1_000_000
+pub const million = 1_000_000
 
 // One backer's pledge to each project, by its position. It's 0 for a project that they don't back.
 pub type Pledges = List<Tokens>

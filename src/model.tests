@@ -111,23 +111,25 @@ pub fn Model.sees_breakdown(self, person: Person, project: Int) -> Bool {
   @teams[project - 1].has(person) or (person == :org and @ballot(:org).is_empty())
 }
 
-fn in_tokens(millionths: Int) -> Text {
-  "{millionths / 1_000_000}.{(millionths % 1_000_000).zero_pad(6)}"
+// Any part of a token is shown as a whole one.
+fn in_tokens(millionths: Int) -> Int {
+  millionths / 1_000_000 + if millionths % 1_000_000 > 0 { 1 } else { 0 }
 }
 
 // Returns each figure's name and its JSON.
 pub fn Model.breakdown(self, project: Int) -> List<(Text, Text)> {
   pledged = Person.all.map(person => @counted(person, project)).filter(tokens => tokens > 0)
-  (in_full, earned) = (@earned(project, is_discounted: false), @earned(project))
+  (in_full, earned) =
+    (in_tokens(@earned(project, is_discounted: false)), in_tokens(@earned(project)))
   (share, award) = (split(@pot, @matches())[project - 1], @awards()[project - 1])
   [
     ("project", "{project}"),
     ("backers", "{pledged.size}"),
     ("tokens", if pledged.size == 1 { "null" } else { "{pledged.sum()}" }),
-    ("match_before_discount", in_tokens(in_full)),
-    ("overlap_discount", in_tokens(in_full - earned)),
-    ("match", in_tokens(earned)),
-    ("all_matches", in_tokens(@matches().sum())),
+    ("match_before_discount", "{in_full}"),
+    ("overlap_discount", "{in_full - earned}"),
+    ("match", "{earned}"),
+    ("all_matches", "{in_tokens(@matches().sum())}"),
     ("share_of_pot", "{share}"),
     ("redistributed", "{award - share}"),
     ("award", "{award}"),

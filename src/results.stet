@@ -4,8 +4,10 @@ import json { Json }
 import server/http { Request, SignedIn }
 import server/verbs { Verbs }
 import ./access { Viewer }
+import ./matching
 import ./state { database, State }
 import ./tally { Line, Outcome }
+import ./units { Match }
 
 pub fn add_routes(edit router: http.Router<Text>) {
   router.read("GET /rounds/:round/results", show_results)
@@ -59,8 +61,9 @@ fn show_results(caller: SignedIn<Text>, request: Request, round: Str) -> Results
   database.read(request, state => results_for(state, caller, round))
 }
 
-// A match, in tokens.
-pub type MatchShown = Decimal(6)
+// A match is shown in whole tokens, since its millionths would say what each backer pledged. It's
+// rounded up, so that 0 still means that none was earned.
+fn in_whole_tokens(millionths: Match) -> Int { millionths.ceil_div(matching.million) }
 
 // How a project's pledges became its award, step by step. It has nothing of the team's own pledges,
 // since one member could subtract theirs and learn the other's.
@@ -69,10 +72,10 @@ pub data Breakdown {
   name: Text,
   backers: Int,
   tokens: Int?,  // It's null for a lone backer, as it would be their pledge.
-  match_before_discount: MatchShown,
-  overlap_discount: MatchShown,
-  earned: MatchShown,
-  all_matches: MatchShown,
+  match_before_discount: Int,
+  overlap_discount: Int,
+  earned: Int,
+  all_matches: Int,
   share_of_pot: Int,
   redistributed: Int,  // It's negative for a project that the cap took money from.
   award: Int,
@@ -86,16 +89,21 @@ Breakdown is Json {
 fn breakdown_of(outcome: Outcome, line: Line, name: Str) -> Breakdown {
   claim shows(result, outcome, line)
 
+  // A team that earned a match is never told that it earned none, or the other way round.
+  claim (result.earned == 0) == (line.support.earned == 0)
+
   support = line.support
+  before_discount = in_whole_tokens(support.before_discount)
+  earned = in_whole_tokens(support.earned)
   Breakdown {
     project: line.project,
     name,
     backers: support.backers,
     tokens: if support.backers == 1 { none } else { support.tokens },
-    match_before_discount: MatchShown.units(support.before_discount),
-    overlap_discount: MatchShown.units(support.before_discount - support.earned),
-    earned: MatchShown.units(support.earned),
-    all_matches: MatchShown.units(outcome.lines.sum(other => other.support.earned)),
+    match_before_discount: before_discount,
+    overlap_discount: before_discount - earned,
+    earned,
+    all_matches: in_whole_tokens(outcome.lines.sum(other => other.support.earned)),
     share_of_pot: line.before_cap,
     redistributed: line.award - line.before_cap,
     award: line.award,
@@ -133,7 +141,8 @@ fn show_breakdown(caller: SignedIn<Text>, request: Request, round: Str, number: 
   database.read(request, state => breakdown_for(state, caller, round, number))
 }
 
-// The breakdown has the line's figures, and its steps add up to the match and to the award.
+// The breakdown has the line's figures, with its matches rounded up, and its steps add up to the
+// match and to the award.
 spec fn shows(shown: Breakdown, outcome: Outcome, line: Line) -> Bool {
   shown.project == line.project
     and shown.backers == line.support.backers
@@ -142,11 +151,15 @@ spec fn shows(shown: Breakdown, outcome: Outcome, line: Line) -> Bool {
     } else {
       shown.tokens == line.support.tokens
     })
-    and shown.match_before_discount.units == line.support.before_discount
-    and shown.match_before_discount.units - shown.overlap_discount.units == shown.earned.units
-    and shown.earned.units == line.support.earned
-    and shown.all_matches.units == outcome.lines.sum(other => other.support.earned)
+    and is_rounded_up(shown.match_before_discount, line.support.before_discount)
+    and shown.match_before_discount - shown.overlap_discount == shown.earned
+    and is_rounded_up(shown.earned, line.support.earned)
+    and is_rounded_up(shown.all_matches, outcome.lines.sum(other => other.support.earned))
     and shown.share_of_pot == line.before_cap
     and shown.share_of_pot + shown.redistributed == shown.award
     and shown.award == line.award
+}
+
+spec fn is_rounded_up(tokens: Int, millionths: Int) -> Bool {
+  (tokens - 1) * 1_000_000 < millionths <= tokens * 1_000_000
 }
