@@ -1,26 +1,7 @@
 # Notes
 
 ## Open questions
-SPEC.md leaves these open. Each has the answer that the service gives today.
-
-- **How much less does a pair count?** What a pair earns a project is divided by the number of
-  projects that both of them back. So a pair who share one project count in full, and two
-  friends who each give it 100 tokens earn more than eight people who each give another 3.
-- **Does a pledge to one's own team count as backing?** No. It spends tokens, and is otherwise left
-  out. It doesn't stop another backer from being alone, or add to the projects that a pair share.
-- **Are tokens money?** No. They only steer the pot, and an award is all that a project gets.
-- **Are matches scaled up, as well as down?** Yes. Money is left unspent only when every project
-  that earned a match is at the cap, or none earned one. So if nobody else pledges, two pledges of
-  one token win all that the cap allows.
-- **Who says who attended, and who is on a team?** The round's organizer, who is trusted with both.
-  The service can't tell that two accounts are one person, or that a team has an unlisted member.
-  Nor does it check whose a name is, and two names can look alike. An organizer who wanted to could
-  rig a round, as by giving a project a new name and team, since its pledges stay with it. They could
-  also learn what a named person pledged, by putting every backer but that person and a friend on the
-  project's team just before closing. Freezing the teams once pledging begins would stop those two,
-  but would stop corrections too.
-- **Can a project be withdrawn?** No, only renamed. One that's entered twice, as by a retry without
-  an `idempotency-key`, is two projects: its backers are split between them, and each has its own cap.
+None.
 
 ## What must always hold
 1. The awards and the unspent remainder add up to the pot exactly.
@@ -56,9 +37,23 @@ SPEC.md leaves these open. Each has the answer that the service gives today.
   pledges would tell the organizer how much they had pledged.
 - Everyone on a team is an attendee, perhaps with 0 tokens, and may be on several teams. The count
   goes by the teams as they are at closing.
+- The organizer is trusted to say who attended and who is on a team, and can correct a project's name
+  and team until closing. Its pledges stay with it. The service can't tell that two accounts are one
+  person, or that a team has an unlisted member. Nor does it check whose a name is, and two names can
+  look alike.
+- A project can't be withdrawn, for now. One that's entered twice, as by a retry without an
+  `idempotency-key`, is two projects: its backers are split between them, and each has its own cap.
 - A round has no deadline. It closes when its organizer says so, and can't be opened again.
 - A cap may be more than the pot, and then limits nothing.
-- What a pair earns is rounded down to a millionth of a token.
+- Tokens aren't money. They only steer the pot, and an award is all that a project gets.
+- A pledge to one's own team spends tokens, and counts for nothing. It doesn't stop another backer
+  from being alone, or add to the projects that a pair share.
+- What a pair earns a project is divided by the number of projects that both of them back, and rounded
+  down to a millionth of a token. So a pair who share one project count in full, and two friends who
+  each give it 100 tokens earn more than eight people who each give another 3.
+- Matches are scaled up as well as down. Money is left unspent only when every project that earned a
+  match is at the cap, or none earned one. So if nobody else pledges, two pledges of one token win all
+  that the cap allows.
 - Shares are rounded down to whole units. The odd units go to the largest remainders, and in a tie to
   the project that was entered first. A breakdown's `redistributed` includes any change in that.
 - A breakdown leaves out the team's own pledges, and its `tokens` is null if there's one backer.

@@ -13,6 +13,11 @@ their tokens in private. At closing:
 Money is a whole number of the currency's smallest unit, such as pesewas. NOTES.md has the choices
 that SPEC.md left open, and the limits.
 
+**A round's organizer is trusted,** and can correct its teams until closing. A dishonest one could rig
+the round, as by giving a project a new name and team, since its pledges stay with it. With a friend's
+help, they could also learn what a named person pledged, by putting every backer but those two on the
+project's team just before closing.
+
 ## Running it
 
     stet build
