@@ -121,8 +121,9 @@ round may carry an `idempotency-key` header, so that it's safe to send again.
   awards are saved at most once.
 
 **Of the organizer key:**
-- The key's check passes just when no key is set, or it's given exactly that key, and a member is let
-  through to open a round just when it passes. Reading the setting and the header is only tested.
+- The key's check passes just when no key is set, or it's given exactly that key. A member gets the
+  `Opener` that it takes to open a round just when that check passes. Reading the setting and the
+  header is only tested, and so is that no other route opens a round for a stranger.
 
 **Of the replies:**
 - Pledges are accepted just when they're an attendee's in an open round, are to different projects of
@@ -160,8 +161,8 @@ reply says whose pledge it was, though in a small round that may be plain.
 ### Checked
 The compiler checks that saved pledges are opened only for their owner, for the store's rules and for
 the count, and that only the counting job counts a round. It also checks that the function which opens
-a round can't be called without the key's check, and that only src/organizer_key.stet reads the
-operator's key.
+a round is given an `Opener`, which only src/access.stet can make, and that only
+src/organizer_key.stet reads the operator's key.
 
 At run time, every count checks that its round has closed. Before it's saved, its projects, and each
 one's backers and tokens, are compared with the round's rows. The matches aren't worked out again.
