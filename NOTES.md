@@ -6,24 +6,29 @@ None.
 ## What must always hold
 1. The awards and the unspent remainder add up to the pot exactly.
 2. No award is more than the cap.
-3. A pledge to my own team earns it no match.
+3. A pledge to my own team earns it no match. A project's team includes its duplicates' teams.
 4. A project's lone backer earns it no match.
-5. Nobody pledges more tokens than they were issued.
+5. Nobody pledges more tokens than they were issued, whatever is withdrawn, merged or reinstated.
 6. Nobody else can read or set my pledges. The organizer can only discard them, with all my tokens.
-7. Once a round closes, its pledges, its teams and its awards never change.
+7. Once a round closes, its pledges, its teams, its projects' statuses and its awards never change.
 8. Before the count, no reply depends on anyone else's pledges. After it, an attendee is told only the
    awards and what's unspent. A breakdown adds only that project's number of backers, its tokens
    (unless there's one backer), its match before and after the discount, its share before the cap,
    and the sum of all the matches. Of any match, it shows only whole tokens, rounded up.
 9. Nobody is shown the breakdown of a project that counted a pledge of theirs.
-10. A round's count takes each of its ballots and projects once, and none from another round.
+10. A round's count takes each of its ballots and active projects once, and none from another round.
 11. A breakdown has the figures that were counted, apart from that rounding, and the same award as the
     results. Its steps add up to its match and to its award. How it's shown never alters an award.
 12. An attendee's pledges in an open round are accepted, and saved as they were sent, if they're to
-    different projects of that round and within their tokens.
+    different projects of that round, none would be suspended, and they're within their tokens.
 13. Whoever can join can be admitted to a round, and put on a team, by the name that they joined with.
 14. While `ORGANIZER_KEY` is set, nobody opens a round without it.
 15. That key is never saved, logged or sent back.
+16. Apart from project numbers, every award and breakdown is just what it would be if withdrawn
+    projects and their duplicates had never been entered, and each other project and its duplicates
+    had been entered once.
+17. Withdrawing or merging a project and then reinstating it, with nothing between, leaves everything
+    as it was.
 
 ## Other rules
 - While a key is set, a member whose `organizer-key` is missing, wrong or sent twice gets 403
@@ -41,8 +46,12 @@ None.
   and team until closing. Its pledges stay with it. The service can't tell that two accounts are one
   person, or that a team has an unlisted member. Nor does it check whose a name is, and two names can
   look alike.
-- A project can't be withdrawn, for now. One that's entered twice, as by a retry without an
-  `idempotency-key`, is two projects: its backers are split between them, and each has its own cap.
+- A project that's entered twice, as by a retry without an `idempotency-key`, is two projects until
+  the organizer merges them: its backers are split between them, and each has its own cap.
+- Correcting a project leaves its status as it is. To change a `reason` or an `into`, reinstate the
+  project first. Nothing is kept of an earlier status.
+- The 409 `not_active` for a breakdown comes before any 403, and even while the round is open or is
+  being counted.
 - A round has no deadline. It closes when its organizer says so, and can't be opened again.
 - A cap may be more than the pot, and then limits nothing.
 - Tokens aren't money. They only steer the pot, and an award is all that a project gets.
@@ -55,7 +64,8 @@ None.
   match is at the cap, or none earned one. So if nobody else pledges, two pledges of one token win all
   that the cap allows.
 - Shares are rounded down to whole units. The odd units go to the largest remainders, and in a tie to
-  the project that was entered first. A breakdown's `redistributed` includes any change in that.
+  the project that was entered first. That goes by its own number, even if a duplicate's is lower. A
+  breakdown's `redistributed` includes any change in the odd units.
 - A breakdown leaves out the team's own pledges, and its `tokens` is null if there's one backer.
 - A small discount may show as an `overlap_discount` of 0, and the matches that teams are shown may add
   up to more than `all_matches`.
