@@ -96,21 +96,24 @@ pub fn Viewer.own_ballot(self, state: State) -> Ballot {
   stored.read(@reader) else panic("a ballot is saved under its owner's id")
 }
 
-// Returns each of a round's projects once, in the order that they were entered.
+// Returns each of a round's active projects once, in the order that they were entered.
 fn entrants_in(state: State, round_id: Str) -> List<Entrant> {
   claim tally.is_in_order(result)
   claim every entrant in result {
-    state.projects.row((round_id, entrant.number)) is some(project) and project.team == entrant.team
+    state.projects.row((round_id, entrant.number)) is some(project)
+      and project.status is :active
+      and project.team == entrant.team
   }
 
   claim every number: Int {
-    if state.projects.row((round_id, number)) is not none {
+    if state.projects.row((round_id, number))?.status is some(:active) {
       any entrant in result { entrant.number == number }
     }
   }
 
   rows = state.projects.all().under(round_id).to_list()
-  rows.map((((_, number), project)) => Entrant { number, team: project.team })
+  active = rows.filter(((_, project)) => project.status is :active)
+  active.map((((_, number), project)) => Entrant { number, team: project.team })
 }
 
 // Returns each of a round's ballots once.
@@ -195,5 +198,6 @@ pub spec fn may_see_breakdown(state: State, round_id: Str, member_id: Str, numbe
   is_organizer = state.rounds.row(round_id) is some(round) and round.organizer == member_id
   has_pledged = saved_ballot(state, round_id, member_id) is some(ballot) and ballot.pledges.size > 0
   may_see_results(state, round_id, member_id)
+    and project.status is :active
     and (project.team.has(member_id) or (is_organizer and not has_pledged))
 }

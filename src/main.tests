@@ -53,6 +53,24 @@ fn Hackathon.correct(self, number: Int, name: Str, team: List<Text>) -> Reply {
   @organizer.put("{@path}/projects/{number}", entry.finish())
 }
 
+fn Hackathon.withdraw(self, number: Int, reason: Str = "Built before the weekend") -> Reply {
+  @organizer.post(
+    "{@path}/projects/{number}/withdraw",
+    json.object().put("reason", reason).finish(),
+  )
+}
+
+fn Hackathon.reinstate(self, number: Int) -> Reply {
+  @organizer.post("{@path}/projects/{number}/reinstate", "")
+}
+
+// Sends a request to each route that sets a status.
+fn Hackathon.change_statuses_and_back(self) {
+  _ = (@withdraw(1, "{@organizer.name}'s reason"), @reinstate(1))
+}
+
+fn Hackathon.projects(self, asker: TestClient) -> Reply { asker.get("{@path}/projects") }
+
 // Each pledge is a project's number and the tokens for it.
 fn Hackathon.pledge(self, backer: TestClient, pledges: [(Int, Int)]) -> Reply {
   listed = pledges.map(((project, tokens)) => Pledged { project, tokens })
@@ -79,6 +97,14 @@ fn Hackathon.breakdown(self, asker: TestClient, number: Int) -> Reply {
 
 fn awards_in(results: Reply) -> List<Int> {
   List.filled_by(results.int_at("awards.size"), i => results.int_at("awards.{i}.award"))
+}
+
+// Closes the round, and returns each listed project's number and award.
+fn Hackathon.close_and_count(self) -> List<(Int, Int)> {
+  expect @close().status() == 202
+  results = @results()
+  awards = awards_in(results)
+  List.filled_by(awards.size, i => (results.int_at("awards.{i}.project"), awards[i]))
 }
 
 // Opens a round with two projects, whose team is its organizer.
@@ -371,14 +397,16 @@ test "the organizer enters and corrects projects, and attendees see them" with s
   with_server(() => {
     round = open_round(sign_up("org"))
     (ama, _) = (round.admit("ama"), round.admit("kofi", 0))
-    expect round.enter("Solar", ["Ama", "ama"]).body == `{"number":1,"name":"Solar","team":["ama"]}`
+    expect round.enter("Solar", ["Ama", "ama"]).body
+      == `{"number":1,"name":"Solar","team":["ama"],"status":"active"}`
     expect round.enter("Trotro", ["ama"]).int_at("number") == 2
     expect round.correct(2, "Trotro map", ["kofi", "ama"]).status() == 200
     expect round.correct(3, "Ghost", ["ama"]).status() == 404
 
     listed = ama.get("{round.path}/projects")
     expect listed.int_at("projects.size") == 2
-    expect listed.json_at("projects.1") == `{"number":2,"name":"Trotro map","team":["kofi","ama"]}`
+    expect listed.json_at("projects.1")
+      == `{"number":2,"name":"Trotro map","team":["kofi","ama"],"status":"active"}`
   })
 }
 
@@ -403,6 +431,8 @@ test "a round has at most 200 projects" with scenarios {
       expect round.enter("Solar", ["org"]).int_at("number") == number
     }
 
+    expect refusal(round.enter("Solar", ["org"])) == "409 round_full"
+    expect round.withdraw(1).status() == 200
     expect refusal(round.enter("Solar", ["org"])) == "409 round_full"
   })
 }
@@ -478,6 +508,7 @@ test "nobody else can tell what Ama pledged, or whether she did" with scenarios 
     )
 
     _ = (round.issue("ama", 6), round.pledge(kofi, [(1, 2)]))
+    round.change_statuses_and_back()
   })
 }
 
@@ -716,6 +747,7 @@ test "an organizer who backs a project can't tell what its other backer pledged"
     )
 
     _ = (round.correct(1, "Solar lamp", ["kofi"]), round.take_back("kofi"))
+    round.change_statuses_and_back()
     _ = (round.close(), round.results())
     worlds.also_get([1, 2].map(number => "{round.path}/projects/{number}/breakdown"))
   })
@@ -736,6 +768,7 @@ test "after closing, nobody can tell what a lone backer or a team's own member p
     for outsider in [round.organizer, kofi, esi] {
       attempt = Hackathon { ..round, organizer: outsider }
       _ = (attempt.correct(1, "Solar lamp", ["ama"]), attempt.take_back("org"))
+      attempt.change_statuses_and_back()
     }
 
     _ = (round.close(), round.results())
@@ -819,6 +852,86 @@ test "a team member can work out the one other pledge to a project that they bac
     }
 
     expect possible == [37]
+  })
+}
+
+// ## Withdrawing, merging and reinstating
+
+// A round that Kofi organizes, with a pot of 1,000, a cap of 700 and three projects.
+data Trial { round: Hackathon, ama: TestClient, esi: TestClient, kojo: TestClient, yaw: TestClient }
+
+fn Trial.open(teams: [Text; 3]) -> Trial {
+  round = open_round(sign_up("kofi"), pot: 1000, cap: 700)
+  (ama, esi, kojo, yaw) =
+    (round.admit("ama"), round.admit("esi"), round.admit("kojo"), round.admit("yaw"))
+  for i, name in ["Solar", "Trotro", "Clinic"] {
+    expect round.enter(name, [teams[i]]).status() == 201
+  }
+
+  Trial { round, ama, esi, kojo, yaw }
+}
+
+fn trial_with_one_team() -> Trial {
+  trial = Trial.open(["kofi", "kofi", "kofi"])
+  expect trial.round.pledge(trial.esi, [(1, 4), (2, 9), (3, 25)]).status() == 200
+  expect trial.round.pledge(trial.yaw, [(1, 9), (3, 16)]).status() == 200
+  expect trial.round.pledge(trial.ama, [(2, 4)]).status() == 200
+  trial
+}
+
+fn statuses_in(listed: Reply) -> List<Text> {
+  List.filled_by(listed.int_at("projects.size"), i => listed.text_at("projects.{i}.status"))
+}
+
+fn check_withdrawing_clinic(round: Hackathon, esi: TestClient) {
+  reply = round.withdraw(3)
+  expect reply.status() == 200
+  expect reply.body
+    == `{"number":3,"name":"Clinic","team":["kofi"],`
+      + `"status":"withdrawn","reason":"Built before the weekend"}`
+  expect round.projects(esi).json_at("projects.2") == reply.body
+  expect statuses_in(round.projects(esi)) == ["active", "active", "withdrawn"]
+
+  expect round.close_and_count() == [(1, 500), (2, 500)]
+  solar = round.breakdown(round.organizer, 1)
+  expect ["overlap_discount", "match", "all_matches"].map(name => solar.int_at(name)) == [0, 6, 12]
+  for asker in [round.organizer, esi] {
+    expect refusal(round.breakdown(asker, 3)) == "409 not_active"
+  }
+}
+
+test "a withdrawn project stays listed, and is left out of the count" with scenarios {
+  with_server(() => {
+    Trial { round, esi, .. } = trial_with_one_team()
+    check_withdrawing_clinic(round, esi)
+  })
+}
+
+test "a reinstated project counts as it did, even after a crash" with scenarios {
+  with_server(() => {
+    Trial { round, yaw, .. } = trial_with_one_team()
+    expect round.withdraw(3).status() == 200
+    expect refusal(round.breakdown(yaw, 3)) == "409 not_active"
+
+    kill()
+    start([])
+    expect statuses_in(round.projects(yaw)) == ["active", "active", "withdrawn"]
+    for _ in 0..2 {
+      reply = round.reinstate(3)
+      expect reply.status() == 200
+      expect reply.body == `{"number":3,"name":"Clinic","team":["kofi"],"status":"active"}`
+    }
+
+    expect round.close_and_count() == [(1, 158), (2, 316), (3, 526)]
+  })
+}
+
+test "correcting a project leaves its status as it is" with scenarios {
+  with_server(() => {
+    round = trial_with_one_team().round
+    _ = round.withdraw(1, "Late")
+    expect round.correct(1, "Lamp", ["ama"]).body
+      == `{"number":1,"name":"Lamp","team":["ama"],"status":"withdrawn","reason":"Late"}`
   })
 }
 
@@ -930,6 +1043,7 @@ fn set_up_customer(name: Str) -> Customer {
     round = open_round(organizer, 1000, 600)
     _ = round.enter("{name}'s project", [name])
     _ = round.correct(1, "{name}'s first project", [name])
+    round.change_statuses_and_back()
     _ = round.take_back(name)
     for backer in [organizer, attendee] {
       _ = round.issue(backer.name, 5)
@@ -994,6 +1108,8 @@ test "whatever strangers send, they store only accounts and sessions" (seed: req
     "DELETE /rounds/:round/attendees/:name/tokens",
     "POST /rounds/:round/projects",
     "PUT /rounds/:round/projects/:number",
+    "POST /rounds/:round/projects/:number/withdraw",
+    "POST /rounds/:round/projects/:number/reinstate",
     "PUT /rounds/:round/pledges",
   ]
   request_search.run(with_server_for_strangers, seed, set_up_strangers, except: never_save)

@@ -13,7 +13,7 @@ import ./pledges
 import ./projects
 import ./results
 import ./rounds
-import ./state { Seat, State }
+import ./state { Seat, State, Title }
 import ./tally { Line, Outcome }
 
 // Every route that reads the State, with its inputs. Add a case for each new one.
@@ -34,6 +34,8 @@ pub type Write =
   | take_back(round: Text, name: Text)
   | enter(round: Text, entry: projects.Entry)
   | correct(round: Text, number: Int, entry: projects.Entry)
+  | withdraw(round: Text, number: Int, reason: Title)
+  | reinstate(round: Text, number: Int)
   | pledge(round: Text, listed: List<pledges.Pledge>)
 
 // A refusal could give a pledge away too, so those are compared as well.
@@ -64,6 +66,9 @@ fn reply_to_write(edit state: State, tx: Tx, request: Write) -> Response {
     :take_back(round, name) => attendees.clear_tokens(edit state, tx, round, name)
     :enter(round, entry) => projects.save_entry(edit state, tx, round, entry)
     :correct(round, number, entry) => projects.save_correction(edit state, tx, round, number, entry)
+    :withdraw(round, number, reason) =>
+      projects.save_withdrawal(edit state, tx, round, number, reason)
+    :reinstate(round, number) => projects.save_reinstatement(edit state, tx, round, number)
     :pledge(round, listed) => http.json_of(200, pledges.save_pledges(edit state, tx, round, listed))
   }
 }

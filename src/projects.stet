@@ -1,25 +1,43 @@
-// The routes that enter projects in a round, and say who is on their teams.
+// The routes that enter projects in a round, say who is on their teams, and set their statuses.
 import error
 import json { Json }
 import server/http { Created, Reply, Request, Response, SignedIn }
 import server/saved_state { Tx }
 import server/verbs { Verbs }
 import ./access
-import ./state { database, Project, State, Title }
+import ./state { database, Project, ProjectStatus, State, Title }
 import ./units { max_projects, ProjectNumber }
 
 pub fn add_routes(edit router: http.Router<Text>) {
   router.read("GET /rounds/:round/projects", list)
   router.write("POST /rounds/:round/projects", enter)
   router.write("PUT /rounds/:round/projects/:number", correct)
+  router.write("POST /rounds/:round/projects/:number/withdraw", withdraw)
+  router.write("POST /rounds/:round/projects/:number/reinstate", reinstate)
 }
 
-pub data ProjectView is Json { number: Int, name: Text, team: List<Text> }
+pub data ProjectView is Json {
+  number: Int,
+  name: Text,
+  team: List<Text>,
+  status: Text,
+  reason: Text?,
+}
+
 pub data ProjectList is Json { projects: List<ProjectView> }
 
 fn view(state: State, round: Str, number: Int, project: Project) -> ProjectView {
   team = project.team.map(member_id => state.attendee_name(round, member_id))
-  ProjectView { number, name: project.name, team }
+  ProjectView {
+    number,
+    name: project.name,
+    team,
+    status: match project.status {
+      :active => "active"
+      :withdrawn(_) => "withdrawn"
+    },
+    reason: if project.status is :withdrawn(reason) { reason } else { none },
+  }
 }
 
 pub fn projects_for(state: State, caller: SignedIn<Text>, round: Str) -> ProjectList {
@@ -73,8 +91,8 @@ pub fn save_correction(
   entry: Entry,
 ) -> Response {
   access.writer_for(state, tx, round).check_is_organizer()
-  if not state.projects.has((round, number)) { fail error.not_found() }
-  project = project_of(state, tx, round, entry)
+  earlier = error.found(state.projects.get((round, number)))
+  project = Project { ..project_of(state, tx, round, entry), status: earlier.status }
   state.projects.put((round, number), project)
   http.json_of(200, view(state, round, number, project))
 }
@@ -91,4 +109,63 @@ fn correct(
     caller,
     (state, tx) => save_correction(edit state, tx, round, number, entry),
   )
+}
+
+// Ballots and teams are left as they are, and are read by the statuses. So a change can be undone,
+// and tells the organizer nothing of the pledges.
+fn save_status(
+  edit state: State,
+  round: Str,
+  number: Int,
+  project: Project,
+  status: ProjectStatus,
+) -> Response {
+  changed = Project { ..project, status }
+  state.projects.put((round, number), changed)
+  http.json_of(200, view(state, round, number, changed))
+}
+
+pub fn check_is_active(number: Int, project: Project) {
+  if project.status is not :active {
+    fail error.conflict("Project {number} isn't active.", code: "not_active")
+  }
+}
+
+data Withdrawal is Json { reason: Title }
+
+pub fn save_withdrawal(
+  edit state: State,
+  tx: Tx,
+  round: Str,
+  number: Int,
+  reason: Title,
+) -> Response {
+  access.writer_for(state, tx, round).check_is_organizer()
+  project = error.found(state.projects.get((round, number)))
+  check_is_active(number, project)
+  save_status(edit state, round, number, project, :withdrawn(reason))
+}
+
+fn withdraw(
+  caller: SignedIn<Text>,
+  request: Request,
+  round: Str,
+  number: Int,
+  asked: Withdrawal,
+) -> Response {
+  database.write(
+    request,
+    caller,
+    (state, tx) => save_withdrawal(edit state, tx, round, number, asked.reason),
+  )
+}
+
+pub fn save_reinstatement(edit state: State, tx: Tx, round: Str, number: Int) -> Response {
+  access.writer_for(state, tx, round).check_is_organizer()
+  project = error.found(state.projects.get((round, number)))
+  save_status(edit state, round, number, project, :active)
+}
+
+fn reinstate(caller: SignedIn<Text>, request: Request, round: Str, number: Int) -> Response {
+  database.write(request, caller, (state, tx) => save_reinstatement(edit state, tx, round, number))
 }

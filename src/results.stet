@@ -5,6 +5,7 @@ import server/http { Request, SignedIn }
 import server/verbs { Verbs }
 import ./access { Viewer }
 import ./matching
+import ./projects
 import ./state { database, State }
 import ./tally { Line, Outcome }
 import ./units { Match }
@@ -130,10 +131,11 @@ pub fn breakdown_for(state: State, caller: SignedIn<Text>, round: Str, number: I
 
   viewer = access.viewer_for(state, caller, round)
   project = error.found(state.projects.get((round, number)))
+  projects.check_is_active(number, project)
   viewer.check_sees_breakdown(state, project)
   outcome = outcome_for(state, viewer)
-  line =
-    outcome.lines.first_where(line => line.project == number) else panic("every project is counted")
+  line = outcome.lines.first_where(line => line.project == number)
+    else panic("every active project is counted")
   breakdown_of(outcome, line, project.name)
 }
 

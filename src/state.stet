@@ -36,8 +36,10 @@ pub AttendeeIndexes is store.Indexes<Seat, Attendee> {
 // A round's id and a member's.
 pub type Seat = (Text, Text)
 
+pub type ProjectStatus = active | withdrawn(reason: Title)
+
 // `team` has the ids of its members, who are all attendees.
-pub data Project { name: Title, team: List<Text> }
+pub data Project { name: Title, team: List<Text>, status: ProjectStatus = :active }
 
 pub type State {
   pub rounds: store.Table<Text, Round, store.InMemory, RoundIndexes> = store.Table(),
@@ -155,7 +157,7 @@ fn turnout_of(line: Line) -> Turnout {
 fn State.turnouts(self, round_id: Str) -> List<Turnout> {
   var turnouts = Map<Int, Turnout>(), own_projects = Map<Text, Set<Int>>()
   for ((_, number), project) in @projects.all().under(round_id).to_list() {
-    turnouts[number] = Turnout { project: number }
+    if project.status is :active { turnouts[number] = Turnout { project: number } }
     for member_id in project.team { own_projects.get_or_insert(member_id, Set()).add(number) }
   }
 

@@ -31,6 +31,10 @@ fn issue(edit state: State, name: Str, tokens: Tokens) {
   state.attendees.put(("r", name), Attendee { name, tokens })
 }
 
+fn set_status(edit state: State, number: Int, status: ProjectStatus) {
+  state.projects.put(("r", number), Project { ..solar, status })
+}
+
 // Returns whether the rules let `user_id` make this edit to `before`.
 fn allows(before: State, user_id: Str, make_edit: fn(edit State)) -> Bool {
   var after = copy before, tx = saved_state.fake_tx(user_id, Moment.epoch())
@@ -65,6 +69,8 @@ test "only the organizer enters projects, and they stay" {
   expect allows(before, "org", state => state.projects.put(("r", 1), without_ama))
   expect not allows(before, "ama", state => state.projects.put(("r", 1), without_ama))
   expect not allows(before, "ama", state => state.projects.put(("r", 2), solar))
+  expect allows(before, "org", state => set_status(edit state, 1, :withdrawn("Late")))
+  expect not allows(before, "ama", state => set_status(edit state, 1, :withdrawn("Late")))
   expect not allows(before, "org", state => state.projects.remove(("r", 1)))
 }
 
@@ -97,6 +103,7 @@ test "a closed round's tokens, teams and pledges are final" {
   expect not allows(before, "kofi", state => pledge(edit state, "kofi", 5))
   expect not allows(before, "org", state => issue(edit state, "kofi", 20))
   expect not allows(before, "org", state => state.projects.put(("r", 2), solar))
+  expect not allows(before, "org", state => set_status(edit state, 1, :withdrawn("Late")))
 }
 
 fn vote(backer: Str, tokens: Int) -> tally.Vote {
