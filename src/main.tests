@@ -443,13 +443,14 @@ test "an attendee makes, replaces and withdraws pledges, which outlast a crash" 
   with_server(() => {
     round = round_with_projects()
     ama = round.admit("ama", 10)
-    expect round.ballot(ama).body == `{"issued":10,"left":10,"pledges":[]}`
+    expect round.ballot(ama).body == `{"issued":10,"left":10,"pledges":[],"suspended":[]}`
     expect round.pledge(ama, [(1, 4), (2, 6)]).int_at("left") == 0
     expect round.pledge(ama, [(2, 9)]).status() == 200
 
     kill()
     start([])
-    expect round.ballot(ama).body == `{"issued":10,"left":1,"pledges":[{"project":2,"tokens":9}]}`
+    expect round.ballot(ama).body
+      == `{"issued":10,"left":1,"pledges":[{"project":2,"tokens":9}],"suspended":[]}`
     expect round.pledge(ama, []).int_at("left") == 10
   })
 }
@@ -479,7 +480,7 @@ test "taking back someone's tokens takes their pledges too" with scenarios {
     expect refusal(Hackathon { ..round, organizer: ama }.take_back("org")) == "403 not_organizer"
     expect round.take_back("ama").status() == 204
     expect round.issue("ama", 100).status() == 200
-    expect round.ballot(ama).body == `{"issued":100,"left":100,"pledges":[]}`
+    expect round.ballot(ama).body == `{"issued":100,"left":100,"pledges":[],"suspended":[]}`
   })
 }
 
@@ -492,7 +493,7 @@ test "requests at the same time can't spend a token twice" with scenarios {
       project => round.pledge(ama, [(project, 10)]).status()
     }))
 
-    expect round.ballot(ama).body == `{"issued":0,"left":0,"pledges":[]}`
+    expect round.ballot(ama).body == `{"issued":0,"left":0,"pledges":[],"suspended":[]}`
   })
 }
 
@@ -883,6 +884,15 @@ fn statuses_in(listed: Reply) -> List<Text> {
   List.filled_by(listed.int_at("projects.size"), i => listed.text_at("projects.{i}.status"))
 }
 
+fn pledges_in(ballot: Reply, list: Str) -> List<(Int, Int)> {
+  json.decode<List<Pledged>>(ballot.json_at(list)).map(pledge => (pledge.project, pledge.tokens))
+}
+
+fn check_ballot(shown: Reply, left: Int, pledges: [(Int, Int)], suspended: [(Int, Int)] = []) {
+  expect shown.status() == 200 and shown.int_at("left") == left
+  expect pledges_in(shown, "pledges") == pledges and pledges_in(shown, "suspended") == suspended
+}
+
 fn check_withdrawing_clinic(round: Hackathon, esi: TestClient) {
   reply = round.withdraw(3)
   expect reply.status() == 200
@@ -891,6 +901,9 @@ fn check_withdrawing_clinic(round: Hackathon, esi: TestClient) {
       + `"status":"withdrawn","reason":"Built before the weekend"}`
   expect round.projects(esi).json_at("projects.2") == reply.body
   expect statuses_in(round.projects(esi)) == ["active", "active", "withdrawn"]
+  expect round.ballot(esi).body
+    == `{"issued":100,"left":87,"pledges":[{"project":1,"tokens":4},{"project":2,"tokens":9}],`
+      + `"suspended":[{"project":3,"tokens":25}]}`
 
   expect round.close_and_count() == [(1, 500), (2, 500)]
   solar = round.breakdown(round.organizer, 1)
@@ -912,6 +925,7 @@ test "a reinstated project counts as it did, even after a crash" with scenarios 
     Trial { round, yaw, .. } = trial_with_one_team()
     expect round.withdraw(3).status() == 200
     expect refusal(round.breakdown(yaw, 3)) == "409 not_active"
+    expect refusal(round.pledge(yaw, [(1, 90), (3, 16)])) == "409 project_withdrawn"
 
     kill()
     start([])
@@ -922,7 +936,48 @@ test "a reinstated project counts as it did, even after a crash" with scenarios 
       expect reply.body == `{"number":3,"name":"Clinic","team":["kofi"],"status":"active"}`
     }
 
+    check_ballot(round.ballot(yaw), left: 75, pledges: [(1, 9), (3, 16)])
     expect round.close_and_count() == [(1, 158), (2, 316), (3, 526)]
+  })
+}
+
+test "new pledges replace suspended ones, which reinstating doesn't bring back" with scenarios {
+  with_server(() => {
+    Trial { round, esi, yaw, .. } = trial_with_one_team()
+    _ = round.withdraw(3)
+    check_ballot(round.pledge(yaw, [(1, 100)]), left: 0, pledges: [(1, 100)])
+    _ = round.reinstate(3)
+    check_ballot(round.ballot(yaw), left: 0, pledges: [(1, 100)])
+    check_ballot(round.ballot(esi), left: 62, pledges: [(1, 4), (2, 9), (3, 25)])
+    expect round.close_and_count() == [(1, 700), (2, 300), (3, 0)]
+  })
+}
+
+test "taking back someone's tokens takes their suspended pledges too" with scenarios {
+  with_server(() => {
+    Trial { round, esi, .. } = trial_with_one_team()
+    _ = (round.withdraw(3), round.take_back("esi"))
+    check_ballot(round.ballot(esi), left: 0, pledges: [])
+    _ = round.reinstate(3)
+    check_ballot(round.ballot(esi), left: 0, pledges: [])
+  })
+}
+
+test "a fault anywhere in a list of pledges comes before a withdrawn project" with scenarios {
+  with_server(() => {
+    Trial { round, esi, .. } = trial_with_one_team()
+    _ = round.withdraw(3)
+    expect refusal(round.pledge(esi, [(3, 1), (9, 1)])) == "400 unknown_project"
+    expect refusal(round.pledge(esi, [(3, 1), (3, 1)])) == "400 repeated_project"
+  })
+}
+
+test "an organizer whose pledges are all suspended has still pledged" with scenarios {
+  with_server(() => {
+    round = weekend().round
+    _ = (round.issue("org", 1), round.pledge(round.organizer, [(3, 1)]), round.withdraw(3))
+    _ = round.close_and_count()
+    expect refusal(round.breakdown(round.organizer, 1)) == "403 has_pledged"
   })
 }
 
@@ -1041,15 +1096,16 @@ fn set_up_customer(name: Str) -> Customer {
   attendee = sign_up("{name}-guest")
   for is_closed in [true, false] {
     round = open_round(organizer, 1000, 600)
-    _ = round.enter("{name}'s project", [name])
+    for _ in 0..2 { _ = round.enter("{name}'s project", [name]) }
     _ = round.correct(1, "{name}'s first project", [name])
     round.change_statuses_and_back()
     _ = round.take_back(name)
     for backer in [organizer, attendee] {
       _ = round.issue(backer.name, 5)
-      _ = round.pledge(backer, [(1, 4)])
+      _ = round.pledge(backer, [(1, 4), (2, 1)])
     }
 
+    _ = round.withdraw(2, "{name}'s reason")
     if is_closed { _ = (round.close(), round.results()) }
   }
 

@@ -16,25 +16,46 @@ pub fn add_routes(edit router: http.Router<Text>) {
 }
 
 pub data Pledge is Json { project: Int, tokens: PositiveTokens }
-pub data BallotView is Json { issued: Tokens, left: Int, pledges: List<Pledge> }
 
-fn view(issued: Tokens, ballot: Ballot) -> BallotView {
-  claim holds(ballot, result.pledges)
+pub data BallotView is Json {
+  issued: Tokens,
+  left: Int,
+  pledges: List<Pledge>,
+  suspended: List<Pledge>,
+}
+
+fn suspends_pledges(state: State, round: Str, number: Int) -> Bool {
+  claim result == is_suspended(state, round, number)
+
+  state.status_of(round, number) is some(:withdrawn(_))
+}
+
+fn view(state: State, round: Str, issued: Tokens, ballot: Ballot) -> BallotView {
+  claim shows(result, state, round, ballot)
   claim result.issued == issued and result.left == issued - total(result.pledges)
 
-  pledges = ballot.pledges.map((project, tokens) => Pledge { project, tokens })
-  BallotView { issued, left: issued - ballot.spent(), pledges }
+  saved = ballot.pledges.map((project, tokens) => Pledge { project, tokens })
+  var pledges = List<Pledge>(), suspended = List<Pledge>()
+  for pledge in saved {
+    if suspends_pledges(state, round, pledge.project) {
+      suspended.push(pledge)
+    } else {
+      pledges.push(pledge)
+    }
+  }
+
+  BallotView { issued, left: issued - pledges.sum(pledge => pledge.tokens), pledges, suspended }
 }
 
 pub fn pledges_for(state: State, caller: SignedIn<Text>, round: Str) -> BallotView {
   claim if succeeds {
-    holds(access.saved_ballot(state, round, caller.id) else Ballot {}, result.pledges)
+    shows(result, state, round, access.saved_ballot(state, round, caller.id) else Ballot {})
       and state.attendees.row((round, caller.id))?.tokens == result.issued
       and result.left == result.issued - total(result.pledges)
   }
 
   viewer = access.viewer_for(state, caller, round)
-  view(viewer.tokens, viewer.own_ballot(state))
+  view(state, round, viewer.tokens, viewer.own_ballot(state))
 }
 
 fn show(caller: SignedIn<Text>, request: Request, round: Str) -> BallotView {
@@ -65,12 +86,14 @@ fn ballot_of(state: State, round: Str, pledges: [Pledge]) -> Ballot {
 }
 
 // The new pledges take the place of all the caller's earlier ones, so an empty list withdraws them.
+// Suspended ones go too, or reinstating their project could spend the same tokens twice.
 pub fn save_pledges(edit state: State, tx: Tx, round: Str, pledges: [Pledge]) -> BallotView {
   claim succeeds == may_pledge(old state, round, tx.user_id, pledges)
   claim if succeeds {
     access.saved_ballot(state, round, tx.user_id) is some(saved)
       and holds(saved, pledges)
       and result.pledges == pledges
+      and result.suspended.is_empty()
   }
 
   // Nothing else changes.
@@ -83,6 +106,15 @@ pub fn save_pledges(edit state: State, tx: Tx, round: Str, pledges: [Pledge]) ->
 
   viewer = access.writer_for(state, tx, round)
   ballot = ballot_of(state, round, pledges)
+  for Pledge { project, .. } in pledges {
+    if suspends_pledges(state, round, project) {
+      fail error.conflict(
+        "Project {project} is withdrawn, or is merged into one that is.",
+        code: "project_withdrawn",
+      )
+    }
+  }
+
   if ballot.spent() > viewer.tokens {
     fail error.conflict(
       "That's {ballot.spent()} tokens, and you were issued {viewer.tokens}.",
@@ -91,7 +123,7 @@ pub fn save_pledges(edit state: State, tx: Tx, round: Str, pledges: [Pledge]) ->
   }
 
   state.ballots.put((round, tx.user_id), Private(tx.user_id, ballot))
-  view(viewer.tokens, ballot)
+  view(state, round, viewer.tokens, ballot)
 }
 
 data NewPledges is Json { pledges: List<Pledge> }
@@ -119,6 +151,18 @@ spec fn holds(ballot: Ballot, pledges: [Pledge]) -> Bool {
   }
 }
 
+spec fn is_suspended(state: State, round: Str, number: Int) -> Bool {
+  state.projects.row((round, number))?.status is some(:withdrawn(_))
+}
+
+// Each of the ballot's pledges is in just one of the two lists, and both keep its order.
+spec fn shows(shown: BallotView, state: State, round: Str, ballot: Ballot) -> Bool {
+  saved =
+    ballot.pledges.entry_list().map(entry => Pledge { project: entry.key, tokens: entry.value })
+  shown.pledges == saved.filter(pledge => not is_suspended(state, round, pledge.project))
+    and shown.suspended == saved.filter(pledge => is_suspended(state, round, pledge.project))
+}
+
 spec fn are_for_different_projects(state: State, round: Str, pledges: [Pledge]) -> Bool {
   every j in 0..pledges.size {
     state.projects.row((round, pledges[j].project)) is not none
@@ -131,4 +175,5 @@ spec fn may_pledge(state: State, round: Str, member_id: Str, pledges: [Pledge]) 
     and state.attendees.row((round, member_id)) is some(attendee)
     and total(pledges) <= attendee.tokens
     and are_for_different_projects(state, round, pledges)
+    and every pledge in pledges { not is_suspended(state, round, pledge.project) }
 }

@@ -189,3 +189,7 @@ pub fn State.attendee_name(self, round_id: Str, member_id: Str) -> Text {
   attendee = @attendees.get((round_id, member_id)) else panic("an attendee is never removed")
   attendee.name
 }
+
+pub fn State.status_of(self, round_id: Str, number: Int) -> ProjectStatus? {
+  @projects.read((round_id, number), project => project.status)
+}
