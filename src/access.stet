@@ -75,8 +75,8 @@ pub fn Viewer.check_is_organizer(self) {
   }
 }
 
-pub fn Viewer.check_sees_breakdown(self, state: State, project: Project) {
-  if project.team.has(@reader.owner) { return }
+pub fn Viewer.check_sees_breakdown(self, state: State, number: Int, project: Project) {
+  if entrant_of(state, @round_id, number, project).team.has(@reader.owner) { return }
   if @reader.owner != @round.organizer {
     fail error.forbidden("A breakdown is for the project's team.", code: "not_on_team")
   }
@@ -96,6 +96,15 @@ pub fn Viewer.own_ballot(self, state: State) -> Ballot {
   stored.read(@reader) else panic("a ballot is saved under its owner's id")
 }
 
+fn entrant_of(state: State, round_id: Str, number: Int, project: Project) -> Entrant {
+  rows = state.projects.all_with_key(it => it.merged_into, (round_id, number)).to_list()
+  Entrant {
+    number,
+    team: project.team + rows.flat_map(((_, duplicate)) => duplicate.team),
+    duplicates: rows.map(((key, _)) => key.1),
+  }
+}
+
 // Returns each of a round's active projects once, in the order that they were entered.
 fn entrants_in(state: State, round_id: Str) -> List<Entrant> {
   claim tally.is_in_order(result)
@@ -113,7 +122,7 @@ fn entrants_in(state: State, round_id: Str) -> List<Entrant> {
 
   rows = state.projects.all().under(round_id).to_list()
   active = rows.filter(((_, project)) => project.status is :active)
-  active.map((((_, number), project)) => Entrant { number, team: project.team })
+  active.map((((_, number), project)) => entrant_of(state, round_id, number, project))
 }
 
 // Returns each of a round's ballots once.

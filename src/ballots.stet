@@ -6,3 +6,5 @@ import ./units { PositiveTokens, Tokens }
 pub data Ballot { pledges: Map<Int, PositiveTokens> = Map() }
 
 pub fn Ballot.spent(self) -> Int { @pledges.values().sum() }
+
+pub fn Ballot.tokens_for(self, project: Int) -> Tokens { @pledges.get(project) else 0 }

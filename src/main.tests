@@ -60,13 +60,17 @@ fn Hackathon.withdraw(self, number: Int, reason: Str = "Built before the weekend
   )
 }
 
+fn Hackathon.merge(self, number: Int, into: Int) -> Reply {
+  @organizer.post("{@path}/projects/{number}/merge", json.object().put("into", into).finish())
+}
+
 fn Hackathon.reinstate(self, number: Int) -> Reply {
   @organizer.post("{@path}/projects/{number}/reinstate", "")
 }
 
 // Sends a request to each route that sets a status.
 fn Hackathon.change_statuses_and_back(self) {
-  _ = (@withdraw(1, "{@organizer.name}'s reason"), @reinstate(1))
+  _ = (@withdraw(1, "{@organizer.name}'s reason"), @reinstate(1), @merge(1, 2), @reinstate(1))
 }
 
 fn Hackathon.projects(self, asker: TestClient) -> Reply { asker.get("{@path}/projects") }
@@ -526,6 +530,7 @@ test "taking back Ama's tokens doesn't show whether she pledged" with scenarios 
       round.pledge(ama, [(1, 7)])
     })
 
+    round.change_statuses_and_back()
     _ = (round.correct(1, "Solar", ["ama"]), round.take_back("ama"), round.issue("ama", 6))
   })
 }
@@ -880,6 +885,20 @@ fn trial_with_one_team() -> Trial {
   trial
 }
 
+// Kojo's project, number 3, has been merged into Ama's, number 1.
+fn trial_with_duplicate() -> Trial {
+  trial = Trial.open(["ama", "kofi", "kojo"])
+  expect trial.round.pledge(trial.esi, [(1, 9), (2, 4), (3, 16)]).status() == 200
+  expect trial.round.pledge(trial.yaw, [(2, 1), (3, 4)]).status() == 200
+  expect trial.round.pledge(trial.kojo, [(1, 49)]).status() == 200
+  expect trial.round.pledge(trial.ama, [(3, 36)]).status() == 200
+
+  reply = trial.round.merge(3, into: 1)
+  expect reply.status() == 200
+  expect reply.body == `{"number":3,"name":"Clinic","team":["kojo"],"status":"merged","into":1}`
+  trial
+}
+
 fn statuses_in(listed: Reply) -> List<Text> {
   List.filled_by(listed.int_at("projects.size"), i => listed.text_at("projects.{i}.status"))
 }
@@ -987,6 +1006,123 @@ test "correcting a project leaves its status as it is" with scenarios {
     _ = round.withdraw(1, "Late")
     expect round.correct(1, "Lamp", ["ama"]).body
       == `{"number":1,"name":"Lamp","team":["ama"],"status":"withdrawn","reason":"Late"}`
+    _ = round.merge(2, into: 3)
+    expect round.correct(2, "Map", ["esi"]).body
+      == `{"number":2,"name":"Map","team":["esi"],"status":"merged","into":3}`
+  })
+}
+
+test "a project and its duplicate are counted as one, with both teams" with scenarios {
+  with_server(() => {
+    Trial { round, ama, esi, kojo, .. } = trial_with_duplicate()
+    expect round.projects(esi).json_at("projects.0.team") == `["ama"]`
+    pledges = [(1, 9), (2, 4), (3, 16)]
+    check_ballot(round.pledge(esi, pledges), left: 71, pledges: pledges)
+
+    expect round.close_and_count() == [(1, 700), (2, 300)]
+    for member in [ama, kojo] {
+      expect round.breakdown(member, 1).body
+        == `{"project":1,"name":"Solar","backers":2,"tokens":29,`
+          + `"match_before_discount":10,"overlap_discount":5,"match":5,`
+          + `"all_matches":6,"share_of_pot":833,"redistributed":-133,"award":700}`
+    }
+
+    expect refusal(round.breakdown(esi, 1)) == "403 not_on_team"
+    expect refusal(round.breakdown(kojo, 3)) == "409 not_active"
+  })
+}
+
+test "someone who backs both a project and its duplicate is still a lone backer" with scenarios {
+  with_server(() => {
+    Trial { round, ama, yaw, .. } = trial_with_duplicate()
+    _ = round.pledge(yaw, [(2, 1)])
+    expect round.close_and_count() == [(1, 0), (2, 700)]
+    expect round.results().int_at("unspent") == 300
+    solar = round.breakdown(ama, 1)
+    expect ["backers", "tokens", "match", "award"].map(name => solar.json_at(name))
+      == ["1", "null", "0", "0"]
+  })
+}
+
+test "withdrawing a project suspends its duplicates' pledges too" with scenarios {
+  with_server(() => {
+    Trial { round, esi, yaw, .. } = trial_with_duplicate()
+    _ = round.withdraw(1)
+    expect statuses_in(round.projects(esi)) == ["withdrawn", "active", "merged"]
+    check_ballot(round.ballot(esi), left: 96, pledges: [(2, 4)], suspended: [(1, 9), (3, 16)])
+    expect refusal(round.pledge(yaw, [(3, 4)])) == "409 project_withdrawn"
+    expect round.close_and_count() == [(2, 700)] and round.results().int_at("unspent") == 300
+  })
+}
+
+test "with no active project, the whole pot is unspent" with scenarios {
+  with_server(() => {
+    round = trial_with_duplicate().round
+    _ = (round.withdraw(1), round.withdraw(2))
+    expect round.close_and_count().is_empty() and round.results().int_at("unspent") == 1000
+  })
+}
+
+test "a withdrawn project's duplicate can be reinstated, and is then a project of its own"
+    with scenarios {
+  with_server(() => {
+    Trial { round, kojo, .. } = trial_with_duplicate()
+    _ = (round.withdraw(1), round.reinstate(3), round.reinstate(1))
+    expect round.close_and_count() == [(1, 339), (2, 16), (3, 645)]
+    expect refusal(round.breakdown(kojo, 1)) == "403 not_on_team"
+  })
+}
+
+// Returns the refusal from each route that sets a status.
+fn Hackathon.refusals_for(self, number: Int) -> List<Text> {
+  [@withdraw(number), @merge(number, into: 1), @reinstate(number)].map(refusal)
+}
+
+test "a change of status gets the first refusal that applies, and saves nothing" with scenarios {
+  with_server(() => {
+    Trial { round, ama, .. } = trial_with_duplicate()
+    expect round.merge(9, into: 9).status() == 404
+    expect round.refusals_for(9).all(found => found == "404 not_found")
+    for (number, into) in [(2, 9), (3, 9), (2, 0), (2, 201)] {
+      expect refusal(round.merge(number, into)) == "400 unknown_project"
+    }
+
+    expect refusal(round.merge(3, into: 3)) == "400 same_project"
+    for reply in [round.merge(1, into: 3), round.merge(3, into: 2), round.withdraw(3)] {
+      expect refusal(reply) == "409 not_active"
+    }
+
+    expect refusal(round.merge(1, into: 2)) == "409 has_duplicates"
+    for reason in ["", " ", "ɛ".repeat(101)] { expect round.withdraw(2, reason).status() == 400 }
+
+    as_ama = Hackathon { ..round, organizer: ama }
+    expect as_ama.refusals_for(3).all(found => found == "403 not_organizer")
+    as_stranger = Hackathon { ..round, organizer: sign_up("stranger") }
+    expect as_stranger.refusals_for(3).all(found => found == "404 not_found")
+
+    expect round.close_and_count() == [(1, 700), (2, 300)]
+    expect round.refusals_for(3).all(found => found == "409 round_closed")
+    expect awards_in(round.results()) == [700, 300]
+  })
+}
+
+fn Hackathon.with_idempotency_key(self, key: Str) -> Hackathon {
+  Hackathon { ..self, organizer: @organizer.with_header("idempotency-key", key) }
+}
+
+test "a repeated change of status gets its first reply, and undoes no later one" with scenarios {
+  with_server(() => {
+    round = trial_with_one_team().round
+    (first, second, third) = (
+      round.with_idempotency_key("a"),
+      round.with_idempotency_key("b"),
+      round.with_idempotency_key("c"),
+    )
+    replies = [first.withdraw(1).body, second.merge(2, into: 3).body, third.reinstate(3).body]
+    _ = (round.reinstate(1), round.reinstate(2), round.withdraw(3))
+    expect [first.withdraw(1).body, second.merge(2, into: 3).body, third.reinstate(3).body]
+      == replies
+    expect statuses_in(round.projects(round.organizer)) == ["active", "active", "withdrawn"]
   })
 }
 
@@ -1165,6 +1301,7 @@ test "whatever strangers send, they store only accounts and sessions" (seed: req
     "POST /rounds/:round/projects",
     "PUT /rounds/:round/projects/:number",
     "POST /rounds/:round/projects/:number/withdraw",
+    "POST /rounds/:round/projects/:number/merge",
     "POST /rounds/:round/projects/:number/reinstate",
     "PUT /rounds/:round/pledges",
   ]

@@ -27,7 +27,11 @@ pub data BallotView is Json {
 fn suspends_pledges(state: State, round: Str, number: Int) -> Bool {
   claim result == is_suspended(state, round, number)
 
-  state.status_of(round, number) is some(:withdrawn(_))
+  match state.status_of(round, number) {
+    some(:withdrawn(_)) => true
+    some(:merged(into)) => state.status_of(round, into) is some(:withdrawn(_))
+    some(:active) | none => false
+  }
 }
 
 fn view(state: State, round: Str, issued: Tokens, ballot: Ballot) -> BallotView {
@@ -151,8 +155,14 @@ spec fn holds(ballot: Ballot, pledges: [Pledge]) -> Bool {
   }
 }
 
-spec fn is_suspended(state: State, round: Str, number: Int) -> Bool {
+spec fn is_withdrawn(state: State, round: Str, number: Int) -> Bool {
   state.projects.row((round, number))?.status is some(:withdrawn(_))
+}
+
+spec fn is_suspended(state: State, round: Str, number: Int) -> Bool {
+  is_withdrawn(state, round, number)
+    or (state.projects.row((round, number))?.status is some(:merged(into))
+      and is_withdrawn(state, round, into))
 }
 
 // Each of the ballot's pledges is in just one of the two lists, and both keep its order.

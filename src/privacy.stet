@@ -35,6 +35,7 @@ pub type Write =
   | enter(round: Text, entry: projects.Entry)
   | correct(round: Text, number: Int, entry: projects.Entry)
   | withdraw(round: Text, number: Int, reason: Title)
+  | merge(round: Text, number: Int, into: Int)
   | reinstate(round: Text, number: Int)
   | pledge(round: Text, listed: List<pledges.Pledge>)
 
@@ -68,6 +69,7 @@ fn reply_to_write(edit state: State, tx: Tx, request: Write) -> Response {
     :correct(round, number, entry) => projects.save_correction(edit state, tx, round, number, entry)
     :withdraw(round, number, reason) =>
       projects.save_withdrawal(edit state, tx, round, number, reason)
+    :merge(round, number, into) => projects.save_merge(edit state, tx, round, number, into)
     :reinstate(round, number) => projects.save_reinstatement(edit state, tx, round, number)
     :pledge(round, listed) => http.json_of(200, pledges.save_pledges(edit state, tx, round, listed))
   }

@@ -13,6 +13,7 @@ pub fn add_routes(edit router: http.Router<Text>) {
   router.write("POST /rounds/:round/projects", enter)
   router.write("PUT /rounds/:round/projects/:number", correct)
   router.write("POST /rounds/:round/projects/:number/withdraw", withdraw)
+  router.write("POST /rounds/:round/projects/:number/merge", merge)
   router.write("POST /rounds/:round/projects/:number/reinstate", reinstate)
 }
 
@@ -22,6 +23,7 @@ pub data ProjectView is Json {
   team: List<Text>,
   status: Text,
   reason: Text?,
+  into: Int?,
 }
 
 pub data ProjectList is Json { projects: List<ProjectView> }
@@ -35,8 +37,10 @@ fn view(state: State, round: Str, number: Int, project: Project) -> ProjectView 
     status: match project.status {
       :active => "active"
       :withdrawn(_) => "withdrawn"
+      :merged(_) => "merged"
     },
     reason: if project.status is :withdrawn(reason) { reason } else { none },
+    into: if project.status is :merged(into) { into } else { none },
   }
 }
 
@@ -157,6 +161,43 @@ fn withdraw(
     request,
     caller,
     (state, tx) => save_withdrawal(edit state, tx, round, number, asked.reason),
+  )
+}
+
+data Merge is Json { into: Int }
+
+pub fn save_merge(edit state: State, tx: Tx, round: Str, number: Int, into: Int) -> Response {
+  access.writer_for(state, tx, round).check_is_organizer()
+  project = error.found(state.projects.get((round, number)))
+  target = state.projects.get((round, into))
+    else fail error.bad_request("There's no project {into}.", code: "unknown_project")
+  if into == number {
+    fail error.bad_request("A project can't be merged into itself.", code: "same_project")
+  }
+
+  check_is_active(number, project)
+  check_is_active(into, target)
+  if state.projects.count_by(it => it.merged_into, (round, number)) > 0 {
+    fail error.conflict(
+      "Project {number} has duplicates. Reinstate them first.",
+      code: "has_duplicates",
+    )
+  }
+
+  save_status(edit state, round, number, project, :merged(into))
+}
+
+fn merge(
+  caller: SignedIn<Text>,
+  request: Request,
+  round: Str,
+  number: Int,
+  asked: Merge,
+) -> Response {
+  database.write(
+    request,
+    caller,
+    (state, tx) => save_merge(edit state, tx, round, number, asked.into),
   )
 }
 

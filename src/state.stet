@@ -36,15 +36,25 @@ pub AttendeeIndexes is store.Indexes<Seat, Attendee> {
 // A round's id and a member's.
 pub type Seat = (Text, Text)
 
-pub type ProjectStatus = active | withdrawn(reason: Title)
+// A project that's merged is called a duplicate of the one that it's merged into.
+pub type ProjectStatus = active | withdrawn(reason: Title) | merged(into: Int)
 
 // `team` has the ids of its members, who are all attendees.
 pub data Project { name: Title, team: List<Text>, status: ProjectStatus = :active }
 
+pub data ProjectIndexes { merged_into: store.Index<(Text, Int)> }
+
+pub ProjectIndexes is store.Indexes<(Text, Int), Project> {
+  fn add_keys(edit self, key: (Text, Int), project: Project) {
+    if project.status is :merged(into) { @merged_into.add((key.0, into)) }
+  }
+}
+
 pub type State {
   pub rounds: store.Table<Text, Round, store.InMemory, RoundIndexes> = store.Table(),
   pub attendees: store.Table<Seat, Attendee, store.InMemory, AttendeeIndexes> = store.Table(),
-  pub projects: store.Table<(Text, Int), Project> = store.Table(),  // by round and number
+  // by round and number
+  pub projects: store.Table<(Text, Int), Project, store.InMemory, ProjectIndexes> = store.Table(),
   pub ballots: store.Table<Seat, Private<Ballot>> = store.Table(),
   pub outcomes: store.Table<Text, Outcome> = store.Table(),
 }
@@ -87,6 +97,18 @@ pub State is saved_state.Stored {
     kept_entries =
       tx.keeps_rule("only the organizer enters projects, and they stay", organizer_enters)
     proved require kept_entries
+
+    // The count and the pledges follow only one `into`, so merges mustn't form a chain.
+    has_no_chain = projects.all_changes(before.projects, (key, was, now) => match now?.status {
+      some(:merged(into)) if was?.status != now?.status => after.status_of(key.0, into)
+          is some(:active)
+        and projects.count_by(it => it.merged_into, key) == 0
+      else => true
+    })
+
+    kept_merges =
+      tx.keeps_rule("a project with no duplicates is merged into an active one", has_no_chain)
+    proved require kept_merges
 
     own_pledges = ballots.all_changes(before.ballots, ((round_id, member_id), _, now) => match now {
       some(stored) => member_id == tx.user_id and stored.owner == tx.user_id
@@ -156,17 +178,22 @@ fn turnout_of(line: Line) -> Turnout {
 // through every pair of backers again would hold up other changes.
 fn State.turnouts(self, round_id: Str) -> List<Turnout> {
   var turnouts = Map<Int, Turnout>(), own_projects = Map<Text, Set<Int>>()
+  var counted_as = Map<Int, Int>()
   for ((_, number), project) in @projects.all().under(round_id).to_list() {
     if project.status is :active { turnouts[number] = Turnout { project: number } }
-    for member_id in project.team { own_projects.get_or_insert(member_id, Set()).add(number) }
+    counted = if project.status is :merged(into) { into } else { number }
+    counted_as[number] = counted
+    for member_id in project.team { own_projects.get_or_insert(member_id, Set()).add(counted) }
   }
 
   for stored in @ballots.all().under(round_id).values() {
     ballot = stored.read(private_rows.read_as(stored.owner)) else panic("its owner can read it")
     own = own_projects.get(stored.owner) else Set()
+    var backed = Set<Int>()
     for number, tokens in ballot.pledges {
-      if not own.has(number) and edit turnouts.get(number) is some(turnout) {
-        turnout.backers += 1
+      counted = counted_as[number]
+      if not own.has(counted) and edit turnouts.get(counted) is some(turnout) {
+        if backed.add(counted) { turnout.backers += 1 }
         turnout.tokens += tokens
       }
     }

@@ -74,6 +74,19 @@ test "only the organizer enters projects, and they stay" {
   expect not allows(before, "org", state => state.projects.remove(("r", 1)))
 }
 
+test "a project with no duplicates is merged into an active one" {
+  var before = open_round()
+  set_status(edit before, 2, :merged(1))
+  set_status(edit before, 3, :withdrawn("Late"))
+  set_status(edit before, 4, :active)
+  expect allows(before, "org", state => set_status(edit state, 4, :merged(1)))
+  expect allows(before, "org", state => set_status(edit state, 1, :withdrawn("Late")))
+  expect not allows(before, "org", state => set_status(edit state, 1, :merged(4)))
+  for into in 2..=5 {
+    expect not allows(before, "org", state => set_status(edit state, 4, :merged(into)))
+  }
+}
+
 test "pledges are their owner's, and only go with their tokens" {
   before = open_round()
   expect allows(before, "kofi", state => pledge(edit state, "kofi", 5))
@@ -160,4 +173,23 @@ test "an outcome has its round's projects, backers and tokens" {
     before,
     tally.count(100, 60, [tally.Entrant { number: 1, team: [] }], votes),
   )
+}
+
+test "an outcome has only active projects, each with its duplicates' pledges and teams" {
+  var before = closed_round()
+  before.projects.put(("r", 2), Project { ..solar, team: ["kofi"], status: :merged(1) })
+  set_status(edit before, 3, :withdrawn("Late"))
+  ballot = Ballot { pledges: Map.of_pairs([(1, 2), (2, 3), (3, 4)]) }
+  before.ballots.put(("r", "org"), Private("org", ballot))
+
+  votes = [vote("kofi", 6), tally.Vote { backer: "org", ballot }]
+  merged = tally.Entrant { number: 1, team: ["ama", "kofi"], duplicates: [2] }
+  expect allows_outcome(before, tally.count(100, 60, [merged], votes))
+
+  wrong: List<tally.Entrant> = each(
+    [tally.Entrant { ..merged, team: ["ama"] }],
+    [tally.Entrant { ..merged, duplicates: [] }],
+    [merged, tally.Entrant { number: 3, team: solar.team }],
+  )
+  expect not allows_outcome(before, tally.count(100, 60, wrong, votes))
 }

@@ -5,8 +5,8 @@ import ./ballots { Ballot }
 import ./matching { Pledges, Support }
 import ./units { PositiveMoney, Tokens }
 
-// A project, with the ids of its team.
-pub data Entrant { number: Int, team: List<Text> }
+// A project and its duplicates, which are counted as one. `team` has the ids of all their teams.
+pub data Entrant { number: Int, team: List<Text>, duplicates: List<Int> = [] }
 
 // A ballot, with the id of the attendee who cast it.
 pub data Vote { backer: Text, ballot: Ballot }
@@ -35,14 +35,16 @@ pub type Outcome {
 pub Outcome is store.Row
 pub Outcome is Equal
 
-// The tokens of a ballot that count toward a project's match.
+// The tokens of a ballot that count toward a project's match. They fit in `Tokens` because the
+// whole ballot does.
 fn counted_tokens(vote: Vote, entrant: Entrant) -> Tokens {
   claim if entrant.team.has(vote.backer) { result == 0 }
   claim (result > 0) == backs_from_outside(vote, entrant)
-  claim if result > 0 { vote.ballot.pledges.get(entrant.number) == result }
+  claim result == outside_pledge(vote, entrant)
 
   if entrant.team.has(vote.backer) { return 0 }
-  vote.ballot.pledges.get(entrant.number) else 0
+  vote.ballot.tokens_for(entrant.number)
+    + entrant.duplicates.sum(number => vote.ballot.tokens_for(number))
 }
 
 fn counted_pledges(entrants: [Entrant], votes: [Vote]) -> List<Pledges> {
@@ -148,13 +150,16 @@ pub proof fn only_outside_pledges_matter(
 // ## For the claims above
 
 spec fn outside_pledge(vote: Vote, entrant: Entrant) -> Int {
-  if backs_from_outside(vote, entrant) { vote.ballot.pledges[entrant.number] } else { 0 }
+  if not backs_from_outside(vote, entrant) { return 0 }
+  ([entrant.number] + entrant.duplicates).sum(number => vote.ballot.pledges.get(number) else 0)
 }
 
 spec fn matches_in(lines: [Line]) -> [Int] { lines.map(line => Int(line.support.earned)) }
 
 pub spec fn backs_from_outside(vote: Vote, entrant: Entrant) -> Bool {
-  vote.ballot.pledges.has(entrant.number) and every member in entrant.team { member != vote.backer }
+  (vote.ballot.pledges.has(entrant.number)
+      or any number in entrant.duplicates { vote.ballot.pledges.has(number) })
+    and every member in entrant.team { member != vote.backer }
 }
 
 pub spec fn has_no_repeated_backer(votes: [Vote]) -> Bool {
