@@ -1126,6 +1126,42 @@ test "a repeated change of status gets its first reply, and undoes no later one"
   })
 }
 
+test "merges at the same time can't form a chain or a loop" with scenarios {
+  with_server(() => {
+    round = trial_with_one_team().round
+    statuses = simulate(
+      only: [],
+      () => tasks.map_index(3, i => round.merge(i + 1, into: (i + 1) % 3 + 1).status()),
+    )
+    expect statuses.sorted() == [200, 409, 409]
+    expect round.close_and_count().size == 2
+  })
+}
+
+test "pledging as a project is reinstated can't spend a token twice" with scenarios {
+  with_server(() => {
+    Trial { round, yaw, .. } = trial_with_one_team()
+    _ = round.withdraw(3)
+    statuses = simulate(only: [], () => tasks.map_index(2, i => {
+      if i == 0 { round.pledge(yaw, [(1, 100)]).status() } else { round.reinstate(3).status() }
+    }))
+
+    expect statuses == [200, 200]
+    check_ballot(round.ballot(yaw), left: 0, pledges: [(1, 100)])
+  })
+}
+
+test "a withdrawal that races with closing is either counted or refused" with scenarios {
+  with_server(() => {
+    round = trial_with_one_team().round
+    statuses = simulate(only: [], () => tasks.map_index(2, i => {
+      if i == 0 { round.withdraw(3).status() } else { round.close().status() }
+    }))
+
+    expect (statuses[0], awards_in(round.results())) is (200, [500, 500]) | (409, [158, 316, 526])
+  })
+}
+
 // ## Against a plain model
 
 // The numbers are small, so that matches tie and budgets are met exactly.
@@ -1139,11 +1175,17 @@ type FewPledges = List<(EarlyProject, SmallPledge)> where it.size <= 3
 // How a round begins: the team of each of three projects, and what each person pledges to them.
 data Opening { pot: SmallMoney, cap: SmallMoney, teams: [Person; 3], pledges: [[FewTokens; 3]; 5] }
 
+type StatusChange =
+  | withdraw(EarlyProject)
+  | merge(EarlyProject, into: EarlyProject)
+  | reinstate(EarlyProject)
+
 type Action =
   | issue(Person, Budget)
   | take_back(Person)
   | enter(Person)
   | correct(EarlyProject, Person, Person)
+  | change_status(StatusChange)
   | pledge(Person, FewPledges)
   | close
 
@@ -1178,6 +1220,10 @@ fn Twin.act(edit self, action: Action) {
     :enter(member) => (@round.enter("Solar", [member.name]), @model.enter([member]))
     :correct(project, a, b) =>
       (@round.correct(project, "Solar", [a.name, b.name]), @model.correct(project, [a, b]))
+    :change_status(:withdraw(project)) => (@round.withdraw(project), @model.withdraw(project))
+    :change_status(:merge(project, into)) =>
+      (@round.merge(project, into), @model.merge(project, into))
+    :change_status(:reinstate(project)) => (@round.reinstate(project), @model.reinstate(project))
     :pledge(person, drawn) => {
       listed: List<(Int, Int)> = drawn.map(((project, tokens)) => (Int(project), Int(tokens)))
       (@round.pledge(@clients[Int(person)], listed), @model.pledge(person, listed))
@@ -1188,19 +1234,34 @@ fn Twin.act(edit self, action: Action) {
   expect reply.status() == status
 }
 
-fn Twin.compare_after_closing(self) {
-  results = @round.results()
-  expect awards_in(results) == @model.awards()
-  expect results.int_at("unspent") == @model.pot - @model.awards().sum()
+fn Twin.compare_ballots(self) {
   for person in Person.all {
-    client = @clients[Int(person)]
-    expect @round.ballot(client).json_at("pledges") == json.encode(@model.ballot(person))
+    saved = @model.ballot(person).map(pledge => (pledge.project, pledge.tokens))
+    pledges = saved.filter(pledge => not @model.is_suspended(pledge.0))
+    suspended = saved.filter(pledge => @model.is_suspended(pledge.0))
+    left = @model.issued[person] - pledges.sum(pledge => pledge.1)
+    check_ballot(@round.ballot(@clients[Int(person)]), left, pledges, suspended)
+  }
+}
+
+fn Twin.compare_after_closing(self) {
+  (results, plain) = (@round.results(), @model.entered_once())
+  expect awards_in(results) == plain.awards()
+  expect results.int_at("unspent") == plain.pot - plain.awards().sum()
+  active = @model.projects().filter(project => @model.is_active(project))
+  for at, project in active { expect results.int_at("awards.{at}.project") == project }
+
+  @compare_ballots()
+  for person in Person.all {
     for project in @model.projects() {
-      shown = @round.breakdown(client, project)
-      if @model.sees_breakdown(person, project) {
-        for (name, figure) in @model.breakdown(project) { expect shown.json_at(name) == figure }
-      } else {
-        expect shown.status() == 403
+      shown = @round.breakdown(@clients[Int(person)], project)
+      match active.find(project) {
+        some(at) if @model.sees_breakdown(person, project) => {
+          expect shown.int_at("project") == project
+          for (name, figure) in plain.breakdown(at + 1) { expect shown.json_at(name) == figure }
+        }
+        some(_) => { expect shown.status() == 403 }
+        none => { expect refusal(shown) == "409 not_active" }
       }
     }
   }
@@ -1219,6 +1280,27 @@ test "two rounds of the same people come out as a plain model's do" (
     kill()
     start([])
     for twin in twins { twin.compare_after_closing() }
+  })
+}
+
+// Generated actions seldom give a project several duplicates, or withdraw one that has any.
+test "every way to merge three projects and withdraw one agrees with the model" with scenarios {
+  with_server(() => {
+    clients = Person.all.map(person => sign_up(person.name))
+    var twin = Twin.open(clients, Opening {
+      pot: 1000,
+      cap: 700,
+      teams: [:ama, :kofi, :esi],
+      pledges: [[1, 0, 2], [4, 3, 1], [2, 4, 0], [3, 1, 4], [1, 2, 3]],
+    })
+
+    for project in 1..=3 {
+      twin.act(:change_status(:merge(project, into: each(1, 2, 3))))
+    }
+
+    twin.act(:change_status(:withdraw(each(1, 2, 3, 4))))  // There's no project 4.
+    twin.act(:close)
+    twin.compare_after_closing()
   })
 }
 

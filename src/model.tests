@@ -10,6 +10,8 @@ pub data Model {
   cap: Int,
   issued: Map<Person, Int> = Map(),
   teams: List<List<Person>> = [],
+  withdrawn: Set<Int> = Set(),
+  merged_into: Map<Int, Int> = Map(),
   pledges: Map<Person, List<Pledged>> = Map(),
   is_closed: Bool = false,
 }
@@ -42,12 +44,40 @@ pub fn Model.correct(edit self, project: Int, team: [Person]) -> Int {
   200
 }
 
+pub fn Model.withdraw(edit self, project: Int) -> Int {
+  if @is_closed { return 409 }
+  if project > @teams.size { return 404 }
+  if not @is_active(project) { return 409 }
+  @withdrawn.add(project)
+  200
+}
+
+pub fn Model.merge(edit self, project: Int, into: Int) -> Int {
+  if @is_closed { return 409 }
+  if project > @teams.size { return 404 }
+  if into > @teams.size or into == project { return 400 }
+  if not @is_active(project) or not @is_active(into) or @merged_into.values().has(project) {
+    return 409
+  }
+
+  @merged_into[project] = into
+  200
+}
+
+pub fn Model.reinstate(edit self, project: Int) -> Int {
+  if @is_closed { return 409 }
+  if project > @teams.size { return 404 }
+  _ = (@withdrawn.swap_remove(project), @merged_into.swap_remove(project))
+  200
+}
+
 pub fn Model.pledge(edit self, person: Person, pledges: [(Int, Int)]) -> Int {
   if @is_closed { return 409 }
   for (project, _) in pledges {
     if project > @teams.size or pledges.count(other => other.0 == project) > 1 { return 400 }
   }
 
+  if pledges.any(pledge => @is_suspended(pledge.0)) { return 409 }
   if pledges.sum(pledge => pledge.1) > (@issued.get(person) else 0) { return 409 }
   @pledges[person] = pledges.map(((project, tokens)) => Pledged { project, tokens })
   200
@@ -64,6 +94,42 @@ pub fn Model.close(edit self) -> Int {
 pub fn Model.projects(self) -> List<Int> { List.filled_by(@teams.size, i => i + 1) }
 
 pub fn Model.ballot(self, person: Person) -> List<Pledged> { @pledges.get(person) else [] }
+
+pub fn Model.is_active(self, project: Int) -> Bool {
+  not @withdrawn.has(project) and not @merged_into.has(project)
+}
+
+fn Model.original_of(self, project: Int) -> Int { @merged_into.get(project) else project }
+
+pub fn Model.is_suspended(self, project: Int) -> Bool { @withdrawn.has(@original_of(project)) }
+
+fn Model.whole_team(self, project: Int) -> List<Person> {
+  @projects().filter(other => @original_of(other) == project).flat_map(other => @teams[other - 1])
+}
+
+pub fn Model.sees_breakdown(self, person: Person, project: Int) -> Bool {
+  @whole_team(project).has(person) or (person == :org and @ballot(:org).is_empty())
+}
+
+// The round as it would be if just its active projects had been entered, each once.
+pub fn Model.entered_once(self) -> Model {
+  active = @projects().filter(project => @is_active(project))
+  var plain = Model { pot: @pot, cap: @cap, teams: active.map(project => @whole_team(project)) }
+  for person in Person.all {
+    for at, project in active {
+      tokens = @ballot(person)
+        .filter(pledge => @original_of(pledge.project) == project)
+        .sum(pledge => pledge.tokens)
+      if tokens > 0 {
+        plain.pledges.get_or_insert(person, []).push(Pledged { project: at + 1, tokens })
+      }
+    }
+  }
+
+  plain
+}
+
+// ## The count, which knows nothing of statuses, and so is for a round from `entered_once`
 
 fn Model.counted(self, person: Person, project: Int) -> Int {
   if @teams[project - 1].has(person) { return 0 }
@@ -107,10 +173,6 @@ fn split_under_cap(pot: Int, cap: Int, matches: [Int]) -> List<Int> {
 
 pub fn Model.awards(self) -> List<Int> { split_under_cap(@pot, @cap, @matches()) }
 
-pub fn Model.sees_breakdown(self, person: Person, project: Int) -> Bool {
-  @teams[project - 1].has(person) or (person == :org and @ballot(:org).is_empty())
-}
-
 // Any part of a token is shown as a whole one.
 fn in_tokens(millionths: Int) -> Int {
   millionths / 1_000_000 + if millionths % 1_000_000 > 0 { 1 } else { 0 }
@@ -123,7 +185,6 @@ pub fn Model.breakdown(self, project: Int) -> List<(Text, Text)> {
     (in_tokens(@earned(project, is_discounted: false)), in_tokens(@earned(project)))
   (share, award) = (split(@pot, @matches())[project - 1], @awards()[project - 1])
   [
-    ("project", "{project}"),
     ("backers", "{pledged.size}"),
     ("tokens", if pledged.size == 1 { "null" } else { "{pledged.sum()}" }),
     ("match_before_discount", "{in_full}"),
