@@ -939,6 +939,30 @@ test "a withdrawn project stays listed, and is left out of the count" with scena
   })
 }
 
+// What the last build without statuses saved in a scene, less the padding. It has two copies of
+// `trial_with_one_team`, one of them closed.
+const data_before_statuses = embed "before_statuses/"
+
+test "projects that were saved before there were statuses are active" with scenarios {
+  paths = data_before_statuses.map(file => "data/{file.0}")
+  files = List.filled_by(paths.size, i => (paths[i][..], data_before_statuses[i].1))
+  scenarios.run(main, files: files, () => {
+    (kofi, esi) = (log_in("kofi"), log_in("esi"))
+    closed = Hackathon { organizer: kofi, path: "/rounds/b5faa4f04779c83cf46ed008dce87a11" }
+    open = Hackathon { organizer: kofi, path: "/rounds/ff754fbf13190db823a71f2ec5f7b284" }
+    for round in [closed, open] {
+      expect statuses_in(round.projects(esi)) == ["active", "active", "active"]
+    }
+
+    expect awards_in(closed.results()) == [158, 316, 526]
+    expect closed.breakdown(kofi, 3).body
+      == `{"project":3,"name":"Clinic","backers":2,"tokens":41,`
+        + `"match_before_discount":20,"overlap_discount":10,"match":10,`
+        + `"all_matches":19,"share_of_pot":526,"redistributed":0,"award":526}`
+    check_withdrawing_clinic(open, esi)
+  })
+}
+
 test "a reinstated project counts as it did, even after a crash" with scenarios {
   with_server(() => {
     Trial { round, yaw, .. } = trial_with_one_team()

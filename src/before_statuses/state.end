@@ -1,0 +1,2 @@
+
+3504340651 11912 34 2 4593
