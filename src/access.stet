@@ -8,7 +8,7 @@ import server/saved_state { Tx }
 import server/verbs
 import ./ballots { Ballot }
 import ./organizer_key { OrganizerKey }
-import ./state { Project, Round, State }
+import ./state { Round, State, status_in }
 import ./tally { Entrant, Outcome, Vote }
 import ./units { Tokens }
 
@@ -75,8 +75,8 @@ pub fn Viewer.check_is_organizer(self) {
   }
 }
 
-pub fn Viewer.check_sees_breakdown(self, state: State, number: Int, project: Project) {
-  if entrant_of(state, @round_id, number, project).team.has(@reader.owner) { return }
+pub fn Viewer.check_sees_breakdown(self, state: State, number: Int) {
+  if whole_team(state, @round_id, number).has(@reader.owner) { return }
   if @reader.owner != @round.organizer {
     fail error.forbidden("A breakdown is for the project's team.", code: "not_on_team")
   }
@@ -96,33 +96,87 @@ pub fn Viewer.own_ballot(self, state: State) -> Ballot {
   stored.read(@reader) else panic("a ballot is saved under its owner's id")
 }
 
-fn entrant_of(state: State, round_id: Str, number: Int, project: Project) -> Entrant {
-  rows = state.projects.all_with_key(it => it.merged_into, (round_id, number)).to_list()
-  Entrant {
-    number,
-    team: project.team + rows.flat_map(((_, duplicate)) => duplicate.team),
-    duplicates: rows.map(((key, _)) => key.1),
+fn duplicates_of(state: State, round_id: Str, number: Int) -> List<Int> {
+  claim are_all_duplicates(state, round_id, result, number)
+
+  keys = state.projects.all_with_key(it => it.merged_into, (round_id, number)).keys()
+  prove every key in keys {
+    key.0 == round_id and is_duplicate(state, round_id, key.1, number)
   }
+
+  prove every other: Int {
+    if is_duplicate(state, round_id, other, number) { keys.has((round_id, other)) }
+  }
+
+  keys.map(key => key.1)
+}
+
+// Returns the people on a project's team, and on its duplicates'.
+fn whole_team(state: State, round_id: Str, number: Int) -> List<Text> {
+  claim is_whole_team(state, round_id, result, number)
+
+  duplicates = duplicates_of(state, round_id, number)
+  var team = listed_team(state, round_id, number)
+  for at, other in duplicates {
+    invariant every member_id: Text {
+      team.has(member_id)
+        == (is_listed(state, round_id, member_id, number)
+          or any i in 0..at { is_listed(state, round_id, member_id, duplicates[i]) })
+    }
+
+    team.append(listed_team(state, round_id, other))
+  }
+
+  team
+}
+
+fn listed_team(state: State, round_id: Str, number: Int) -> List<Text> {
+  state.projects.get((round_id, number))?.team else panic("a project is never removed")
+}
+
+fn active_numbers(state: State, round_id: Str) -> List<Int> {
+  claim every j in 0..result.size {
+    every i in 0..j { result[i] < result[j] }
+  }
+
+  claim every number in result { is_active(state, round_id, number) }
+  claim every number: Int {
+    if is_active(state, round_id, number) { result.has(number) }
+  }
+
+  rows = state.projects.all().under(round_id).to_list()
+  numbers = rows.map((((_, number), _)) => number)
+  prove every j in 0..numbers.size {
+    every i in 0..j { numbers[i] < numbers[j] }
+  }
+
+  prove every number: Int {
+    if is_active(state, round_id, number) { numbers.has(number) }
+  }
+
+  numbers.filter(number => status_in(state.projects, round_id, number) is some(:active))
 }
 
 // Returns each of a round's active projects once, in the order that they were entered.
 fn entrants_in(state: State, round_id: Str) -> List<Entrant> {
   claim tally.is_in_order(result)
   claim every entrant in result {
-    state.projects.row((round_id, entrant.number)) is some(project)
-      and project.status is :active
-      and project.team == entrant.team
+    is_active(state, round_id, entrant.number)
+      and is_whole_team(state, round_id, entrant.team, entrant.number)
+      and are_all_duplicates(state, round_id, entrant.duplicates, entrant.number)
   }
 
   claim every number: Int {
-    if state.projects.row((round_id, number))?.status is some(:active) {
+    if is_active(state, round_id, number) {
       any entrant in result { entrant.number == number }
     }
   }
 
-  rows = state.projects.all().under(round_id).to_list()
-  active = rows.filter(((_, project)) => project.status is :active)
-  active.map((((_, number), project)) => entrant_of(state, round_id, number, project))
+  active_numbers(state, round_id).map(number => Entrant {
+    number,
+    team: whole_team(state, round_id, number),
+    duplicates: duplicates_of(state, round_id, number),
+  })
 }
 
 // Returns each of a round's ballots once.
@@ -189,11 +243,46 @@ pub spec fn saved_ballot(state: State, round_id: Str, member_id: Str) -> Ballot?
   stored.read(private_rows.read_as(member_id))
 }
 
+spec fn is_active(state: State, round_id: Str, number: Int) -> Bool {
+  state.projects.row((round_id, number))?.status is some(:active)
+}
+
+spec fn is_duplicate(state: State, round_id: Str, other: Int, number: Int) -> Bool {
+  state.projects.row((round_id, other))?.status is some(:merged(into)) and into == number
+}
+
+spec fn is_listed(state: State, round_id: Str, member_id: Str, number: Int) -> Bool {
+  state.projects.row((round_id, number)) is some(project) and project.team.has(member_id)
+}
+
+spec fn is_on_team(state: State, round_id: Str, member_id: Str, number: Int) -> Bool {
+  is_listed(state, round_id, member_id, number) or any other: Int {
+    is_duplicate(state, round_id, other, number) and is_listed(state, round_id, member_id, other)
+  }
+}
+
+spec fn is_whole_team(state: State, round_id: Str, team: [Text], number: Int) -> Bool {
+  every member_id: Text {
+    team.has(member_id) == is_on_team(state, round_id, member_id, number)
+  }
+}
+
+// The list has each of the project's duplicates once, and nothing else.
+spec fn are_all_duplicates(state: State, round_id: Str, listed: [Int], number: Int) -> Bool {
+  (every other: Int {
+    listed.has(other) == is_duplicate(state, round_id, other, number)
+  })
+    and every j in 0..listed.size {
+      every i in 0..j { listed[i] != listed[j] }
+    }
+}
+
 pub spec fn backs_from_outside(state: State, round_id: Str, member_id: Str, number: Int) -> Bool {
   saved_ballot(state, round_id, member_id) is some(ballot)
-    and ballot.pledges.has(number)
-    and state.projects.row((round_id, number)) is some(project)
-    and not project.team.has(member_id)
+    and not is_on_team(state, round_id, member_id, number)
+    and (ballot.pledges.has(number) or any other: Int {
+      is_duplicate(state, round_id, other, number) and ballot.pledges.has(other)
+    })
 }
 
 pub spec fn may_see_results(state: State, round_id: Str, member_id: Str) -> Bool {
@@ -203,10 +292,9 @@ pub spec fn may_see_results(state: State, round_id: Str, member_id: Str) -> Bool
 }
 
 pub spec fn may_see_breakdown(state: State, round_id: Str, member_id: Str, number: Int) -> Bool {
-  project = state.projects.row((round_id, number)) else return false
   is_organizer = state.rounds.row(round_id) is some(round) and round.organizer == member_id
   has_pledged = saved_ballot(state, round_id, member_id) is some(ballot) and ballot.pledges.size > 0
   may_see_results(state, round_id, member_id)
-    and project.status is :active
-    and (project.team.has(member_id) or (is_organizer and not has_pledged))
+    and is_active(state, round_id, number)
+    and (is_on_team(state, round_id, member_id, number) or (is_organizer and not has_pledged))
 }

@@ -7,7 +7,7 @@ import server/saved_state { Tx }
 import server/verbs { Verbs }
 import ./access
 import ./ballots { Ballot }
-import ./state { database, State }
+import ./state { database, Projects, State, status_in }
 import ./units { PositiveTokens, Tokens }
 
 pub fn add_routes(edit router: http.Router<Text>) {
@@ -24,24 +24,25 @@ pub data BallotView is Json {
   suspended: List<Pledge>,
 }
 
-fn suspends_pledges(state: State, round: Str, number: Int) -> Bool {
-  claim result == is_suspended(state, round, number)
+fn suspends_pledges(projects: Projects, round: Str, number: Int) -> Bool {
+  claim result == is_suspended(projects, round, number)
 
-  match state.status_of(round, number) {
+  match status_in(projects, round, number) {
     some(:withdrawn(_)) => true
-    some(:merged(into)) => state.status_of(round, into) is some(:withdrawn(_))
+    some(:merged(into)) => status_in(projects, round, into) is some(:withdrawn(_))
     some(:active) | none => false
   }
 }
 
-fn view(state: State, round: Str, issued: Tokens, ballot: Ballot) -> BallotView {
-  claim shows(result, state, round, ballot)
+// This isn't given the whole State, so that privacy.stet can tell that it reads no other ballot.
+fn view(projects: Projects, round: Str, issued: Tokens, ballot: Ballot) -> BallotView {
+  claim shows(result, projects, round, ballot)
   claim result.issued == issued and result.left == issued - total(result.pledges)
 
   saved = ballot.pledges.map((project, tokens) => Pledge { project, tokens })
   var pledges = List<Pledge>(), suspended = List<Pledge>()
   for pledge in saved {
-    if suspends_pledges(state, round, pledge.project) {
+    if suspends_pledges(projects, round, pledge.project) {
       suspended.push(pledge)
     } else {
       pledges.push(pledge)
@@ -53,13 +54,18 @@ fn view(state: State, round: Str, issued: Tokens, ballot: Ballot) -> BallotView 
 
 pub fn pledges_for(state: State, caller: SignedIn<Text>, round: Str) -> BallotView {
   claim if succeeds {
-    shows(result, state, round, access.saved_ballot(state, round, caller.id) else Ballot {})
+    shows(
+      result,
+      state.projects,
+      round,
+      access.saved_ballot(state, round, caller.id) else Ballot {},
+    )
       and state.attendees.row((round, caller.id))?.tokens == result.issued
       and result.left == result.issued - total(result.pledges)
   }
 
   viewer = access.viewer_for(state, caller, round)
-  view(state, round, viewer.tokens, viewer.own_ballot(state))
+  view(state.projects, round, viewer.tokens, viewer.own_ballot(state))
 }
 
 fn show(caller: SignedIn<Text>, request: Request, round: Str) -> BallotView {
@@ -89,6 +95,17 @@ fn ballot_of(state: State, round: Str, pledges: [Pledge]) -> Ballot {
   ballot
 }
 
+fn check_none_suspended(projects: Projects, round: Str, pledges: [Pledge]) {
+  for Pledge { project, .. } in pledges {
+    if suspends_pledges(projects, round, project) {
+      fail error.conflict(
+        "Project {project} is withdrawn, or is merged into one that is.",
+        code: "project_withdrawn",
+      )
+    }
+  }
+}
+
 // The new pledges take the place of all the caller's earlier ones, so an empty list withdraws them.
 // Suspended ones go too, or reinstating their project could spend the same tokens twice.
 pub fn save_pledges(edit state: State, tx: Tx, round: Str, pledges: [Pledge]) -> BallotView {
@@ -110,15 +127,7 @@ pub fn save_pledges(edit state: State, tx: Tx, round: Str, pledges: [Pledge]) ->
 
   viewer = access.writer_for(state, tx, round)
   ballot = ballot_of(state, round, pledges)
-  for Pledge { project, .. } in pledges {
-    if suspends_pledges(state, round, project) {
-      fail error.conflict(
-        "Project {project} is withdrawn, or is merged into one that is.",
-        code: "project_withdrawn",
-      )
-    }
-  }
-
+  check_none_suspended(state.projects, round, pledges)
   if ballot.spent() > viewer.tokens {
     fail error.conflict(
       "That's {ballot.spent()} tokens, and you were issued {viewer.tokens}.",
@@ -127,7 +136,7 @@ pub fn save_pledges(edit state: State, tx: Tx, round: Str, pledges: [Pledge]) ->
   }
 
   state.ballots.put((round, tx.user_id), Private(tx.user_id, ballot))
-  view(state, round, viewer.tokens, ballot)
+  view(state.projects, round, viewer.tokens, ballot)
 }
 
 data NewPledges is Json { pledges: List<Pledge> }
@@ -155,22 +164,22 @@ spec fn holds(ballot: Ballot, pledges: [Pledge]) -> Bool {
   }
 }
 
-spec fn is_withdrawn(state: State, round: Str, number: Int) -> Bool {
-  state.projects.row((round, number))?.status is some(:withdrawn(_))
+spec fn is_withdrawn(projects: Projects, round: Str, number: Int) -> Bool {
+  projects.row((round, number))?.status is some(:withdrawn(_))
 }
 
-spec fn is_suspended(state: State, round: Str, number: Int) -> Bool {
-  is_withdrawn(state, round, number)
-    or (state.projects.row((round, number))?.status is some(:merged(into))
-      and is_withdrawn(state, round, into))
+spec fn is_suspended(projects: Projects, round: Str, number: Int) -> Bool {
+  is_withdrawn(projects, round, number)
+    or (projects.row((round, number))?.status is some(:merged(into))
+      and is_withdrawn(projects, round, into))
 }
 
 // Each of the ballot's pledges is in just one of the two lists, and both keep its order.
-spec fn shows(shown: BallotView, state: State, round: Str, ballot: Ballot) -> Bool {
+spec fn shows(shown: BallotView, projects: Projects, round: Str, ballot: Ballot) -> Bool {
   saved =
     ballot.pledges.entry_list().map(entry => Pledge { project: entry.key, tokens: entry.value })
-  shown.pledges == saved.filter(pledge => not is_suspended(state, round, pledge.project))
-    and shown.suspended == saved.filter(pledge => is_suspended(state, round, pledge.project))
+  shown.pledges == saved.filter(pledge => not is_suspended(projects, round, pledge.project))
+    and shown.suspended == saved.filter(pledge => is_suspended(projects, round, pledge.project))
 }
 
 spec fn are_for_different_projects(state: State, round: Str, pledges: [Pledge]) -> Bool {
@@ -185,5 +194,5 @@ spec fn may_pledge(state: State, round: Str, member_id: Str, pledges: [Pledge]) 
     and state.attendees.row((round, member_id)) is some(attendee)
     and total(pledges) <= attendee.tokens
     and are_for_different_projects(state, round, pledges)
-    and every pledge in pledges { not is_suspended(state, round, pledge.project) }
+    and every pledge in pledges { not is_suspended(state.projects, round, pledge.project) }
 }

@@ -132,7 +132,7 @@ pub fn breakdown_for(state: State, caller: SignedIn<Text>, round: Str, number: I
   viewer = access.viewer_for(state, caller, round)
   project = error.found(state.projects.get((round, number)))
   projects.check_is_active(number, project)
-  viewer.check_sees_breakdown(state, number, project)
+  viewer.check_sees_breakdown(state, number)
   outcome = outcome_for(state, viewer)
   line = outcome.lines.first_where(line => line.project == number)
     else panic("every active project is counted")

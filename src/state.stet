@@ -50,11 +50,13 @@ pub ProjectIndexes is store.Indexes<(Text, Int), Project> {
   }
 }
 
+// The key is a round's id and the project's number.
+pub type Projects = store.Table<(Text, Int), Project, store.InMemory, ProjectIndexes>
+
 pub type State {
   pub rounds: store.Table<Text, Round, store.InMemory, RoundIndexes> = store.Table(),
   pub attendees: store.Table<Seat, Attendee, store.InMemory, AttendeeIndexes> = store.Table(),
-  // by round and number
-  pub projects: store.Table<(Text, Int), Project, store.InMemory, ProjectIndexes> = store.Table(),
+  pub projects: Projects = store.Table(),
   pub ballots: store.Table<Seat, Private<Ballot>> = store.Table(),
   pub outcomes: store.Table<Text, Outcome> = store.Table(),
 }
@@ -100,7 +102,7 @@ pub State is saved_state.Stored {
 
     // The count and the pledges follow only one `into`, so merges mustn't form a chain.
     has_no_chain = projects.all_changes(before.projects, (key, was, now) => match now?.status {
-      some(:merged(into)) if was?.status != now?.status => after.status_of(key.0, into)
+      some(:merged(into)) if was?.status != now?.status => projects.get((key.0, into))?.status
           is some(:active)
         and projects.count_by(it => it.merged_into, key) == 0
       else => true
@@ -217,6 +219,6 @@ pub fn State.attendee_name(self, round_id: Str, member_id: Str) -> Text {
   attendee.name
 }
 
-pub fn State.status_of(self, round_id: Str, number: Int) -> ProjectStatus? {
-  @projects.read((round_id, number), project => project.status)
+pub fn status_in(projects: Projects, round_id: Str, number: Int) -> ProjectStatus? {
+  projects.read((round_id, number), project => project.status)
 }
