@@ -207,6 +207,9 @@ pub fn count_sealed(state: State, round_id: Str) -> Outcome {
     and result
       == tally.count(round.pot, round.cap, entrants_in(state, round_id), votes_in(state, round_id))
 
+  // A project that's withdrawn or merged is never paid.
+  claim every line in result.lines { is_active(state, round_id, line.project) }
+
   // It takes two different people from outside a project's team to get it any money.
   claim every line in result.lines {
     if line.award > 0 {

@@ -210,3 +210,30 @@ pub fn save_reinstatement(edit state: State, tx: Tx, round: Str, number: Int) ->
 fn reinstate(caller: SignedIn<Text>, request: Request, round: Str, number: Int) -> Response {
   database.write(request, caller, (state, tx) => save_reinstatement(edit state, tx, round, number))
 }
+
+// ## For proofs, which nothing calls
+
+// Withdrawing or merging a project can always be undone, and every row is then as it was.
+pub fn reinstating_undoes(
+  edit state: State,
+  tx: Tx,
+  round: Str,
+  number: Int,
+  status: ProjectStatus,
+) -> ProofOnly<Bool> fails nothing {
+  claim result
+
+  _ = match status {
+    :active => return proof_only(true)
+    :withdrawn(reason) => save_withdrawal(edit state, tx, round, number, reason)
+    :merged(into) => save_merge(edit state, tx, round, number, into)
+  } catch _ {
+    return proof_only(identical(state, old state))
+  }
+
+  _ = save_reinstatement(edit state, tx, round, number) catch _ { return proof_only(false) }
+  proof_only(
+    identical(state, State { ..old state, projects: state.projects })
+      and every key: (Text, Int) { state.projects.row(key) == (old state).projects.row(key) },
+  )
+}

@@ -147,11 +147,59 @@ pub proof fn only_outside_pledges_matter(
   }
 }
 
+// Projects with duplicates get just the figures that they would if each had been entered once, by
+// any number, and each person had pledged it their total.
+pub proof fn merging_is_entering_once(
+  pot: PositiveMoney,
+  cap: PositiveMoney,
+  merged: [Entrant],
+  split: [Vote],
+  once: [Entrant],
+  added_up: [Vote],
+) {
+  require is_in_order(merged) and has_no_repeated_backer(split)
+  require is_in_order(once) and has_no_repeated_backer(added_up)
+  require once.size == merged.size and added_up.size == split.size
+  require every e, entrant in once {
+    entrant.team == merged[e].team and entrant.duplicates.is_empty()
+  }
+
+  require every v, vote in added_up {
+    vote.backer == split[v].backer and every e, entrant in once {
+      (vote.ballot.pledges.get(entrant.number) else 0) == whole_pledge(split[v], merged[e])
+    }
+  }
+
+  claim if count(pot, cap, merged, split) returns first
+      and count(pot, cap, once, added_up) returns second {
+    first.unspent == second.unspent and every e, line in first.lines {
+      second.lines[e] == Line { ..line, project: once[e].number }
+    }
+  } by {
+    prove every v in 0..split.size {
+      every e in 0..merged.size {
+        outside_pledge(split[v], merged[e]) == outside_pledge(added_up[v], once[e])
+      }
+    }
+
+    prove counted_pledges(merged, split) == counted_pledges(once, added_up)
+  }
+}
+
 // ## For the claims above
 
-spec fn outside_pledge(vote: Vote, entrant: Entrant) -> Int {
-  if not backs_from_outside(vote, entrant) { return 0 }
+spec fn whole_pledge(vote: Vote, entrant: Entrant) -> Int {
+  claim if entrant.duplicates.is_empty() {
+    result == (vote.ballot.pledges.get(entrant.number) else 0)
+  }
+
   ([entrant.number] + entrant.duplicates).sum(number => vote.ballot.pledges.get(number) else 0)
+}
+
+spec fn outside_pledge(vote: Vote, entrant: Entrant) -> Int {
+  claim result == if entrant.team.has(vote.backer) { 0 } else { whole_pledge(vote, entrant) }
+
+  if backs_from_outside(vote, entrant) { whole_pledge(vote, entrant) } else { 0 }
 }
 
 spec fn matches_in(lines: [Line]) -> [Int] { lines.map(line => Int(line.support.earned)) }
