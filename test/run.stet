@@ -20,6 +20,8 @@ data Round is Json { id: Text, status: Text }
 data Entry is Json { name: Text, team: List<Text> }
 data Pledge is Json { project: Int, tokens: Int }
 data Pledges is Json { pledges: List<Pledge> }
+data Withdrawal is Json { reason: Text }
+data Project is Json { status: Text }
 data Award is Json { award: Int }
 data Results is Json { unspent: Int, awards: List<Award> }
 data Breakdown is Json { backers: Int, award: Int }
@@ -89,6 +91,28 @@ fn wait_for_count(organizer: web.Client, round: Str) {
   Console.print("counted in {Clock.monotonic() - began}")
 }
 
+// Merges the first half of a full round's projects into one, and withdraws all but one of the rest.
+fn check_statuses(organizer: web.Client, round: Str) {
+  withdrawal = json.encode(Withdrawal { reason: "ɛ".repeat(100) })
+  for number in 2..=project_count {
+    _ = if number <= project_count / 2 {
+      organizer.post_json<Project>("/rounds/{round}/projects/{number}/merge", `{"into":1}`)
+    } else {
+      organizer.post_json<Project>("/rounds/{round}/projects/{number}/withdraw", withdrawal)
+    }
+  }
+
+  _ = organizer.post("/rounds/{round}/projects/{project_count}/reinstate", :empty)
+  for list in ["projects", "pledges"] { _ = organizer.get("/rounds/{round}/{list}") }
+  _ = organizer.post("/rounds/{round}/close", :empty)
+  wait_for_count(organizer, round)
+
+  results = organizer.get_json<Results>("/rounds/{round}/results")
+  check(results.awards.map(line => line.award) == [cap, cap], "each active project gets one cap")
+  breakdown = organizer.get_json<Breakdown>("/rounds/{round}/projects/1/breakdown")
+  check(breakdown.backers == attendee_count - 545, "the merged teams' 545 people are left out")
+}
+
 fn main() {
   url = settings.url("URL") else panic("URL isn't set")
   var server = start()
@@ -111,6 +135,8 @@ fn main() {
 
   breakdown = organizer.get_json<Breakdown>("/rounds/{round}/projects/1/breakdown")
   check(breakdown == Breakdown { backers: 950, award: awards[0] }, "a team's own 50 are left out")
+
+  check_statuses(organizer, fill_round(people))
 
   // On Windows, :term is a kill.
   stopped = exec.stop(server, :term, 10s)
