@@ -104,10 +104,6 @@ fn duplicates_of(state: State, round_id: Str, number: Int) -> List<Int> {
     key.0 == round_id and is_duplicate(state, round_id, key.1, number)
   }
 
-  prove every other: Int {
-    if is_duplicate(state, round_id, other, number) { keys.has((round_id, other)) }
-  }
-
   keys.map(key => key.1)
 }
 
