@@ -4,7 +4,8 @@ An HTTP service that shares a sponsor's prize pot among a hackathon's projects, 
 sealed pledges. An organizer opens a round, issues tokens and enters the projects. Attendees pledge
 their tokens in private. At closing:
 
-1. Pledges to one's own team are set aside.
+1. Withdrawn projects are left out, and each project and its duplicates are taken as one. Pledges to
+   one's own team are set aside.
 2. Each pair of backers who pledged `a` and `b` tokens to a project earns it `√a × √b`, divided by
    the number of projects that both of them back. The sum is the project's *match*.
 3. The matches are scaled to the pot. Anything above the cap is shared among the other projects in
@@ -16,7 +17,9 @@ that SPEC.md left open, and the limits.
 **A round's organizer is trusted,** and can correct its teams until closing. A dishonest one could rig
 the round, as by giving a project a new name and team, since its pledges stay with it. With a friend's
 help, they could also learn what a named person pledged, by putting every backer but those two on the
-project's team just before closing.
+project's team just before closing. They're trusted with withdrawing, merging and reinstating projects
+too. Nothing checks a `reason`, or that two projects are the same, so they could shut a rival out, or
+hand its pledges to a favourite.
 
 ## Running it
 
@@ -70,6 +73,38 @@ so 0 means that no match was earned, and `overlap_discount` is the first less th
 `all_matches` is the exact sum of the round's matches, rounded up once. The count uses the exact
 figures, so a team can check its share only roughly.
 
+## Disqualifying a project, and repairing a double entry
+
+Until a round closes, its organizer can change a project's `status`, which starts as `active`:
+
+```sh
+# Disqualify project 2. It becomes `withdrawn`, and every attendee can read the `reason`.
+call $org POST $round/projects/2/withdraw '{"reason":"Built before the weekend"}'
+
+# Solar lamp is entered again, as project 3. Merging makes that a duplicate, `merged` `into` 1.
+call $org POST $round/projects '{"name":"Solar lamp","team":["ama"]}'
+call $org POST $round/projects/3/merge '{"into":1}'
+
+# Undo either.
+call $org POST $round/projects/2/reinstate
+```
+
+Every project stays listed, can still be corrected, and counts toward the limit of 200. The count goes
+by the statuses at closing, and only active projects have an award or a breakdown.
+
+**Pledges to a withdrawn project, or to its duplicates, are suspended,** and count for nothing. Their
+backers see them under `suspended`, with the tokens counted as `left`, and a new one gets 409
+`project_withdrawn`. They count again on reinstatement, unless their backer has since sent other
+pledges or had their tokens taken back.
+
+**A project and its duplicates are counted as one,** with its number and name, one cap, and all their
+teams as its team. Pledges are still made and shown by each number, and someone's are added into one
+for the count. Only an active project can be withdrawn, merged or merged into (409 `not_active`), and
+one that has duplicates can't be merged (409 `has_duplicates`).
+
+Projects that were saved before there were statuses are active. A build from before then may refuse
+the data once this one has saved a project, so take a backup before upgrading.
+
 ## Routes
 
 | Route | Who | What it does |
@@ -82,14 +117,17 @@ figures, so a team can check its share only roughly.
 | `GET /rounds/:round/attendees` | The organizer | Lists who was issued how many tokens |
 | `PUT /rounds/:round/attendees/:name` | The organizer | Admits a member with `tokens`, or raises their total to that |
 | `DELETE /rounds/:round/attendees/:name/tokens` | The organizer | Takes back all their tokens, and discards their pledges |
-| `GET /rounds/:round/projects` | An attendee | Lists the projects and their teams |
+| `GET /rounds/:round/projects` | An attendee | Lists the projects, with their teams and statuses |
 | `POST /rounds/:round/projects` | The organizer | Enters a project with a `name` and a `team` |
 | `PUT /rounds/:round/projects/:number` | The organizer | Corrects its `name` and `team` |
-| `GET /rounds/:round/pledges` | An attendee | Shows their own pledges, and the tokens they have `left` |
+| `POST /rounds/:round/projects/:number/withdraw` | The organizer | Withdraws it, with a `reason` of 1 to 100 characters |
+| `POST /rounds/:round/projects/:number/merge` | The organizer | Makes it a duplicate of the project numbered `into` |
+| `POST /rounds/:round/projects/:number/reinstate` | The organizer | Makes it active, if it isn't already |
+| `GET /rounds/:round/pledges` | An attendee | Shows their own `pledges`, those that are `suspended`, and the tokens they have `left` |
 | `PUT /rounds/:round/pledges` | An attendee | Replaces all their `pledges` |
 | `POST /rounds/:round/close` | The organizer | Closes the round. Counting takes about a second at most |
-| `GET /rounds/:round/results` | An attendee | Shows every award, and what's `unspent` |
-| `GET /rounds/:round/projects/:number/breakdown` | Its team, or an organizer who has no pledges | Shows how its award came about |
+| `GET /rounds/:round/results` | An attendee | Shows each active project's award, and what's `unspent` |
+| `GET /rounds/:round/projects/:number/breakdown` | Its team, or an organizer who has no pledges, even suspended ones | Shows how an active project's award came about |
 | `GET /healthz` | Anyone | Says that the server is up |
 
 A refusal looks like `{"error":"round_closed","message":"The round has closed."}`. A change to a
@@ -100,7 +138,11 @@ round may carry an `idempotency-key` header, so that it's safe to send again.
 ### Proved
 
 **Of the count:**
-- It takes each of the round's saved ballots and teams exactly once, and none from another round.
+- It takes each of the round's saved ballots and active projects exactly once, and none from another
+  round. Each project comes with just its own duplicates, and its team, here and below, includes theirs.
+- A project that's withdrawn or merged gets no award. Apart from project numbers, every figure is what
+  it would be if just the active projects had been entered, each once, and each person had pledged
+  each one their total for it and its duplicates.
 - A project's backers, its tokens, and its match before and after the discount are as in steps 1 and
   2, with each pair's part rounded down.
 - A project earns no match and gets nothing unless two different accounts from outside its team back
@@ -116,9 +158,14 @@ round may carry an `idempotency-key` header, so that it's safe to send again.
 **Of every route,** and checked again as each change is saved:
 - Nobody's saved pledges add up to more than they were issued.
 - Only their owner can set someone's pledges. They're discarded only along with all their tokens.
-- Only a round's organizer issues its tokens, sets its teams and closes it.
-- A round's pot and cap never change. After closing, nor do its tokens, teams or pledges, and its
-  awards are saved at most once.
+- Only a round's organizer issues its tokens, sets its teams and its projects' statuses, and closes it.
+- A project is merged only if it has no duplicates, and only into an active one.
+- A round's pot and cap never change. After closing, nor do its tokens, teams, statuses or pledges,
+  and its awards are saved at most once.
+
+**Of reinstating:**
+- Straight after a project is withdrawn or merged, reinstating it succeeds, and leaves every round's
+  data as it was.
 
 **Of the organizer key:**
 - The key's check passes just when no key is set, or it's given exactly that key. A member gets the
@@ -127,8 +174,10 @@ round may carry an `idempotency-key` header, so that it's safe to send again.
 
 **Of the replies:**
 - Pledges are accepted just when they're an attendee's in an open round, are to different projects of
-  that round, and are within their tokens. They're saved and read back as they were sent, and nothing
-  else changes.
+  that round, wouldn't be suspended, and are within their tokens. They're saved as they were sent, and
+  nothing else changes.
+- They're read back as they were sent and in that order, with just the suspended ones under
+  `suspended`. `left` is the tokens issued, less those of the others.
 - Once a round is counted, its results are shown to its attendees and nobody else. A breakdown is
   shown just to those in the table above, so never to someone whose pledge that project counted.
 - The results and a breakdown have the figures of the saved count, and agree on the award. A
@@ -169,7 +218,10 @@ one's backers and tokens, are compared with the round's rows. The matches aren't
 Arithmetic is checked for overflow.
 
 ### Only tested
-- The whole server gives a plain model's statuses, awards and breakdowns, on generated rounds.
+- The whole server gives a plain model's HTTP statuses, awards and breakdowns, on generated rounds and
+  on every way to merge three projects and withdraw one.
+- How a project's status is shown, that a correction keeps it, which refusal comes first, and that data
+  from before there were statuses still opens.
 - The order of the ballots makes no difference to the count, and the size of a lone backer's pledge
   shows only in the `tokens` that's withheld.
 - Who may read a round's terms, its projects and its attendees, and that an organizer's valid changes

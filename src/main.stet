@@ -3,6 +3,7 @@
 // What must never happen, and what stops it:
 // - A round's pot or cap changes, or anything in it does after closing. `State.rules` refuses that.
 // - Someone other than the organizer issues tokens or changes a team. `State.rules` refuses that.
+// - Someone else withdraws or merges a project, or merges form a chain. `State.rules` refuses that.
 // - Someone pledges more than they were issued, or in another's name. `State.rules` refuses that.
 // - Someone reads another's pledges. The claim below and those in access.stet refuse that.
 // - A reply depends on another's ballot, other than by the count. privacy.stet rules that out.
@@ -11,6 +12,9 @@
 // - The awards don't add up, or one is over the cap. The claims on `tally.Outcome` refuse that.
 // - A team's own pledges, or a lone backer's, earn a match. `tally.count` claims that they don't.
 // - A ballot is counted twice, or not at all. access.stet's claims and `State.rules` refuse that.
+// - A withdrawn project or a duplicate is paid. `access.count_sealed` claims that it isn't.
+// - A merged project fares unlike one entered once. `tally.merging_is_entering_once` refutes that.
+// - Reinstating a project leaves a trace. `projects.reinstating_undoes` rules that out.
 // - Someone joins by a name that no organizer can admit. `accounts.join` refuses that.
 // - Someone opens a round without the operator's key. `rounds.save_round` takes an `access.Opener`.
 // - That key is saved, logged or sent. Only organizer_key.stet may read it, as package.stet says.
