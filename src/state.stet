@@ -101,11 +101,11 @@ pub State is saved_state.Stored {
     proved require kept_entries
 
     // The count and the pledges follow only one `into`, so merges mustn't form a chain.
-    has_no_chain = projects.all_changes(before.projects, (key, was, now) => match now?.status {
-      some(:merged(into)) if was?.status != now?.status => projects.get((key.0, into))?.status
-          is some(:active)
+    has_no_chain = projects.all_changes(before.projects, (key, was, now) => {
+      if was?.status == now?.status { return true }
+      some(:merged(into)) = now?.status else return true
+      status_in(projects, key.0, into) is some(:active)
         and projects.count_by(it => it.merged_into, key) == 0
-      else => true
     })
 
     kept_merges =
