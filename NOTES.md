@@ -1,11 +1,17 @@
 # Notes
 
 ## Open questions
-None.
+- **What if the pot can't cover every grant?** The ticket doesn't say, and paying them in full would
+  break rule 1. For now, each project that earned a match gets the same smaller grant: the pot divided
+  by their number, rounded down. The few units left are shared by the matches, as usual. So with a pot
+  of 1,000, a grant of 400 and matches of 3, 6 and 10, the awards are 333, 333 and 334. The round and
+  its results still show `grant` 400, and each breakdown shows 333. Would you rather pay full grants to
+  the best matched projects, and none to the others? Refusing to close isn't an option, as it would
+  tell the organizer about sealed pledges (rule 8).
 
 ## What must always hold
 1. The awards and the unspent remainder add up to the pot exactly.
-2. No award is more than the cap.
+2. No award, with its grant, is more than the cap.
 3. A pledge to my own team earns it no match. A project's team includes its duplicates' teams.
 4. A project's lone backer earns it no match.
 5. Nobody pledges more tokens than they were issued, whatever is withdrawn, merged or reinstated.
@@ -13,8 +19,8 @@ None.
 7. Once a round closes, its pledges, its teams, its projects' statuses and its awards never change.
 8. Before the count, no reply depends on anyone else's pledges. After it, an attendee is told only the
    awards and what's unspent. A breakdown adds only that project's number of backers, its tokens
-   (unless there's one backer), its match before and after the discount, its share before the cap,
-   and the sum of all the matches. Of any match, it shows only whole tokens, rounded up.
+   (unless there's one backer), its match before and after the discount, its grant, its share before
+   the cap, and the sum of all the matches. Of any match, it shows only whole tokens, rounded up.
 9. Nobody is shown the breakdown of a project that counted a pledge of theirs.
 10. A round's count takes each of its ballots and active projects once, and none from another round.
 11. A breakdown has the figures that were counted, apart from that rounding, and the same award as the
@@ -29,6 +35,9 @@ None.
     had been entered once.
 17. Withdrawing or merging a project and then reinstating it, with nothing between, leaves everything
     as it was.
+18. With a grant of 0, every award and every figure in a breakdown is as it was before there were grants.
+19. A project that earned no match gets nothing, whatever the grant.
+20. A round's grant is at most its cap, and never changes.
 
 ## Other rules
 - While a key is set, a member whose `organizer-key` is missing, wrong or sent twice gets 403
@@ -47,13 +56,14 @@ None.
   person, or that a team has an unlisted member. Nor does it check whose a name is, and two names can
   look alike.
 - A project that's entered twice, as by a retry without an `idempotency-key`, is two projects until
-  the organizer merges them: its backers are split between them, and each has its own cap.
+  the organizer merges them: its backers are split between them, and each has its own cap and grant.
 - Correcting a project leaves its status as it is. To change a `reason` or an `into`, reinstate the
   project first. Nothing is kept of an earlier status.
 - The 409 `not_active` for a breakdown comes before any 403, and even while the round is open or is
   being counted.
 - A round has no deadline. It closes when its organizer says so, and can't be opened again.
-- A cap may be more than the pot, and then limits nothing.
+- A cap may be more than the pot, and then limits nothing. A grant within such a cap may be too.
+- Any match earns the whole grant, so two pledges of one token from outside the team are enough.
 - Tokens aren't money. They only steer the pot, and an award is all that a project gets.
 - A pledge to one's own team spends tokens, and counts for nothing. It doesn't stop another backer
   from being alone, or add to the projects that a pair share.
