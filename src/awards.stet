@@ -3,6 +3,13 @@ part proofs/awards
 
 import ./units { Match, Money, PositiveMoney }
 
+// Returns the grant that each project with a match gets. If the pot can't cover them all in full,
+// it's the most that the pot can give each of them.
+pub fn affordable_grant(pot: Money, grant: Money, matches: [Match]) -> Money {
+  matched = matches.count(earned => earned > 0)
+  if matched == 0 { grant } else { min(grant, pot / matched) }
+}
+
 // Scales the matches so that they add up to the pot. Each share is rounded down, and the units that
 // are left go to the shares that lost the most, or to the earlier of two that lost the same.
 pub fn scale(pot: Money, matches: [Match]) -> List<Int> {
