@@ -200,8 +200,13 @@ fn votes_in(state: State, round_id: Str) -> List<Vote> {
 // totals come out.
 pub fn count_sealed(state: State, round_id: Str) -> Outcome {
   claim state.rounds.row(round_id) is some(round)
-    and result
-      == tally.count(round.pot, round.cap, entrants_in(state, round_id), votes_in(state, round_id))
+    and result == tally.count(
+      round.pot,
+      round.cap,
+      round.grant,
+      entrants_in(state, round_id),
+      votes_in(state, round_id),
+    )
 
   // A project that's withdrawn or merged is never paid.
   claim every line in result.lines { is_active(state, round_id, line.project) }
@@ -223,7 +228,7 @@ pub fn count_sealed(state: State, round_id: Str) -> Outcome {
   if not round.is_closed { panic("only a closed round is counted") }
 
   (entrants, votes) = (entrants_in(state, round_id), votes_in(state, round_id))
-  outcome = tally.count(round.pot, round.cap, entrants, votes)
+  outcome = tally.count(round.pot, round.cap, round.grant, entrants, votes)
   prove every entrant in entrants {
     every vote in votes {
       if tally.backs_from_outside(vote, entrant) {

@@ -1,7 +1,7 @@
 // Turns the projects' matches into money.
 part proofs/awards
 
-import ./units { Match, Money, PositiveMoney }
+import ./units { Match, Money }
 
 // Returns the grant that each project with a match gets. If the pot can't cover them all in full,
 // it's the most that the pot can give each of them.
@@ -97,9 +97,9 @@ fn find_over_cap(pot: Money, cap: Money, matches: [Match]) -> Int? {
   matches.find_where(earned => i128(pot) * earned > i128(cap) * total)
 }
 
-// Returns each project's award. A project whose share is over the cap gets the cap, and the rest of
+// Shares a pot by the matches. A project whose share is over the cap gets the cap, and the rest of
 // the pot is shared again among the others, which may put another one over.
-pub fn share_pot(pot: PositiveMoney, cap: PositiveMoney, matches: [Match]) -> List<Int> {
+pub fn share_pot(pot: Money, cap: Money, matches: [Match]) -> List<Int> {
   claim result.size == matches.size
   claim is_shared(pot, cap, matches, result)
   claim result.sum() <= pot

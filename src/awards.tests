@@ -37,6 +37,11 @@ test "money that no project can take is left unspent" {
   expect share_pot(1000, 300, []).is_empty()
 }
 
+test "grants may leave nothing to share, or no room under the cap" {
+  expect share_pot(0, 300, [1, 0, 6]) == [0, 0, 0]
+  expect share_pot(each(0, 100), 0, [1, 0, 6]) == [0, 0, 0]
+}
+
 test "the largest pot is shared exactly" {
   (pot, large) = (1_000_000_000_000, 499_500_000_000_000)
   expect share_pot(pot, pot, [large, large, 1]) == [pot / 2, pot / 2, 0]

@@ -30,7 +30,10 @@ fn count(job: jobs.Job<Text>) -> Outcome {
 
 fn save(edit state: State, edit _tx: Tx, round_id: Text, outcome: Outcome) {
   round = state.rounds.get(round_id) else panic("a round is never removed")
-  if not round.is_closed or outcome.pot != round.pot or outcome.cap != round.cap {
+  if not round.is_closed
+      or outcome.pot != round.pot
+      or outcome.cap != round.cap
+      or outcome.grant != round.grant {
     panic("the round has changed since it was counted")
   }
 

@@ -4,7 +4,7 @@ import server/saved_state { Tx }
 import server/store
 import ./ballots { Ballot }
 import ./tally { Line, Outcome }
-import ./units { PositiveMoney, Tokens }
+import ./units { Money, PositiveMoney, Tokens }
 
 pub type Title = Text
   where not it.is_blank() and it.char_count() <= 100, "must be 1 to 100 characters"
@@ -15,8 +15,9 @@ pub data Round {
   name: Title,
   pot: PositiveMoney,
   cap: PositiveMoney,
+  grant: Money = 0,
   is_closed: Bool = false,
-}
+} where grant <= cap
 
 pub data RoundIndexes { organizer: store.Index<Text> }
 
@@ -154,6 +155,7 @@ pub State is saved_state.Stored {
         and round.is_closed
         and outcome.pot == round.pot
         and outcome.cap == round.cap
+        and outcome.grant == round.grant
     })
 
     kept_outcome = tx.keeps_rule("a round's pot is shared once, after it closes", counted_once)

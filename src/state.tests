@@ -49,6 +49,12 @@ test "a round's only change is that its organizer closes it" {
   expect not allows(before, "ama", state => state.rounds.put("new", accra))
   expect not allows(before, "org", state => state.rounds.put("r", Round { ..accra, pot: 99 }))
   expect not allows(before, "org", state => state.rounds.put("r", Round { ..accra, cap: 61 }))
+  expect not allows(before, "org", state => state.rounds.put("r", Round {
+    ..accra,
+    grant: 1,
+    is_closed: each(false, true),
+  }))
+
   expect not allows(before, "org", state => state.rounds.remove("r"))
   expect allows(before, "org", state => close(edit state))
   expect not allows(before, "ama", state => close(edit state))
@@ -126,8 +132,8 @@ fn vote(backer: Str, tokens: Int) -> tally.Vote {
 }
 
 // Counts these votes for the round's one project.
-fn count_solar(votes: [tally.Vote], pot: Int = 100, cap: Int = 60) -> Outcome {
-  tally.count(pot, cap, [tally.Entrant { number: 1, team: solar.team }], votes)
+fn count_solar(votes: [tally.Vote], pot: Int = 100, cap: Int = 60, grant: Int = 0) -> Outcome {
+  tally.count(pot, cap, grant, [tally.Entrant { number: 1, team: solar.team }], votes)
 }
 
 fn allows_outcome(before: State, outcome: Outcome) -> Bool {
@@ -145,6 +151,7 @@ test "a round's pot is shared once, after it closes" {
   expect allows_outcome(before, outcome)
   expect not allows_outcome(before, count_solar(votes, pot: 99))
   expect not allows_outcome(before, count_solar(votes, cap: 61))
+  expect not allows_outcome(before, count_solar(votes, grant: 1))
 
   // The recount has the same backers and tokens, so only this rule refuses it.
   before.outcomes.put("r", outcome)
@@ -167,11 +174,11 @@ test "an outcome has its round's projects, backers and tokens" {
 
   entrant = tally.Entrant { number: 1, team: solar.team }
   second = tally.Entrant { ..entrant, number: 2 }
-  expect not allows_outcome(before, tally.count(100, 60, [], votes))
-  expect not allows_outcome(before, tally.count(100, 60, [entrant, second], votes))
+  expect not allows_outcome(before, tally.count(100, 60, 0, [], votes))
+  expect not allows_outcome(before, tally.count(100, 60, 0, [entrant, second], votes))
   expect not allows_outcome(
     before,
-    tally.count(100, 60, [tally.Entrant { number: 1, team: [] }], votes),
+    tally.count(100, 60, 0, [tally.Entrant { number: 1, team: [] }], votes),
   )
 }
 
@@ -184,12 +191,12 @@ test "an outcome has only active projects, each with its duplicates' pledges and
 
   votes = [vote("kofi", 6), tally.Vote { backer: "org", ballot }]
   merged = tally.Entrant { number: 1, team: ["ama", "kofi"], duplicates: [2] }
-  expect allows_outcome(before, tally.count(100, 60, [merged], votes))
+  expect allows_outcome(before, tally.count(100, 60, 0, [merged], votes))
 
   wrong: List<tally.Entrant> = each(
     [tally.Entrant { ..merged, team: ["ama"] }],
     [tally.Entrant { ..merged, duplicates: [] }],
     [merged, tally.Entrant { number: 3, team: solar.team }],
   )
-  expect not allows_outcome(before, tally.count(100, 60, wrong, votes))
+  expect not allows_outcome(before, tally.count(100, 60, 0, wrong, votes))
 }

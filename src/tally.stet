@@ -3,7 +3,7 @@ import server/store
 import ./awards
 import ./ballots { Ballot }
 import ./matching { Pledges, Support }
-import ./units { PositiveMoney, Tokens }
+import ./units { Money, PositiveMoney, Tokens }
 
 // A project and its duplicates, which are counted as one. `team` has the ids of all their teams.
 pub data Entrant { number: Int, team: List<Text>, duplicates: List<Int> = [] }
@@ -11,13 +11,14 @@ pub data Entrant { number: Int, team: List<Text>, duplicates: List<Int> = [] }
 // A ballot, with the id of the attendee who cast it.
 pub data Vote { backer: Text, ballot: Ballot }
 
-// How one project did. `before_cap` is what it would have got if there were no cap.
-pub data Line { project: Int, support: Support, before_cap: Int, award: Int }
+// How one project did. `before_cap` is what it would have got on top of its grant, with no cap.
+pub data Line { project: Int, support: Support, grant: Money = 0, before_cap: Int, award: Int }
 
 // Only this module can make an Outcome, and these claims are tested again when one is loaded.
 pub type Outcome {
   pub readonly pot: PositiveMoney,
   pub readonly cap: PositiveMoney,
+  pub readonly grant: Money = 0,  // As the organizer set it. Each line has what was paid.
   pub readonly lines: List<Line>,
   pub readonly unspent: Int,
 }
@@ -61,9 +62,12 @@ fn counted_pledges(entrants: [Entrant], votes: [Vote]) -> List<Pledges> {
 pub fn count(
   pot: PositiveMoney,
   cap: PositiveMoney,
+  grant: Money,
   entrants: [Entrant],
   votes: [Vote],
 ) -> Outcome {
+  require grant <= cap
+
   // A repeated vote would make a pair with itself, and a repeated entrant would be paid twice.
   proved require has_no_repeated_backer(votes)
   proved require is_in_order(entrants)
@@ -107,19 +111,23 @@ pub fn count(
   }
 
   matches = supports.map(support => support.earned)
-  before_cap = awards.scale(pot, matches)
-  awarded = awards.share_pot(pot, cap, matches)
+  affordable = awards.affordable_grant(pot, grant, matches)
+  grants = matches.map(earned => if earned > 0 { affordable } else { 0 })
+  rest = pot - grants.sum()
+  before_cap = awards.scale(rest, matches)
+  shares = awards.share_pot(rest, cap - affordable, matches)
   lines = List.filled_by(entrants.size, e => Line {
     project: entrants[e].number,
     support: supports[e],
+    grant: grants[e],
     before_cap: before_cap[e],
-    award: awarded[e],
+    award: grants[e] + shares[e],
   })
 
   prove matches_in(lines) == matches
   prove lines.map(line => line.before_cap) == before_cap
-  prove lines.map(line => line.award) == awarded
-  Outcome { pot, cap, lines, unspent: pot - awarded.sum() }
+  prove lines.map(line => line.award - line.grant) == shares
+  Outcome { pot, cap, grant, lines, unspent: rest - shares.sum() }
 }
 
 // The outcome depends on the pledges from outside each team, and not on who made them, or on what
@@ -127,6 +135,7 @@ pub fn count(
 pub proof fn only_outside_pledges_matter(
   pot: PositiveMoney,
   cap: PositiveMoney,
+  grant: Money,
   entrants: [Entrant],
   a: [Vote],
   b: [Vote],
@@ -139,8 +148,8 @@ pub proof fn only_outside_pledges_matter(
     }
   }
 
-  claim if count(pot, cap, entrants, a) returns first
-      and count(pot, cap, entrants, b) returns second {
+  claim if count(pot, cap, grant, entrants, a) returns first
+      and count(pot, cap, grant, entrants, b) returns second {
     first == second
   } by {
     prove counted_pledges(entrants, a) == counted_pledges(entrants, b)
@@ -152,6 +161,7 @@ pub proof fn only_outside_pledges_matter(
 pub proof fn merging_is_entering_once(
   pot: PositiveMoney,
   cap: PositiveMoney,
+  grant: Money,
   merged: [Entrant],
   split: [Vote],
   once: [Entrant],
@@ -170,8 +180,8 @@ pub proof fn merging_is_entering_once(
     }
   }
 
-  claim if count(pot, cap, merged, split) returns first
-      and count(pot, cap, once, added_up) returns second {
+  claim if count(pot, cap, grant, merged, split) returns first
+      and count(pot, cap, grant, once, added_up) returns second {
     first.unspent == second.unspent and every e, line in first.lines {
       second.lines[e] == Line { ..line, project: once[e].number }
     }
