@@ -21,16 +21,23 @@ fn log_in(name: Str) -> TestClient {
     .with_login(anonymous().post("/login", "name={name}&password={name}+password", :form))
 }
 
-fn post_round(organizer: TestClient, pot: Int, cap: Int) -> Reply {
-  terms = json.object().put("name", "{organizer.name}'s round").put("pot", pot).put("cap", cap)
-  organizer.post("/rounds", terms.finish())
+data Terms is json.Json { name: Text, pot: Int, cap: Int, grant: Int? }
+
+fn post_round(organizer: TestClient, pot: Int, cap: Int, grant: Int? = none) -> Reply {
+  terms = Terms { name: "{organizer.name}'s round", pot, cap, grant }
+  organizer.post("/rounds", json.encode(terms))
 }
 
 // A round that a test has opened.
 data Hackathon { organizer: TestClient, path: Text }
 
-fn open_round(organizer: TestClient, pot: Int = 1000, cap: Int = 1000) -> Hackathon {
-  Hackathon { organizer, path: "/rounds/{post_round(organizer, pot, cap).text_at("id")}" }
+fn open_round(
+  organizer: TestClient,
+  pot: Int = 1000,
+  cap: Int = 1000,
+  grant: Int? = none,
+) -> Hackathon {
+  Hackathon { organizer, path: "/rounds/{post_round(organizer, pot, cap, grant).text_at("id")}" }
 }
 
 fn Hackathon.issue(self, name: Str, tokens: Int) -> Reply {
@@ -663,7 +670,7 @@ test "a team sees how its pledges became its award" with scenarios {
     expect round.breakdown(ama, 1).body
       == `{"project":1,"name":"Solar","backers":3,"tokens":19,`
         + `"match_before_discount":15,"overlap_discount":4,"match":11,`
-        + `"all_matches":13,"share_of_pot":105000,"redistributed":-5000,"award":100000}`
+        + `"all_matches":13,"grant":0,"share_of_pot":105000,"redistributed":-5000,"award":100000}`
 
     trotro = round.breakdown(kofi, 2)
     expect trotro.int_at("share_of_pot") == 20_000 and trotro.int_at("redistributed") == 5000
@@ -684,7 +691,7 @@ test "README.md's example prints what it says" with scenarios {
     expect round.breakdown(ama, 1).body
       == `{"project":1,"name":"Solar lamp","backers":2,"tokens":52,`
         + `"match_before_discount":24,"overlap_discount":0,"match":24,`
-        + `"all_matches":30,"share_of_pot":400000,"redistributed":-100000,"award":300000}`
+        + `"all_matches":30,"grant":0,"share_of_pot":400000,"redistributed":-100000,"award":300000}`
   })
 }
 
@@ -831,7 +838,7 @@ test "different pledges with nearly the same match get the same breakdown" with 
     expect shown.body
       == `{"project":1,"name":"Solar","backers":6,"tokens":52,`
         + `"match_before_discount":113,"overlap_discount":0,"match":113,`
-        + `"all_matches":113,"share_of_pot":1000,"redistributed":0,"award":1000}`
+        + `"all_matches":113,"grant":0,"share_of_pot":1000,"redistributed":0,"award":1000}`
 
     fitting = ways_that_fit(shown)
     expect fitting.has([2, 3, 7, 10, 11, 19]) and fitting.size == 205
@@ -863,11 +870,11 @@ test "a team member can work out the one other pledge to a project that they bac
 
 // ## Withdrawing, merging and reinstating
 
-// A round that Kofi organizes, with a pot of 1,000, a cap of 700 and three projects.
+// A round that Kofi organizes, with a pot of 1,000 and three projects.
 data Trial { round: Hackathon, ama: TestClient, esi: TestClient, kojo: TestClient, yaw: TestClient }
 
-fn Trial.open(teams: [Text; 3]) -> Trial {
-  round = open_round(sign_up("kofi"), pot: 1000, cap: 700)
+fn Trial.open(teams: [Text; 3], cap: Int = 700, grant: Int? = none) -> Trial {
+  round = open_round(sign_up("kofi"), 1000, cap, grant)
   (ama, esi, kojo, yaw) =
     (round.admit("ama"), round.admit("esi"), round.admit("kojo"), round.admit("yaw"))
   for i, name in ["Solar", "Trotro", "Clinic"] {
@@ -877,8 +884,9 @@ fn Trial.open(teams: [Text; 3]) -> Trial {
   Trial { round, ama, esi, kojo, yaw }
 }
 
-fn trial_with_one_team() -> Trial {
-  trial = Trial.open(["kofi", "kofi", "kofi"])
+// The projects' matches are 3, 6 and 10.
+fn trial_with_one_team(cap: Int = 700, grant: Int? = none) -> Trial {
+  trial = Trial.open(["kofi", "kofi", "kofi"], cap, grant)
   expect trial.round.pledge(trial.esi, [(1, 4), (2, 9), (3, 25)]).status() == 200
   expect trial.round.pledge(trial.yaw, [(1, 9), (3, 16)]).status() == 200
   expect trial.round.pledge(trial.ama, [(2, 4)]).status() == 200
@@ -958,7 +966,7 @@ test "projects that were saved before there were statuses are active" with scena
     expect closed.breakdown(kofi, 3).body
       == `{"project":3,"name":"Clinic","backers":2,"tokens":41,`
         + `"match_before_discount":20,"overlap_discount":10,"match":10,`
-        + `"all_matches":19,"share_of_pot":526,"redistributed":0,"award":526}`
+        + `"all_matches":19,"grant":0,"share_of_pot":526,"redistributed":0,"award":526}`
     check_withdrawing_clinic(open, esi)
   })
 }
@@ -1048,7 +1056,7 @@ test "a project and its duplicate are counted as one, with both teams" with scen
       expect round.breakdown(member, 1).body
         == `{"project":1,"name":"Solar","backers":2,"tokens":29,`
           + `"match_before_discount":10,"overlap_discount":5,"match":5,`
-          + `"all_matches":6,"share_of_pot":833,"redistributed":-133,"award":700}`
+          + `"all_matches":6,"grant":0,"share_of_pot":833,"redistributed":-133,"award":700}`
     }
 
     expect refusal(round.breakdown(esi, 1)) == "403 not_on_team"
@@ -1183,6 +1191,119 @@ test "a withdrawal that races with closing is either counted or refused" with sc
     }))
 
     expect (statuses[0], awards_in(round.results())) is (200, [500, 500]) | (409, [158, 316, 526])
+  })
+}
+
+// ## Grants
+
+// Returns a breakdown's steps from the grant to the award.
+fn Hackathon.payout(self, number: Int) -> List<Int> {
+  shown = @breakdown(@organizer, number)
+  ["grant", "share_of_pot", "redistributed", "award"].map(name => shown.int_at(name))
+}
+
+test "a round's grant is shown with its cap, outlasts a crash, and is paid first" with scenarios {
+  with_server(() => {
+    Trial { round, esi, .. } = trial_with_one_team(grant: 100)
+    expect post_round(round.organizer, 1000, 700, grant: 100).int_at("grant") == 100
+
+    kill()
+    start([])
+    expect esi.get(round.path).int_at("grant") == 100
+    expect esi.get("/rounds").int_at("rounds.0.grant") == 100
+    expect round.close().int_at("grant") == 100
+
+    results = round.results()
+    expect results.int_at("grant") == 100 and results.int_at("unspent") == 0
+    expect awards_in(results) == [211, 321, 468]
+    expect round.breakdown(round.organizer, 1).body
+      == `{"project":1,"name":"Solar","backers":2,"tokens":13,`
+        + `"match_before_discount":6,"overlap_discount":3,"match":3,`
+        + `"all_matches":19,"grant":100,"share_of_pot":111,"redistributed":0,"award":211}`
+  })
+}
+
+test "the grant counts toward the cap" with scenarios {
+  with_server(() => {
+    round = trial_with_one_team(cap: 400, grant: 100).round
+    expect round.close_and_count() == [(1, 233), (2, 367), (3, 400)]
+    expect round.payout(1) == [100, 111, 22, 233] and round.payout(3) == [100, 368, -68, 400]
+  })
+}
+
+test "a grant that equals the cap leaves the rest unspent" with scenarios {
+  with_server(() => {
+    round = trial_with_one_team(cap: 300, grant: 300).round
+    expect round.close_and_count() == [(1, 300), (2, 300), (3, 300)]
+    expect round.results().int_at("unspent") == 100 and round.payout(3) == [300, 53, -53, 300]
+  })
+}
+
+test "a lone backer earns no grant" with scenarios {
+  with_server(() => {
+    Trial { round, ama, .. } = trial_with_one_team(cap: 1000, grant: 100)
+    expect round.pledge(ama, []).status() == 200
+    expect round.close_and_count() == [(1, 285), (2, 0), (3, 715)]
+    expect round.payout(2) == [0, 0, 0, 0]
+  })
+}
+
+test "with no match, no grant is paid" with scenarios {
+  with_server(() => {
+    Trial { round, ama, yaw, .. } = trial_with_one_team(cap: 1000, grant: 100)
+    for backer in [ama, yaw] { expect round.pledge(backer, []).status() == 200 }
+    expect round.close_and_count() == [(1, 0), (2, 0), (3, 0)]
+    expect round.results().int_at("unspent") == 1000
+  })
+}
+
+test "a project and its duplicate get one grant between them" with scenarios {
+  with_server(() => {
+    round = trial_with_one_team(cap: 1000, grant: 100).round
+    expect round.merge(3, into: 1).status() == 200
+    expect round.close_and_count() == [(1, 754), (2, 246)]
+    expect round.payout(1) == [100, 654, 0, 754]
+  })
+}
+
+test "a withdrawn project gets no grant" with scenarios {
+  with_server(() => {
+    round = trial_with_one_team(cap: 1000, grant: 100).round
+    expect round.withdraw(1).status() == 200
+    expect round.close_and_count() == [(2, 285), (3, 715)]
+  })
+}
+
+test "a round whose pot can't cover its grants closes, and its breakdowns show the cut"
+    with scenarios {
+  with_server(() => {
+    (cap, grant) = each((700, 400), (5000, 5000))
+    round = trial_with_one_team(cap, grant).round
+    expect round.close_and_count() == [(1, 333), (2, 333), (3, 334)]
+    expect round.results().int_at("grant") == grant and round.results().int_at("unspent") == 0
+    expect round.payout(1) == [333, 0, 0, 333] and round.payout(3) == [333, 1, 0, 334]
+  })
+}
+
+test "a grant is a whole sum from 0 up to the cap" with scenarios {
+  with_server(() => {
+    kofi = trial_with_one_team().round.organizer
+    before = kofi.get("/rounds").body
+    for bad in ["-1", "701", "1.5", `"100"`, "null", "true", "99999999999999999999"] {
+      terms = `{"name":"Accra","pot":1000,"cap":700,"grant":` + bad + "}"
+      expect refusal(kofi.post("/rounds", terms)) == "400 bad_request"
+    }
+
+    expect kofi.get("/rounds").body == before
+  })
+}
+
+test "a grant of 0, or none, leaves the awards as they were" with scenarios {
+  with_server(() => {
+    Trial { round, esi, .. } = trial_with_one_team(grant: each(some(0), none))
+    expect esi.get(round.path).int_at("grant") == 0
+    expect round.close_and_count() == [(1, 158), (2, 316), (3, 526)]
+    expect round.results().int_at("grant") == 0
   })
 }
 
@@ -1337,7 +1458,7 @@ fn set_up_customer(name: Str) -> Customer {
   (organizer, spare) = (sign_up(name), log_in(name))
   attendee = sign_up("{name}-guest")
   for is_closed in [true, false] {
-    round = open_round(organizer, 1000, 600)
+    round = open_round(organizer, 1000, 600, grant: 100)
     for _ in 0..2 { _ = round.enter("{name}'s project", [name]) }
     _ = round.correct(1, "{name}'s first project", [name])
     round.change_statuses_and_back()

@@ -130,6 +130,7 @@ spec fn looks_the_same(state: State, round: Str, member_id: Str, a: Outcome, b: 
   if not access.may_see_results(state, round, member_id) { return true }
   a.pot == b.pot
     and a.cap == b.cap
+    and a.grant == b.grant
     and a.unspent == b.unspent
     and a.lines.size == b.lines.size
     and every i, line in a.lines {
@@ -146,6 +147,7 @@ spec fn has_same_totals(a: Line, b: Line) -> Bool {
     and (a.support.tokens == b.support.tokens or a.support.backers == 1)
     and rounded_up(a.support.before_discount) == rounded_up(b.support.before_discount)
     and rounded_up(a.support.earned) == rounded_up(b.support.earned)
+    and a.grant == b.grant
     and a.before_cap == b.before_cap
 }
 

@@ -25,11 +25,12 @@ fn outcome_for(state: State, viewer: Viewer) -> Outcome {
 }
 
 pub data Award is Json { project: Int, name: Text, award: Int }
-pub data Results is Json { pot: Int, cap: Int, unspent: Int, awards: List<Award> }
+pub data Results is Json { pot: Int, cap: Int, grant: Int, unspent: Int, awards: List<Award> }
 
 fn results_of(state: State, round: Str, outcome: Outcome) -> Results {
   claim result.pot == outcome.pot
     and result.cap == outcome.cap
+    and result.grant == outcome.grant
     and result.unspent == outcome.unspent
   claim result.awards.size == outcome.lines.size
   claim every i, line in outcome.lines {
@@ -46,7 +47,13 @@ fn results_of(state: State, round: Str, outcome: Outcome) -> Results {
     Award { project: line.project, name: project.name, award: line.award }
   })
 
-  Results { pot: outcome.pot, cap: outcome.cap, unspent: outcome.unspent, awards }
+  Results {
+    pot: outcome.pot,
+    cap: outcome.cap,
+    grant: outcome.grant,
+    unspent: outcome.unspent,
+    awards,
+  }
 }
 
 pub fn results_for(state: State, caller: SignedIn<Text>, round: Str) -> Results {
@@ -77,7 +84,8 @@ pub data Breakdown {
   overlap_discount: Int,
   earned: Int,
   all_matches: Int,
-  share_of_pot: Int,
+  grant: Int,
+  share_of_pot: Int,   // This is of what the grants left, and before the cap.
   redistributed: Int,  // It's negative for a project that the cap took money from.
   award: Int,
 }
@@ -105,8 +113,9 @@ fn breakdown_of(outcome: Outcome, line: Line, name: Str) -> Breakdown {
     overlap_discount: before_discount - earned,
     earned,
     all_matches: in_whole_tokens(outcome.lines.sum(other => other.support.earned)),
+    grant: line.grant,
     share_of_pot: line.before_cap,
-    redistributed: line.award - line.before_cap,
+    redistributed: line.award - line.grant - line.before_cap,
     award: line.award,
   }
 }
@@ -157,8 +166,9 @@ spec fn shows(shown: Breakdown, outcome: Outcome, line: Line) -> Bool {
     and shown.match_before_discount - shown.overlap_discount == shown.earned
     and is_rounded_up(shown.earned, line.support.earned)
     and is_rounded_up(shown.all_matches, outcome.lines.sum(other => other.support.earned))
+    and shown.grant == line.grant
     and shown.share_of_pot == line.before_cap
-    and shown.share_of_pot + shown.redistributed == shown.award
+    and shown.grant + shown.share_of_pot + shown.redistributed == shown.award
     and shown.award == line.award
 }
 

@@ -27,6 +27,7 @@ pub data RoundView is Json {
   organizer: Text,
   pot: Money,
   cap: Money,
+  grant: Money,
   status: Status,
 }
 
@@ -37,10 +38,19 @@ fn status_of(state: State, id: Str, round: Round) -> Status {
 fn view(state: State, id: Str, round: Round) -> RoundView {
   organizer = state.attendee_name(id, round.organizer)
   status = status_of(state, id, round)
-  RoundView { id, name: round.name, organizer, pot: round.pot, cap: round.cap, status }
+  RoundView {
+    id,
+    name: round.name,
+    organizer,
+    pot: round.pot,
+    cap: round.cap,
+    grant: round.grant,
+    status,
+  }
 }
 
-pub data NewRound is Json { name: Title, pot: PositiveMoney, cap: PositiveMoney }
+pub data NewRound is Json { name: Title, pot: PositiveMoney, cap: PositiveMoney, grant: Money = 0 }
+  where grant <= cap, "the grant can't be more than the cap"
 
 pub fn save_round(edit state: State, tx: Tx, _opener: Opener, id: Str, new: NewRound) -> Response {
   if state.rounds.count_by(it => it.organizer, tx.user_id) >= max_rounds_per_organizer {
@@ -50,7 +60,14 @@ pub fn save_round(edit state: State, tx: Tx, _opener: Opener, id: Str, new: NewR
     )
   }
 
-  round = Round { organizer: tx.user_id, name: new.name, pot: new.pot, cap: new.cap }
+  round = Round {
+    organizer: tx.user_id,
+    name: new.name,
+    pot: new.pot,
+    cap: new.cap,
+    grant: new.grant,
+  }
+
   state.rounds.insert(id, round)
   organizer = tx.members.get(tx.user_id) else panic("a signed-in caller is a member")
   state.attendees.insert((id, tx.user_id), Attendee { name: organizer.name, tokens: 0 })
