@@ -1315,10 +1315,17 @@ type SmallPledge = Int where 1 <= it <= 8
 type Budget = Int where 8 <= it <= 16
 type EarlyProject = Int where 1 <= it <= 4
 type SmallMoney = Int where 1 <= it <= 1000
+type PercentOfCap = Int where 0 <= it <= 100
 type FewPledges = List<(EarlyProject, SmallPledge)> where it.size <= 3
 
 // How a round begins: the team of each of three projects, and what each person pledges to them.
-data Opening { pot: SmallMoney, cap: SmallMoney, teams: [Person; 3], pledges: [[FewTokens; 3]; 5] }
+data Opening {
+  pot: SmallMoney,
+  cap: SmallMoney,
+  grant: PercentOfCap?,
+  teams: [Person; 3],
+  pledges: [[FewTokens; 3]; 5],
+}
 
 type StatusChange =
   | withdraw(EarlyProject)
@@ -1341,9 +1348,10 @@ type Actions = List<(WhichRound, Action)> where it.size <= 12
 data Twin { round: Hackathon, model: Model, clients: List<TestClient> }
 
 fn Twin.open(clients: [TestClient], opening: Opening) -> Twin {
-  Opening { pot, cap, teams, pledges } = opening
-  round = open_round(clients[Int(Person.org)], pot, cap)
-  var twin = Twin { round, model: Model { pot, cap }, clients: copy clients }
+  Opening { pot, cap, teams, pledges, .. } = opening
+  grant = opening.grant.map(percent => cap * percent / 100)
+  round = open_round(clients[Int(Person.org)], pot, cap, grant)
+  var twin = Twin { round, model: Model { pot, cap, grant: grant else 0 }, clients: copy clients }
   for person in Person.all { twin.act(:issue(person, 12)) }
   for member in teams { twin.act(:enter(member)) }
   for person in Person.all {
@@ -1435,6 +1443,7 @@ test "every way to merge three projects and withdraw one agrees with the model" 
     var twin = Twin.open(clients, Opening {
       pot: 1000,
       cap: 700,
+      grant: each(none, some(50)),  // The pot covers two such grants, but not three.
       teams: [:ama, :kofi, :esi],
       pledges: [[1, 0, 2], [4, 3, 1], [2, 4, 0], [3, 1, 4], [1, 2, 3]],
     })

@@ -8,6 +8,7 @@ pub data Pledged is Json { project: Int, tokens: Int }
 pub data Model {
   pot: Int,
   cap: Int,
+  grant: Int,
   issued: Map<Person, Int> = Map(),
   teams: List<List<Person>> = [],
   withdrawn: Set<Int> = Set(),
@@ -114,7 +115,13 @@ pub fn Model.sees_breakdown(self, person: Person, project: Int) -> Bool {
 // The round as it would be if just its active projects had been entered, each once.
 pub fn Model.entered_once(self) -> Model {
   active = @projects().filter(project => @is_active(project))
-  var plain = Model { pot: @pot, cap: @cap, teams: active.map(project => @whole_team(project)) }
+  var plain = Model {
+    pot: @pot,
+    cap: @cap,
+    grant: @grant,
+    teams: active.map(project => @whole_team(project)),
+  }
+
   for person in Person.all {
     for at, project in active {
       tokens = @ballot(person)
@@ -171,7 +178,20 @@ fn split_under_cap(pot: Int, cap: Int, matches: [Int]) -> List<Int> {
   List.filled_by(matches.size, i => capped[i] + shares[i])
 }
 
-pub fn Model.awards(self) -> List<Int> { split_under_cap(@pot, @cap, @matches()) }
+// Lowers the grant a unit at a time, until the pot covers one for each match.
+fn Model.grants(self) -> List<Int> {
+  var grants = @matches().map(earned => if earned == 0 { 0 } else { @grant })
+  while grants.sum() > @pot { grants = grants.map(grant => max(grant - 1, 0)) }
+  grants
+}
+
+fn Model.rest(self) -> Int { @pot - @grants().sum() }
+
+pub fn Model.awards(self) -> List<Int> {
+  grants = @grants()
+  shares = split_under_cap(@rest(), @cap - (grants.max() else 0), @matches())
+  List.filled_by(grants.size, i => grants[i] + shares[i])
+}
 
 // Any part of a token is shown as a whole one.
 fn in_tokens(millionths: Int) -> Int {
@@ -183,7 +203,8 @@ pub fn Model.breakdown(self, project: Int) -> List<(Text, Text)> {
   pledged = Person.all.map(person => @counted(person, project)).filter(tokens => tokens > 0)
   (in_full, earned) =
     (in_tokens(@earned(project, is_discounted: false)), in_tokens(@earned(project)))
-  (share, award) = (split(@pot, @matches())[project - 1], @awards()[project - 1])
+  grant = @grants()[project - 1]
+  (share, award) = (split(@rest(), @matches())[project - 1], @awards()[project - 1])
   [
     ("backers", "{pledged.size}"),
     ("tokens", if pledged.size == 1 { "null" } else { "{pledged.sum()}" }),
@@ -191,8 +212,9 @@ pub fn Model.breakdown(self, project: Int) -> List<(Text, Text)> {
     ("overlap_discount", "{in_full - earned}"),
     ("match", "{earned}"),
     ("all_matches", "{in_tokens(@matches().sum())}"),
+    ("grant", "{grant}"),
     ("share_of_pot", "{share}"),
-    ("redistributed", "{award - share}"),
+    ("redistributed", "{award - grant - share}"),
     ("award", "{award}"),
   ]
 }

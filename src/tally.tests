@@ -49,6 +49,23 @@ test "grants never overdraw the pot, and what's left after a cut goes by the mat
   expect awarded(count_trial(pot: 1000, cap: 334, grant: 334)) == [333, 333, 334]
 }
 
+test "whatever the grant, a larger match never gets less, and no match gets nothing" (
+  pot: u8,
+  cap: u8,
+  ballots: [[Tokens; 3]; 3],
+) {
+  votes = List.filled_by(ballots.size, i => vote("guest {i}", ballots[i]))
+  for grant in 0..=Int(cap) + 1 {
+    lines = count(Int(pot) + 1, Int(cap) + 1, grant, entrants, votes).lines
+    for line in lines {
+      if line.support.earned == 0 { expect line.grant == 0 and line.award == 0 }
+      for other in lines {
+        if line.support.earned > other.support.earned { expect line.award >= other.award }
+      }
+    }
+  }
+}
+
 test "a team and one friend earn nothing" {
   votes = [vote("ama", [500, 0, 500]), vote("kofi", [0, 0, 1000]), vote("esi", [500, 0, 500])]
   outcome = count(100, 100, each(0, 10, 100), entrants, votes)
