@@ -951,10 +951,14 @@ test "a withdrawn project stays listed, and is left out of the count" with scena
 // `trial_with_one_team`, one of them closed.
 const data_before_statuses = embed "before_statuses/"
 
+fn with_saved_data(saved: [(Str, [u8])], scenario: fn()) {
+  paths = saved.map(file => "data/{file.0}")
+  files = List.filled_by(paths.size, i => (paths[i][..], saved[i].1))
+  scenarios.run(main, files: files, scenario)
+}
+
 test "projects that were saved before there were statuses are active" with scenarios {
-  paths = data_before_statuses.map(file => "data/{file.0}")
-  files = List.filled_by(paths.size, i => (paths[i][..], data_before_statuses[i].1))
-  scenarios.run(main, files: files, () => {
+  with_saved_data(data_before_statuses, () => {
     (kofi, esi) = (log_in("kofi"), log_in("esi"))
     closed = Hackathon { organizer: kofi, path: "/rounds/b5faa4f04779c83cf46ed008dce87a11" }
     open = Hackathon { organizer: kofi, path: "/rounds/ff754fbf13190db823a71f2ec5f7b284" }
@@ -1304,6 +1308,23 @@ test "a grant of 0, or none, leaves the awards as they were" with scenarios {
     expect esi.get(round.path).int_at("grant") == 0
     expect round.close_and_count() == [(1, 158), (2, 316), (3, 526)]
     expect round.results().int_at("grant") == 0
+  })
+}
+
+// The same two rounds as in `data_before_statuses`, as the last build without grants saved them.
+const data_before_grants = embed "before_grants/"
+
+test "rounds that were saved before there were grants have a grant of 0" with scenarios {
+  with_saved_data(data_before_grants, () => {
+    kofi = log_in("kofi")
+    closed = Hackathon { organizer: kofi, path: "/rounds/ccec9313d2983ff55f18e10a3e7d5791" }
+    open = Hackathon { organizer: kofi, path: "/rounds/d7e57dbf657ca59b933d6872461efdb2" }
+    expect open.close().status() == 202
+    for round in [closed, open] {
+      expect kofi.get(round.path).int_at("grant") == 0 and round.results().int_at("grant") == 0
+      expect awards_in(round.results()) == [158, 316, 526]
+      expect round.payout(3) == [0, 526, 0, 526]
+    }
   })
 }
 
