@@ -6,6 +6,12 @@ import ./units { Match, Money }
 // Returns the grant that each project with a match gets. If the pot can't cover them all in full,
 // it's the most that the pot can give each of them.
 pub fn affordable_grant(pot: Money, grant: Money, matches: [Match]) -> Money {
+  claim result == grant_due(pot, grant, matches)
+  claim result <= grant and result * matches.count(earned => earned > 0) <= pot
+
+  // A grant is never cut by more than it has to be.
+  claim result == grant or (result + 1) * matches.count(earned => earned > 0) > pot
+
   matched = matches.count(earned => earned > 0)
   if matched == 0 { grant } else { min(grant, pot / matched) }
 }
@@ -118,6 +124,9 @@ pub fn share_pot(pot: Money, cap: Money, matches: [Match]) -> List<Int> {
     }
   }
 
+  // Grants may have taken all of the pot, or all of the cap.
+  if pot == 0 or cap == 0 { return List.filled(matches.size, 0) }
+
   var awards = List.filled(matches.size, 0), uncapped = copy matches, left: Money = pot
   while find_over_cap(left, cap, uncapped) is some(over) {
     invariant awards.sum() + left == pot and left > 0
@@ -180,6 +189,11 @@ pub fn share_pot(pot: Money, cap: Money, matches: [Match]) -> List<Int> {
 }
 
 // ## For the claims above
+
+pub spec fn grant_due(pot: Int, grant: Int, matches: [Int]) -> Int {
+  takers = matches.count(earned => earned > 0)
+  if takers > 0 and grant * takers > pot { pot / takers } else { grant }
+}
 
 // An odd unit goes to the share that lost more in rounding, or in a tie to the earlier one.
 spec fn is_ahead(lost: Int, position: Int, other_lost: Int, other_position: Int) -> Bool {

@@ -1,7 +1,7 @@
 // A service that shares a sponsor's pot among a hackathon's projects, by sealed pledges.
 //
 // What must never happen, and what stops it:
-// - A round's pot or cap changes, or anything in it does after closing. `State.rules` refuses that.
+// - A round's terms change, or anything in it does after closing. `State.rules` refuses that.
 // - Someone other than the organizer issues tokens or changes a team. `State.rules` refuses that.
 // - Someone else withdraws or merges a project, or merges form a chain. `State.rules` refuses that.
 // - Someone pledges more than they were issued, or in another's name. `State.rules` refuses that.
@@ -10,6 +10,8 @@
 // - A reply tells more of a match than its whole tokens, rounded up. privacy.stet rules that out
 //   too.
 // - The awards don't add up, or one is over the cap. The claims on `tally.Outcome` refuse that.
+// - Grants overdraw the pot, or go to a project with no match. `tally.count` claims that they
+//   don't.
 // - A team's own pledges, or a lone backer's, earn a match. `tally.count` claims that they don't.
 // - A ballot is counted twice, or not at all. access.stet's claims and `State.rules` refuse that.
 // - A withdrawn project or a duplicate is paid. `access.count_sealed` claims that it isn't.

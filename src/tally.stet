@@ -71,14 +71,39 @@ pub fn count(
   // A repeated vote would make a pair with itself, and a repeated entrant would be paid twice.
   proved require has_no_repeated_backer(votes)
   proved require is_in_order(entrants)
-  claim result.pot == pot and result.cap == cap and result.lines.size == entrants.size
+  claim result.pot == pot and result.cap == cap and result.grant == grant
+  claim result.lines.size == entrants.size
   claim every e in 0..entrants.size {
     result.lines[e].project == entrants[e].number
       and matching.is_support_for(e, counted_pledges(entrants, votes), result.lines[e].support)
   }
 
-  claim awards.is_scaled(pot, matches_in(result.lines), result.lines.map(line => line.before_cap))
-  claim awards.is_shared(pot, cap, matches_in(result.lines), result.lines.map(line => line.award))
+  // Each match gets the same grant. The rest of the pot is shared within the rest of the cap.
+  spec due = awards.grant_due(pot, grant, matches_in(result.lines))
+  spec left = pot - result.lines.sum(line => line.grant)
+  claim every line in result.lines {
+    line.grant == (if line.support.earned > 0 { due } else { 0 }) and line.award >= line.grant
+  }
+
+  claim awards.is_scaled(left, matches_in(result.lines), result.lines.map(line => line.before_cap))
+  claim awards.is_shared(
+    left,
+    cap - due,
+    matches_in(result.lines),
+    result.lines.map(line => line.award - line.grant),
+  )
+
+  // With a grant of 0, the whole pot is shared by the matches alone.
+  claim if grant == 0 {
+    result.lines.all(line => line.grant == 0)
+      and awards.is_scaled(pot, matches_in(result.lines), result.lines.map(line => line.before_cap))
+      and awards.is_shared(pot, cap, matches_in(result.lines), result.lines.map(line => line.award))
+  }
+
+  // A project that earned no match gets nothing, whatever the grant.
+  claim every line in result.lines {
+    if line.support.earned == 0 { line.award == 0 }
+  }
 
   // A team can't get a match or money by its own pledges, even with one friend's help.
   claim every e in 0..entrants.size {
@@ -96,11 +121,12 @@ pub fn count(
   claim result.unspent == 0
     or every line in result.lines { line.support.earned == 0 or line.award == cap }
 
-  // A project below the cap gets as much for its match as any other does, give or take a unit each.
+  // Beyond its grant, a project below the cap gets as much for its match as any other does, give or
+  // take a unit each.
   claim every a in result.lines {
     every b in result.lines {
       if b.award < cap {
-        (a.award - 1) * b.support.earned <= (b.award + 1) * a.support.earned
+        (a.award - a.grant - 1) * b.support.earned <= (b.award - b.grant + 1) * a.support.earned
       }
     }
   }
@@ -140,6 +166,7 @@ pub proof fn only_outside_pledges_matter(
   a: [Vote],
   b: [Vote],
 ) {
+  require grant <= cap
   require is_in_order(entrants) and has_no_repeated_backer(a) and has_no_repeated_backer(b)
   require a.size == b.size
   require every v in 0..a.size {
@@ -167,6 +194,7 @@ pub proof fn merging_is_entering_once(
   once: [Entrant],
   added_up: [Vote],
 ) {
+  require grant <= cap
   require is_in_order(merged) and has_no_repeated_backer(split)
   require is_in_order(once) and has_no_repeated_backer(added_up)
   require once.size == merged.size and added_up.size == split.size
