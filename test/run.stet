@@ -15,7 +15,7 @@ const cap = pot / 150
 
 data Login is Json { name: Text, password: Text }
 data Joined is Json { token: Text }
-data NewRound is Json { name: Text, pot: Int, cap: Int }
+data NewRound is Json { name: Text, pot: Int, cap: Int, grant: Int }
 data Round is Json { id: Text, status: Text }
 data Entry is Json { name: Text, team: List<Text> }
 data Pledge is Json { project: Int, tokens: Int }
@@ -24,7 +24,7 @@ data Withdrawal is Json { reason: Text }
 data Project is Json { status: Text }
 data Award is Json { award: Int }
 data Results is Json { unspent: Int, awards: List<Award> }
-data Breakdown is Json { backers: Int, award: Int }
+data Breakdown is Json { backers: Int, grant: Int, award: Int }
 
 // Starts the server, and waits until it says that it's ready.
 fn start() -> exec.Child {
@@ -54,9 +54,9 @@ fn check(holds: Bool, what: Str) {
 }
 
 // Fills a round to every limit, and returns its id. The first of `people` organizes it.
-fn fill_round(people: [web.Client]) -> Text {
+fn fill_round(people: [web.Client], grant: Int = 0) -> Text {
   organizer = people[0]
-  terms = NewRound { name: "Accra", pot, cap }
+  terms = NewRound { name: "Accra", pot, cap, grant }
   round = organizer.post_json<Round>("/rounds", json.encode(terms)).id
   statuses = tasks.map_index(attendee_count, 8, i => issue_tokens(organizer, round, i))
   check(statuses.all(status => status == 200), "there's room for everyone")
@@ -113,6 +113,19 @@ fn check_statuses(organizer: web.Client, round: Str) {
   check(breakdown.backers == attendee_count - 545, "the merged teams' 545 people are left out")
 }
 
+// Counts a full round with this grant, of which each project should be `paid` so much.
+fn check_grants(people: [web.Client], grant: Int, paid: Int) {
+  (organizer, round) = (people[0], fill_round(people, grant))
+  _ = organizer.post("/rounds/{round}/close", :empty)
+  wait_for_count(organizer, round)
+
+  awards = organizer.get_json<Results>("/rounds/{round}/results").awards.map(line => line.award)
+  check(awards.sum() == pot, "the grants and the shares use up the pot")
+  check(awards.all(award => paid <= award <= cap), "each award is from the grant up to the cap")
+  breakdown = organizer.get_json<Breakdown>("/rounds/{round}/projects/1/breakdown")
+  check(breakdown.grant == paid, "a breakdown has the grant that was paid")
+}
+
 fn main() {
   url = settings.url("URL") else panic("URL isn't set")
   var server = start()
@@ -134,9 +147,14 @@ fn main() {
   check(0 < awards[0] < awards[1], "larger pledges earn more")
 
   breakdown = organizer.get_json<Breakdown>("/rounds/{round}/projects/1/breakdown")
-  check(breakdown == Breakdown { backers: 950, award: awards[0] }, "a team's own 50 are left out")
+  check(
+    breakdown == Breakdown { backers: 950, grant: 0, award: awards[0] },
+    "a team's own 50 are left out",
+  )
 
   check_statuses(organizer, fill_round(people))
+  check_grants(people, grant: cap / 4, paid: cap / 4)
+  check_grants(people, grant: cap, paid: pot / project_count)
 
   // On Windows, :term is a kill.
   stopped = exec.stop(server, :term, 10s)
