@@ -8,8 +8,10 @@ their tokens in private. At closing:
    one's own team are set aside.
 2. Each pair of backers who pledged `a` and `b` tokens to a project earns it `√a × √b`, divided by
    the number of projects that both of them back. The sum is the project's *match*.
-3. The matches are scaled to the pot. Anything above the cap is shared among the other projects in
-   the same way, until none is over. What no project can take is left unspent.
+3. Each project that earned a match gets the round's starter *grant*, if it has one.
+4. The matches are scaled to the rest of the pot. Anything that puts a project above the cap, with its
+   grant, is shared among the others in the same way, until none is over. What no project can take is
+   left unspent.
 
 Money is a whole number of the currency's smallest unit, such as pesewas. NOTES.md has the choices
 that SPEC.md left open, and the limits.
@@ -65,13 +67,40 @@ Solar lamp earns 24 and Trotro map earns 6, so their shares are 400,000 and 100,
 100,000 from the first to the second, and the last call prints:
 
 ```json
-{"project":1,"name":"Solar lamp","backers":2,"tokens":52,"match_before_discount":24,"overlap_discount":0,"match":24,"all_matches":30,"share_of_pot":400000,"redistributed":-100000,"award":300000}
+{"project":1,"name":"Solar lamp","backers":2,"tokens":52,"match_before_discount":24,"overlap_discount":0,"match":24,"all_matches":30,"grant":0,"share_of_pot":400000,"redistributed":-100000,"award":300000}
 ```
 
 A breakdown shows matches in whole tokens. `match_before_discount` and `match` are each rounded up,
 so 0 means that no match was earned, and `overlap_discount` is the first less the second.
 `all_matches` is the exact sum of the round's matches, rounded up once. The count uses the exact
 figures, so a team can check its share only roughly.
+
+## Giving each matched project a starter grant
+
+So that a small match still wins enough to keep a project going, open the round above with a `grant`:
+
+```sh
+round=/rounds/$(call $org POST /rounds '{"name":"Accra","pot":500000,"cap":300000,"grant":50000}' | field id)
+```
+
+Each project first gets 50,000, and their shares of the other 400,000 are 320,000 and 80,000. The grant
+counts toward the cap, which now moves 70,000, and the last call prints:
+
+```json
+{"project":1,"name":"Solar lamp","backers":2,"tokens":52,"match_before_discount":24,"overlap_discount":0,"match":24,"all_matches":30,"grant":50000,"share_of_pot":320000,"redistributed":-70000,"award":300000}
+```
+
+A breakdown's `grant`, `share_of_pot` and `redistributed` add up to its `award`. A round's grant is from
+0 up to its cap, is 0 if it's left out, and can't be changed. A project that earned no match gets
+nothing, and a project and its duplicates get one grant between them.
+
+**If the pot can't cover every grant, they're all cut equally,** to the pot divided by the number of
+projects that earned a match, rounded down. The matches then decide only the few units that are left, so
+choose a grant well below the pot divided by the number of teams. The round and its results show the
+grant that was set, and a breakdown shows the one that was paid.
+
+Rounds that were saved before there were grants have a grant of 0. A build from before then may refuse
+the data once this one has opened, closed or counted a round, so take a backup before upgrading.
 
 ## Disqualifying a project, and repairing a double entry
 
@@ -111,7 +140,7 @@ the data once this one has saved a project, so take a backup before upgrading.
 |-|-|-|
 | `POST /join`, `POST /login` | Anyone | Takes a `name`, which can't be an email address, and a `password`, and returns a bearer `token` |
 | `POST /logout` | A member | Ends the session |
-| `POST /rounds` | A member, with the `organizer-key` if one is set | Opens a round with a `name`, a `pot` and a `cap`, as its organizer |
+| `POST /rounds` | A member, with the `organizer-key` if one is set | Opens a round with a `name`, a `pot`, a `cap` and an optional `grant`, as its organizer |
 | `GET /rounds` | A member | Lists their rounds, `limit` at a time. Pass `next` as `from` for more |
 | `GET /rounds/:round` | An attendee | Shows its terms and its `status`: `open`, `counting` or `closed` |
 | `GET /rounds/:round/attendees` | The organizer | Lists who was issued how many tokens |
@@ -150,9 +179,14 @@ round may carry an `idempotency-key` header, so that it's safe to send again.
 - What someone pledges to their own team makes no difference to any figure. Nor does the name on a
   ballot, beyond saying which teams are their own.
 - The awards and the unspent remainder add up to the pot exactly, and no award is over the cap.
-- The projects that the cap holds back get the cap. The others get their exact shares of the rest,
-  rounded down, with the odd units going to the largest remainders, and in a tie to the project that
-  was entered first. `share_of_pot` is the whole pot shared in that way, with no cap.
+- Each project that earned a match gets the grant, or if the pot can't cover them all, the most that it
+  can give each of them. One that earned no match gets nothing, whatever the grant.
+- The projects that the cap holds back get the cap. The others get their grants and their exact shares
+  of the rest, rounded down, with the odd units going to the largest remainders, and in a tie to the
+  project that was entered first. `share_of_pot` is the pot less the grants, shared in that way with no
+  cap.
+- With a grant of 0, the whole pot is shared by the matches alone, by the same rule as before there
+  were grants.
 - Money is left unspent only if every project that earned a match is at the cap.
 
 **Of every route,** and checked again as each change is saved:
@@ -160,8 +194,8 @@ round may carry an `idempotency-key` header, so that it's safe to send again.
 - Only their owner can set someone's pledges. They're discarded only along with all their tokens.
 - Only a round's organizer issues its tokens, sets its teams and its projects' statuses, and closes it.
 - A project is merged only if it has no duplicates, and only into an active one.
-- A round's pot and cap never change. After closing, nor do its tokens, teams, statuses or pledges,
-  and its awards are saved at most once.
+- A round's pot, cap and grant never change. After closing, nor do its tokens, teams, statuses or
+  pledges, and its awards are saved at most once.
 
 **Of reinstating:**
 - Straight after a project is withdrawn or merged, reinstating it succeeds, and leaves every round's
@@ -187,8 +221,8 @@ round may carry an `idempotency-key` header, so that it's safe to send again.
 - Apart from the saved count, someone else's ballot makes no difference to any reply or refusal, or
   to anything else that a request saves.
 - Of the count, an attendee is told only the awards and what's unspent. A breakdown adds only that
-  project's `backers`, its `tokens` (unless there's one backer), its `share_of_pot`, and three
-  matches, each only as rounded up to whole tokens: its own before and after the discount, and
+  project's `backers`, its `tokens` (unless there's one backer), its `grant`, its `share_of_pot`, and
+  three matches, each only as rounded up to whole tokens: its own before and after the discount, and
   `all_matches`.
 
 That doesn't mean that nothing can be deduced. **The sums of money are exact, and can still give
@@ -222,6 +256,9 @@ Arithmetic is checked for overflow.
   on every way to merge three projects and withdraw one.
 - How a project's status is shown, that a correction keeps it, which refusal comes first, and that data
   from before there were statuses still opens.
+- That a round is opened with the grant that was sent and is shown with it, that a bad grant gets 400,
+  and that data from before there were grants opens with a grant of 0.
+- A larger match never gets a smaller award, whatever the grant.
 - The order of the ballots makes no difference to the count, and the size of a lone backer's pledge
   shows only in the `tokens` that's withheld.
 - Who may read a round's terms, its projects and its attendees, and that an organizer's valid changes

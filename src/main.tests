@@ -680,9 +680,13 @@ test "a team sees how its pledges became its award" with scenarios {
   })
 }
 
-test "README.md's example prints what it says" with scenarios {
+test "README.md's examples print what it says" with scenarios {
   with_server(() => {
-    round = open_round(sign_up("org"), pot: 500_000, cap: 300_000)
+    (grant, steps) = each(
+      (some(50_000), `"grant":50000,"share_of_pot":320000,"redistributed":-70000`),
+      (none, `"grant":0,"share_of_pot":400000,"redistributed":-100000`),
+    )
+    round = open_round(sign_up("org"), pot: 500_000, cap: 300_000, grant: grant)
     (ama, esi, yaw) = (round.admit("ama"), round.admit("esi"), round.admit("yaw"))
     _ = (round.enter("Solar lamp", ["ama"]), round.enter("Trotro map", ["esi"]))
     _ = (round.pledge(ama, [(2, 4)]), round.pledge(esi, [(1, 36)]))
@@ -691,7 +695,9 @@ test "README.md's example prints what it says" with scenarios {
     expect round.breakdown(ama, 1).body
       == `{"project":1,"name":"Solar lamp","backers":2,"tokens":52,`
         + `"match_before_discount":24,"overlap_discount":0,"match":24,`
-        + `"all_matches":30,"grant":0,"share_of_pot":400000,"redistributed":-100000,"award":300000}`
+        + `"all_matches":30,`
+        + steps
+        + `,"award":300000}`
   })
 }
 
