@@ -1349,7 +1349,7 @@ type FewPledges = List<(EarlyProject, SmallPledge)> where it.size <= 3
 data Opening {
   pot: SmallMoney,
   cap: SmallMoney,
-  grant: PercentOfCap?,
+  grant_percent: PercentOfCap?,
   teams: [Person; 3],
   pledges: [[FewTokens; 3]; 5],
 }
@@ -1376,7 +1376,7 @@ data Twin { round: Hackathon, model: Model, clients: List<TestClient> }
 
 fn Twin.open(clients: [TestClient], opening: Opening) -> Twin {
   Opening { pot, cap, teams, pledges, .. } = opening
-  grant = opening.grant.map(percent => cap * percent / 100)
+  grant = opening.grant_percent.map(percent => cap * percent / 100)
   round = open_round(clients[Int(Person.org)], pot, cap, grant)
   var twin = Twin { round, model: Model { pot, cap, grant: grant else 0 }, clients: copy clients }
   for person in Person.all { twin.act(:issue(person, 12)) }
@@ -1463,6 +1463,23 @@ test "two rounds of the same people come out as a plain model's do" (
   })
 }
 
+test "a grant that leaves no room under the cap agrees with the model" with scenarios {
+  with_server(() => {
+    clients = Person.all.map(person => sign_up(person.name))
+    var twin = Twin.open(clients, Opening {
+      pot: 2,
+      cap: 1,
+      grant_percent: 100,
+      teams: [:org, :org, :org],
+      pledges: [[0, 0, 0], [0, 0, 0], [0, 0, 0], [0, 1, 0], [0, 1, 0]],
+    })
+
+    twin.act(:close)
+    twin.compare_after_closing()
+    expect awards_in(twin.round.results()) == [0, 1, 0]
+  })
+}
+
 // Generated actions seldom give a project several duplicates, or withdraw one that has any.
 test "every way to merge three projects and withdraw one agrees with the model" with scenarios {
   with_server(() => {
@@ -1470,7 +1487,7 @@ test "every way to merge three projects and withdraw one agrees with the model" 
     var twin = Twin.open(clients, Opening {
       pot: 1000,
       cap: 700,
-      grant: each(none, some(50)),  // The pot covers two such grants, but not three.
+      grant_percent: each(none, some(50)),  // The pot covers two such grants, but not three.
       teams: [:ama, :kofi, :esi],
       pledges: [[1, 0, 2], [4, 3, 1], [2, 4, 0], [3, 1, 4], [1, 2, 3]],
     })

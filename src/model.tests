@@ -171,9 +171,10 @@ fn split(pot: Int, matches: [Int]) -> List<Int> {
 
 // Caps all the projects that are over at once, and shares the rest again.
 fn split_under_cap(pot: Int, cap: Int, matches: [Int]) -> List<Int> {
-  capped = matches.map(earned => if pot * earned > cap * matches.sum() { cap } else { 0 })
-  if capped.sum() == 0 { return split(pot, matches) }
-  others = List.filled_by(matches.size, i => if capped[i] > 0 { 0 } else { matches[i] })
+  is_over = matches.map(earned => pot * earned > cap * matches.sum())
+  if not is_over.has(true) { return split(pot, matches) }
+  capped = is_over.map(over => if over { cap } else { 0 })
+  others = List.filled_by(matches.size, i => if is_over[i] { 0 } else { matches[i] })
   shares = split_under_cap(pot - capped.sum(), cap, others)
   List.filled_by(matches.size, i => capped[i] + shares[i])
 }
