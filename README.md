@@ -17,11 +17,11 @@ Money is a whole number of the currency's smallest unit, such as pesewas. NOTES.
 that SPEC.md left open, and the limits.
 
 **A round's organizer is trusted,** and can correct its teams until closing. A dishonest one could rig
-the round, as by giving a project a new name and team, since its pledges stay with it. With a friend's
-help, they could also learn what a named person pledged, by putting every backer but those two on the
-project's team just before closing. They're trusted with withdrawing, merging and reinstating projects
-too. Nothing checks a `reason`, or that two projects are the same, so they could shut a rival out, or
-hand its pledges to a favourite.
+the round, as by giving a project a new name and team, since its pledges stay with it. They could also
+learn whether a named person backed a project, by putting everyone else on its team just before closing.
+With a second account or a friend's help, they could learn the amount too. They're trusted with
+withdrawing, merging and reinstating projects as well. Nothing checks a `reason`, or that two projects
+are the same, so they could shut a rival out, or hand its pledges to a favourite.
 
 ## Running it
 
@@ -167,31 +167,33 @@ round may carry an `idempotency-key` header, so that it's safe to send again.
 ### Proved
 
 **Of the count:**
-- It takes each of the round's saved ballots and active projects exactly once, and none from another
-  round. Each project comes with just its own duplicates, and its team, here and below, includes theirs.
-- A project that's withdrawn or merged gets no award. Apart from project numbers, every figure is what
-  it would be if just the active projects had been entered, each once, and each person had pledged
-  each one their total for it and its duplicates.
+- Each attendee's saved pledges and each active project are counted exactly once, and nothing from
+  another round is.
+- A project that's withdrawn or merged gets no award. The count goes as if a withdrawn project, and its
+  duplicates, had never been entered.
+- A project and its duplicates fare just as if they had been entered once, with all their teams as one
+  team, and each person's pledges to them added up. Below, a project's team means that whole team.
 - A project's backers, its tokens, and its match before and after the discount are as in steps 1 and
-  2, with each pair's part rounded down.
-- A project earns no match and gets nothing unless two different accounts from outside its team back
-  it. That they're different people, and that the team is listed in full, is up to the organizer.
-- What someone pledges to their own team makes no difference to any figure. Nor does the name on a
-  ballot, beyond saying which teams are their own.
+  2 at the top of this page, with each pair's part rounded down to a millionth of a token.
+- A project earns no match and gets nothing unless two attendees from outside its team back it.
+- What someone pledges to their own team makes no difference to any figure. Apart from that, it makes
+  no difference who a backer is.
 - The awards and the unspent remainder add up to the pot exactly, and no award is over the cap.
-- Each project that earned a match gets the grant, or if the pot can't cover them all, the most that it
-  can give each of them. One that earned no match gets nothing, whatever the grant.
-- The projects that the cap holds back get the cap. The others get their grants and their exact shares
-  of the rest, rounded down, with the odd units going to the largest remainders, and in a tie to the
-  project that was entered first. `share_of_pot` is the pot less the grants, shared in that way with no
-  cap.
+- Each project that earned a match gets the grant. If the pot can't cover every grant, they're cut
+  equally, and by no more than they have to be. A project with no match gets nothing, whatever the grant.
+- A project that would go over the cap gets the cap. The others get their grants, and share the rest in
+  proportion to their matches.
+- Shares are rounded down. The odd units go to the largest remainders, and in a tie to the project that
+  was entered first.
+- `share_of_pot` is what a project would get on top of its grant if there were no cap.
 - With a grant of 0, the whole pot is shared by the matches alone, by the same rule as before there
   were grants.
 - Money is left unspent only if every project that earned a match is at the cap.
 
 **Of every route,** and checked again as each change is saved:
 - Nobody's saved pledges add up to more than they were issued.
-- Only their owner can set someone's pledges. They're discarded only along with all their tokens.
+- Nobody can set another person's pledges. The organizer can discard them only by taking back all that
+  person's tokens.
 - Only a round's organizer issues its tokens, sets its teams and its projects' statuses, and closes it.
 - A project is merged only if it has no duplicates, and only into an active one.
 - A round's pot, cap and grant never change. After closing, nor do its tokens, teams, statuses or
@@ -202,54 +204,60 @@ round may carry an `idempotency-key` header, so that it's safe to send again.
   data as it was.
 
 **Of the organizer key:**
-- The key's check passes just when no key is set, or it's given exactly that key. A member gets the
-  `Opener` that it takes to open a round just when that check passes. Reading the setting and the
-  header is only tested, and so is that no other route opens a round for a stranger.
+- While a key is set, only exactly that key passes the check for opening a round. With none set, every
+  member passes. Reading the setting and the header is only tested, and so is that no other route opens
+  a round for a stranger.
 
 **Of the replies:**
-- Pledges are accepted just when they're an attendee's in an open round, are to different projects of
-  that round, wouldn't be suspended, and are within their tokens. They're saved as they were sent, and
-  nothing else changes.
+- An attendee's pledges are accepted if the round is open, and they're to different projects of that
+  round, wouldn't be suspended, and are within their tokens. Any others are refused. They're saved as
+  they were sent, and nothing else changes.
 - They're read back as they were sent and in that order, with just the suspended ones under
-  `suspended`. `left` is the tokens issued, less those of the others.
+  `suspended`. `left` is the tokens issued, less the pledges that aren't suspended.
 - Once a round is counted, its results are shown to its attendees and nobody else. A breakdown is
-  shown just to those in the table above, so never to someone whose pledge that project counted.
+  shown to the project's team, to an organizer who has no pledges, and to nobody else. So it's never
+  shown to someone whose pledge that project counted.
 - The results and a breakdown have the figures of the saved count, and agree on the award. A
   breakdown's matches are rounded up to whole tokens, and its steps add up to its match and its award.
 
 **Of what the replies give away:**
-- Apart from the saved count, someone else's ballot makes no difference to any reply or refusal, or
-  to anything else that a request saves.
+- Other people's pledges make no difference to any reply or refusal, or to what a request saves, except
+  through the count.
 - Of the count, an attendee is told only the awards and what's unspent. A breakdown adds only that
-  project's `backers`, its `tokens` (unless there's one backer), its `grant`, its `share_of_pot`, and
-  three matches, each only as rounded up to whole tokens: its own before and after the discount, and
-  `all_matches`.
+  project's `backers`, its `tokens` (unless there's one backer), its `grant` and its `share_of_pot`. It
+  also gives its match before and after the discount, and `all_matches`, but only in whole tokens.
 
 That doesn't mean that nothing can be deduced. **The sums of money are exact, and can still give
 amounts away, above all where backers are few or don't overlap.** Shares are in proportion to the
 exact matches, so someone who can work out one match can work out the others. A test finds a pledge
 in that way. With two or three backers, `tokens` and a rounded match may be enough by themselves. No
-reply says whose pledge it was, though in a small round that may be plain.
+reply says whose pledge it was, though in a small round that may be plain, and a dishonest organizer
+can find out, as the top of this page says.
 
 ### Where the proofs stop
+- The proofs are about accounts, and not people. Someone with two accounts in a round can be both of a
+  project's backers, or back it from one and read its breakdown from the other. It's up to the organizer
+  to admit each person once, and to list each team in full.
+- The proofs go by the terms, tokens, teams and statuses that are saved. Saving those as the organizer
+  sent them is only tested.
 - A proof of a reply is about the function that its handler calls. That the handler passes it the real
   caller and inputs, and sends its answer as the right JSON, is only tested.
 - The proofs of what's given away cover the routes that src/privacy.stet lists, which today are all
   that touch a round. They say nothing of timing, panics or the operator, who can read the data.
-- The count is saved by a later change, and no proof follows it there. The next section says what's
-  checked then.
+- A round is counted in the background after it closes. That this happens, and that what's saved is
+  what was counted, isn't proved. The next two sections say what's checked and tested.
 - The proofs are about calls that don't panic. Signing in, the job queue and the store are the
   library's, and are taken on trust.
 
 ### Checked
 The compiler checks that saved pledges are opened only for their owner, for the store's rules and for
 the count, and that only the counting job counts a round. It also checks that the function which opens
-a round is given an `Opener`, which only src/access.stet can make, and that only
-src/organizer_key.stet reads the operator's key.
+a round can't be called without passing the key's check, and that only src/organizer_key.stet reads
+the operator's key.
 
 At run time, every count checks that its round has closed. Before it's saved, its projects, and each
-one's backers and tokens, are compared with the round's rows. The matches aren't worked out again.
-Arithmetic is checked for overflow.
+one's backers and tokens, are compared with the round's saved pledges. The matches and awards aren't
+worked out again. Arithmetic is checked for overflow.
 
 ### Only tested
 - The whole server gives a plain model's HTTP statuses, awards and breakdowns, on generated rounds and
@@ -261,8 +269,9 @@ Arithmetic is checked for overflow.
 - A larger match never gets a smaller award, whatever the grant.
 - The order of the ballots makes no difference to the count, and the size of a lone backer's pledge
   shows only in the `tokens` that's withheld.
-- Who may read a round's terms, its projects and its attendees, and that an organizer's valid changes
-  are accepted.
+- Who may read a round's terms, its projects and its attendees, and that an attendee can always read
+  their own pledges.
+- That an organizer's valid changes are accepted, and saved as they were sent.
 - While a key is set, no route lets a stranger store anything but accounts and sessions. The key is
   never saved, logged or sent back, and a bad one stops the service before it opens its data.
 - Whoever can join can be admitted and put on a team, whatever their name.
