@@ -47,3 +47,65 @@ someone.
    filled it in 5 s, within the quotas. Another organizer's close then got 507.
 7. **Should names that look alike be refused?** `аma`, with a Cyrillic а, joined beside `ama`, and was
    issued tokens. An organizer who copies a name from a message can't tell them apart.
+
+## 2027-01-08, at e6127f2: one bug
+
+This review looked where the one above didn't.
+
+### Bug: a round that closes while memory is short can be left uncounted for good
+**Input.** Start the built server with `STET_MEMORY=64M` and a key, and sign up 1,000 people. Run three
+rounds, each after the last has been counted. Each has all 1,000 attendees with 1,000 tokens, and 200
+projects with teams of one, and everyone pledges 5 to every project. Every request succeeds, with no 507,
+and the third close gets 202. Let 80 hours pass, and then restart with `STET_MEMORY=2G`. (I moved the date
+that the server saw forward, 4 hours at a time. The build was unchanged.)
+
+**The right answer.** The third round gets its awards, at the latest once there's memory to count it.
+SPEC.md shares the pot at closing, and README.md says that counting takes about a second at most.
+
+**What it did.**
+- The round stayed `counting`. Its results got 409 `counting`, "Try again in a moment", and `/healthz`
+  said ok. The log said that each try "ran out of memory". A restart with 64 MB didn't help, though the
+  server then reported only 32 MB in use.
+- After 72 hours, the log said "gave up on … in counts after 26 tries".
+- **With 2 GB it was never counted,** in ten more days or after another restart, while a new round was
+  counted. Closing it again got 409 `round_closed`. No route gets its teams their awards or breakdowns.
+- On a copy of the same data, restarting with 2 GB after 48 hours did get it counted.
+
+It doesn't need the largest round, or so small a server. Each of these rounds was accepted in full, and
+was still `counting` two minutes after its close. A plain restart then got it counted.
+
+| `STET_MEMORY` | Projects that each of the 1,000 backs | The round that stuck |
+|-|-|-|
+| 128M | 5 | 123rd |
+| 128M | 200 | 6th |
+| 256M | 200 | 15th |
+| 512M | 200 | 34th |
+
+Rounds of 120 people and 24 projects didn't stick. With 64 MB, 670 were counted, and the next got 507.
+
+### What else I tried, and found no bug in
+- **A disk that fills just after a close,** for four days, in a simulation. The round was counted once
+  there was room.
+- **Timing leaks:** six of an organizer's requests, 1,500 times each, while Ama had 0, 3 or 200 pledges.
+  The medians differed by 45 µs at most, which is well within the spread of single calls. The largest was
+  for taking back her tokens, which an organizer can time only once for a ballot.
+- **Leaks from a full server:** issuing and taking back tokens got the same status whatever was pledged.
+- **Names:** about 50 with dots, escapes, invisible characters, combining accents, or letters whose size
+  changes with their case. Whoever could join could log in, be admitted and be put on a team.
+- **Sessions, repeats and lists:** 1,000 sign-ups from 300 connections; a repeat from a session that had
+  logged out before a kill; repeats of the largest ballot; and 501 rounds in pages of four sizes.
+- **Strangers, with a key set:** 2,248 accounts with 20 sessions each didn't fill a server of 64 MB.
+
+### For the owner to decide
+These are the library's ways of holding off callers, or gaps that NOTES.md names, so none is a bug. I saw
+each one, with a key set.
+
+8. **Should someone at the venue be able to stop a person from logging in?** While four connections
+   guessed Kofi's password, his right one got 429 from the same address, three times out of three. His
+   session still worked, and so did another address. A rival's backer could be kept from pledging that way.
+9. **Should one person be able to hold up sign-ups?** A stranger used an address's 2,000 in 7 s, and Ama
+   then got 429 from it. One comes back every 2 s, to whoever asks first. And with 128 MB, an attendee
+   saved her 24 pledges 73,540 times in 80 s, each under a new `idempotency-key`. Sign-ups from another
+   address then got 503, for the minute that I watched. Others could still log in, pledge and close.
+10. **Should an organizer be able to remove someone who was admitted by mistake?** Kofi admitted `amma`, a
+    stranger, and then took the tokens back. She could still read the teams and the results.
