@@ -13,8 +13,11 @@ import ./tally { Outcome }
 data Counts {}
 Counts is jobs.Queue { name = "counts" }
 
-pub fn add_worker(edit router: http.Router<Text>) {
-  router.background(() => Counts {}.run(database, :one_peer, count, save))
+pub const retries = jobs.Options {}
+
+// Tests pass other `options`, to leave a count too little memory.
+pub fn add_worker(edit router: http.Router<Text>, options: jobs.Options = retries) {
+  router.background(() => Counts {}.run(database, :one_peer, count, save, options))
 }
 
 // Call this in the change that closes the round.

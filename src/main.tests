@@ -1,7 +1,9 @@
 // These tests run the real server on a simulated network, disk and clock.
 import json
+import sim
 import tasks
 import server/access_test { Customer }
+import server/jobs
 import server/request_search
 import server/scenarios { Reply, TestClient, anonymous, as_user, becomes_true, kill, start, wait }
 import server/two_worlds
@@ -658,6 +660,126 @@ test "whatever fails, a round that has closed gets counted" with scenarios {
 
     if reply.end is not :status(202) { _ = round.close() }
     expect awards_in(round.results()) == [100_000, 25_000, 0]
+  })
+}
+
+// ## Counting while memory is short
+
+// A scene's process has no memory limit, so this server sets one on each count. That leaves room
+// for a round from `open_small`, but not for one from `open_large`.
+fn serve_short_of_memory(retries: jobs.Options) {
+  options = jobs.Options { ..retries, limits: tasks.Limits { memory: 200_000 } }
+  with saved_state.Store = database.open(),
+      settings.Given = settings.give(organizer_key.from_settings()) {
+    http.serve("127.0.0.1", scenarios.port, http.Config {}, sign_in, http.coded_errors, router => {
+      accounts.add_routes(edit router)
+      rounds.add_routes(edit router)
+      results.add_routes(edit router)
+      counting.add_worker(edit router, options)
+    }, store: database.upkeep())
+  }
+}
+
+// Earlier builds gave up on a count after 3 days, and forgot it after 30 more, as these do.
+const earlier_retries = jobs.Options { give_up: :after(72h), keep_given_up_for: 720h }
+
+type Server = roomy | short | short_and_giving_up
+
+fn chosen_server() -> u8 {
+  retries = match Server.from_name(Env.get("SERVER") else "") {
+    some(:roomy) | none => return main()
+    some(:short) => counting.retries
+    some(:short_and_giving_up) => earlier_retries
+  }
+
+  serve_short_of_memory(retries) catch _ { return 1 }
+  0
+}
+
+fn with_choice_of_server(scenario: fn()) {
+  sim.allow_panics(1000)  // A count that runs out of memory is stopped as if it had panicked.
+  scenarios.run(chosen_server, scenario)
+}
+
+fn restart_as(server: Server) { start(["SERVER={server.name}"]) }
+
+fn sign_up_backers() -> List<TestClient> { List.filled_by(20, i => sign_up("backer{i}")) }
+
+// Opens a round with a pot of 1,000,000, in which everyone pledges 5 to every project.
+fn open_evenly_backed(organizer: TestClient, backers: [TestClient], projects: Int) -> Hackathon {
+  round = open_round(organizer, 1_000_000, 1_000_000)
+  for _ in 0..projects {
+    expect round.enter("Solar", [organizer.name]).status() == 201
+  }
+
+  for backer in backers {
+    expect round.issue(backer.name, 1000).status() == 200
+    expect round.pledge(backer, List.filled_by(projects, i => (i + 1, 5))).status() == 200
+  }
+
+  round
+}
+
+fn open_large(organizer: TestClient, backers: [TestClient]) -> Hackathon {
+  open_evenly_backed(organizer, backers, projects: 200)
+}
+
+fn open_small(organizer: TestClient, backers: [TestClient]) -> Hackathon {
+  open_evenly_backed(organizer, backers[..2], projects: 2)
+}
+
+fn Hackathon.status(self) -> Text { @organizer.get(@path).text_at("status") }
+
+fn Hackathon.check_is_shared_evenly(self, projects: Int) {
+  results = @organizer.get("{@path}/results")
+  expect @status() == "closed" and results.int_at("unspent") == 0
+  expect awards_in(results) == List.filled(projects, 1_000_000 / projects)
+}
+
+test "a count that has failed for four days is still tried, and is done after a restart"
+    with scenarios {
+  with_choice_of_server(() => {
+    round = open_large(sign_up("org"), sign_up_backers())
+    restart_as(:short)
+    expect round.close().status() == 202
+    wait(96h)
+
+    since = scenarios.checkpoint()
+    wait(1h)
+    expect since.was_logged("it will be retried: it ran out of memory")
+    expect round.status() == "counting" and refusal(round.close()) == "409 round_closed"
+    expect refusal(round.organizer.get("{round.path}/results")) == "409 counting"
+
+    for _ in 0..2 {
+      restart_as(:roomy)
+      wait(1m)
+      round.check_is_shared_evenly(projects: 200)
+    }
+  })
+}
+
+test "a round that an earlier build gave up on is counted unasked" with scenarios {
+  with_choice_of_server(() => {
+    (org, backers) = (sign_up("org"), sign_up_backers())
+    (counted, open, lost) =
+      (open_small(org, backers), open_small(org, backers), open_large(org, backers))
+    _ = counted.close()
+    shown = [counted.results().body, counted.breakdown(org, 1).body]
+
+    restart_as(:short_and_giving_up)
+    since = scenarios.checkpoint()
+    expect lost.close().status() == 202
+    wait(24h * each(4, 40))
+    expect since.was_logged("gave up on")
+
+    restart_as(:roomy)
+    wait(1m)
+    expect scenarios.stored_rows("outcomes").size == 2
+
+    again = log_in("org")  // A session lasts 30 days.
+    Hackathon { ..lost, organizer: again }.check_is_shared_evenly(projects: 200)
+    expect [again.get("{counted.path}/results").body, counted.breakdown(again, 1).body] == shown
+    expect again.get(open.path).text_at("status") == "open"
   })
 }
 
