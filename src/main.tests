@@ -1,5 +1,6 @@
 // These tests run the real server on a simulated network, disk and clock.
 import json
+import runtime
 import sim
 import tasks
 import server/access_test { Customer }
@@ -730,6 +731,11 @@ fn open_small(organizer: TestClient, backers: [TestClient]) -> Hackathon {
 
 fn Hackathon.status(self) -> Text { @organizer.get(@path).text_at("status") }
 
+// A session lasts 30 days.
+fn Hackathon.with_new_session(self) -> Hackathon {
+  Hackathon { ..self, organizer: log_in(@organizer.name) }
+}
+
 fn Hackathon.check_is_shared_evenly(self, projects: Int) {
   results = @organizer.get("{@path}/results")
   expect @status() == "closed" and results.int_at("unspent") == 0
@@ -776,10 +782,84 @@ test "a round that an earlier build gave up on is counted unasked" with scenario
     wait(1m)
     expect scenarios.stored_rows("outcomes").size == 2
 
-    again = log_in("org")  // A session lasts 30 days.
-    Hackathon { ..lost, organizer: again }.check_is_shared_evenly(projects: 200)
-    expect [again.get("{counted.path}/results").body, counted.breakdown(again, 1).body] == shown
-    expect again.get(open.path).text_at("status") == "open"
+    lost.with_new_session().check_is_shared_evenly(projects: 200)
+    again = counted.with_new_session()
+    expect [again.results().body, again.breakdown(again.organizer, 1).body] == shown
+    expect open.with_new_session().status() == "open"
+  })
+}
+
+// Each of two runs of the server closes rounds that it can't count, and is cut off after a while.
+// That leaves counts that are untried, waiting, given up or forgotten, and one organizer has two.
+test "whatever came before, a start with enough memory counts just the closed rounds, once"
+    with scenarios {
+  set_time_limit(5m)
+  with_choice_of_server(() => {
+    (org, kofi, backers) = (sign_up("org"), sign_up("kofi"), sign_up_backers())
+    closed = [org, kofi, org].map(organizer => open_large(organizer, backers))
+    open = open_small(org, backers)
+    for closing in [closed[..2], closed[2..]] {
+      (server, pause) = each(
+        (Server.short, 0s),
+        (Server.short, 96h),
+        (Server.short_and_giving_up, 96h),
+        (Server.short_and_giving_up, 960h),
+      )
+      restart_as(server)
+      for round in closing { expect round.with_new_session().close().status() == 202 }
+      wait(pause, jumps: 10)
+      scenarios.power_loss()
+    }
+
+    since = scenarios.checkpoint()
+    restart_as(:roomy)
+    wait(1m)
+    expect scenarios.stored_rows("outcomes").size == closed.size
+    for round in closed {
+      round.with_new_session().check_is_shared_evenly(projects: 200)
+    }
+
+    expect open.with_new_session().status() == "open"
+
+    // A second count would fail to be saved, and its job would stay.
+    expect not since.was_logged("failed") and scenarios.stored_rows("kit_jobs").is_empty()
+  })
+}
+
+test "rounds that can't be counted yet hold up no other" with scenarios {
+  set_time_limit(2m)
+  with_choice_of_server(() => {
+    (org, backers) = (sign_up("org"), sign_up_backers())
+    (large, small) = (
+      List.filled_by(10, _ => open_large(org, backers)),
+      List.filled_by(3, _ => open_small(org, backers)),
+    )
+    restart_as(:short)
+    for round in large { expect round.close().status() == 202 }
+    for at, pause in [0s, 1m, 96h] {
+      wait(pause, jumps: 10)
+      expect small[at].close().status() == 202
+      wait(1s)
+      small[at].check_is_shared_evenly(projects: 2)
+    }
+
+    expect large.all(round => round.status() == "counting")
+  })
+}
+
+test "a round that can be counted is saved, though the store is too full for other changes"
+    with scenarios {
+  with_choice_of_server(() => {
+    round = open_large(sign_up("org"), sign_up_backers())
+    restart_as(:short_and_giving_up)
+    expect round.close().status() == 202
+    wait(96h, jumps: 10)
+
+    runtime.simulate_memory_shortage(true)
+    restart_as(:roomy)
+    expect post_round(round.organizer, 1, 1).status() == 507
+    wait(1m)
+    round.check_is_shared_evenly(projects: 200)
   })
 }
 
