@@ -38,6 +38,8 @@
 18. With a grant of 0, every award and every figure in a breakdown is as it was before there were grants.
 19. A project that earned no match gets nothing, whatever the grant.
 20. A round's grant is at most its cap, and never changes.
+21. Every closed round gets its awards once there's memory to count it, just once, and the same as if it
+    had been counted straight away.
 
 ## Other rules
 - While a key is set, a member whose `organizer-key` is missing, wrong or sent twice gets 403
@@ -62,6 +64,9 @@
 - The 409 `not_active` for a breakdown comes before any 403, and even while the round is open or is
   being counted.
 - A round has no deadline. It closes when its organizer says so, and can't be opened again.
+- A count that fails is tried again after a second, and then less often, down to every ten minutes. It
+  delays no other round's count. While the store is full, a count's awards wait for room.
+- The 409 `counting` has the same message for every round, whether or not its count has failed.
 - A cap may be more than the pot, and then limits nothing. A grant within such a cap may be too.
 - Any match earns the whole grant, so two pledges of one token from outside the team are enough.
 - Tokens aren't money. They only steer the pot, and an award is all that a project gets.

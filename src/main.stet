@@ -14,6 +14,7 @@
 //   don't.
 // - A team's own pledges, or a lone backer's, earn a match. `tally.count` claims that they don't.
 // - A ballot is counted twice, or not at all. access.stet's claims and `State.rules` refuse that.
+// - A closed round is never counted. counting.stet never gives up, and looks for one at each start.
 // - A withdrawn project or a duplicate is paid. `access.count_sealed` claims that it isn't.
 // - A merged project fares unlike one entered once. `tally.merging_is_entering_once` refutes that.
 // - Reinstating a project leaves a trace. `projects.reinstating_undoes` rules that out.

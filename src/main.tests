@@ -669,7 +669,7 @@ test "whatever fails, a round that has closed gets counted" with scenarios {
 // A scene's process has no memory limit, so this server sets one on each count. That leaves room
 // for a round from `open_small`, but not for one from `open_large`.
 fn serve_short_of_memory(retries: jobs.Options) {
-  options = jobs.Options { ..retries, limits: tasks.Limits { memory: 200_000 } }
+  options = jobs.Options { ..retries, limits: tasks.Limits { memory: 20_000 } }
   with saved_state.Store = database.open(),
       settings.Given = settings.give(organizer_key.from_settings()) {
     http.serve("127.0.0.1", scenarios.port, http.Config {}, sign_in, http.coded_errors, router => {
@@ -722,7 +722,7 @@ fn open_evenly_backed(organizer: TestClient, backers: [TestClient], projects: In
 }
 
 fn open_large(organizer: TestClient, backers: [TestClient]) -> Hackathon {
-  open_evenly_backed(organizer, backers, projects: 200)
+  open_evenly_backed(organizer, backers, projects: 20)
 }
 
 fn open_small(organizer: TestClient, backers: [TestClient]) -> Hackathon {
@@ -745,7 +745,7 @@ fn Hackathon.check_is_shared_evenly(self, projects: Int) {
 test "a count that has failed for four days is still tried, and is done after a restart"
     with scenarios {
   with_choice_of_server(() => {
-    round = open_large(sign_up("org"), sign_up_backers())
+    round = open_evenly_backed(sign_up("org"), sign_up_backers(), projects: 200)
     restart_as(:short)
     expect round.close().status() == 202
     wait(96h)
@@ -754,7 +754,15 @@ test "a count that has failed for four days is still tried, and is done after a 
     wait(1h)
     expect since.was_logged("it will be retried: it ran out of memory")
     expect round.status() == "counting" and refusal(round.close()) == "409 round_closed"
-    expect refusal(round.organizer.get("{round.path}/results")) == "409 counting"
+    for reply in [
+      round.organizer.get("{round.path}/results"),
+      round.breakdown(round.organizer, 1),
+    ] {
+      expect refusal(reply) == "409 counting"
+      expect reply.text_at("message")
+        == "The round is being counted. Try again in a moment. "
+          + "If it lasts, the operator should restart the service with more memory."
+    }
 
     for _ in 0..2 {
       restart_as(:roomy)
@@ -782,7 +790,7 @@ test "a round that an earlier build gave up on is counted unasked" with scenario
     wait(1m)
     expect scenarios.stored_rows("outcomes").size == 2
 
-    lost.with_new_session().check_is_shared_evenly(projects: 200)
+    lost.with_new_session().check_is_shared_evenly(projects: 20)
     again = counted.with_new_session()
     expect [again.results().body, again.breakdown(again.organizer, 1).body] == shown
     expect open.with_new_session().status() == "open"
@@ -816,7 +824,7 @@ test "whatever came before, a start with enough memory counts just the closed ro
     wait(1m)
     expect scenarios.stored_rows("outcomes").size == closed.size
     for round in closed {
-      round.with_new_session().check_is_shared_evenly(projects: 200)
+      round.with_new_session().check_is_shared_evenly(projects: 20)
     }
 
     expect open.with_new_session().status() == "open"
@@ -847,19 +855,23 @@ test "rounds that can't be counted yet hold up no other" with scenarios {
   })
 }
 
-test "a round that can be counted is saved, though the store is too full for other changes"
-    with scenarios {
+test "a round that's found at a start on a full store is counted once there's room" with scenarios {
   with_choice_of_server(() => {
     round = open_large(sign_up("org"), sign_up_backers())
     restart_as(:short_and_giving_up)
     expect round.close().status() == 202
-    wait(96h, jumps: 10)
+    wait(24h * each(4, 40), jumps: 10)
+    again = round.with_new_session()
 
     runtime.simulate_memory_shortage(true)
     restart_as(:roomy)
-    expect post_round(round.organizer, 1, 1).status() == 507
-    wait(1m)
-    round.check_is_shared_evenly(projects: 200)
+    expect post_round(again.organizer, 1, 1).status() == 507
+    wait(96h, jumps: 10)
+    expect again.status() == "counting"
+
+    runtime.simulate_memory_shortage(false)
+    wait(61s)
+    again.check_is_shared_evenly(projects: 20)
   })
 }
 

@@ -20,8 +20,10 @@ fn outcome_for(state: State, viewer: Viewer) -> Outcome {
     fail error.conflict("The pledges are sealed until the round closes.", code: "round_open")
   }
 
-  state.outcomes.get(viewer.round_id)
-    else fail error.conflict("The round is being counted. Try again in a moment.", code: "counting")
+  state.outcomes.get(viewer.round_id) else fail error.conflict(
+    "The round is being counted. Try again in a moment. If it lasts, the operator should restart the service with more memory.",
+    code: "counting",
+  )
 }
 
 pub data Award is Json { project: Int, name: Text, award: Int }
