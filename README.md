@@ -75,6 +75,28 @@ so 0 means that no match was earned, and `overlap_discount` is the first less th
 `all_matches` is the exact sum of the round's matches, rounded up once. The count uses the exact
 figures, so a team can check its share only roughly.
 
+## Memory, and a round that stays `counting`
+
+`STET_MEMORY` sets the server's memory limit, as in `STET_MEMORY=512M`. Otherwise that's the container's
+limit, or the machine's memory. Every round is kept in memory for good, so **allow 64 MB, and this much
+more for each round,** which is at least twice what it was measured to take:
+
+| A round of | Takes | Allow |
+|-|-|-|
+| 120 people who each back 5 of 24 projects | 0.08 MB | 0.2 MB |
+| 1,000 people who each back 5 of 200 projects | 0.7 MB | 2 MB |
+| 1,000 people who each back all 200, which is the largest | 11 MB | 24 MB |
+
+A count needs room of its own while it runs, about 25 MB for the largest round, so a server can accept a
+round that it can't count. One of the largest was counted with a limit of 56 MB but not 48, and ten with
+200 MB but not 180. Once three quarters of the limit is in use, changes that add data get 507.
+
+**If a round stays `counting`, restart the service with more memory.** The log says that its count "ran
+out of memory", or that "a result is waiting to be saved", which can also mean that the disk is full.
+Nothing is lost, however long that takes. The service never gives up on a count, and goes on counting
+other rounds. At each start, it counts every closed round that has no awards, even one that an earlier
+build gave up on. On four cores, twelve of the largest took 6 seconds.
+
 ## Giving each matched project a starter grant
 
 So that a small match still wins enough to keep a project going, open the round above with a `grant`:
@@ -154,7 +176,7 @@ the data once this one has saved a project, so take a backup before upgrading.
 | `POST /rounds/:round/projects/:number/reinstate` | The organizer | Makes it active, if it isn't already |
 | `GET /rounds/:round/pledges` | An attendee | Shows their own `pledges`, those that are `suspended`, and the tokens they have `left` |
 | `PUT /rounds/:round/pledges` | An attendee | Replaces all their `pledges` |
-| `POST /rounds/:round/close` | The organizer | Closes the round. Counting takes about a second at most |
+| `POST /rounds/:round/close` | The organizer | Closes the round. With enough memory, the largest is counted in a second or two |
 | `GET /rounds/:round/results` | An attendee | Shows each active project's award, and what's `unspent` |
 | `GET /rounds/:round/projects/:number/breakdown` | Its team, or an organizer who has no pledges, even suspended ones | Shows how an active project's award came about |
 | `GET /healthz` | Anyone | Says that the server is up |
@@ -276,4 +298,6 @@ worked out again. Arithmetic is checked for overflow.
   never saved, logged or sent back, and a bad one stops the service before it opens its data.
 - Whoever can join can be admitted and put on a team, whatever their name.
 - Requests that race, and that a round still gets counted after a crash or a disk fault.
+- That a count which runs out of memory is never given up and holds up no other, and that a start with
+  enough memory counts every closed round within a minute, even one that an earlier build gave up on.
 - Nothing overflows in the largest match, or in the largest round, which test/run.stet counts.

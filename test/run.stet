@@ -27,12 +27,23 @@ data Results is Json { unspent: Int, awards: List<Award> }
 data Breakdown is Json { backers: Int, grant: Int, award: Int }
 
 // Starts the server, and waits until it says that it's ready.
-fn start() -> exec.Child {
+fn start(memory: Setting = "2G") -> exec.Child {
   program = settings.program("PROGRAM") else panic("PROGRAM isn't set")
-  options = exec.Start { output: :pipe, error: :inherit, overrides: exec.any_environment() }
+  options = exec.Start {
+    output: :pipe,
+    error: :inherit,
+    overrides: exec.any_environment(),
+    settings: [exec.EnvVar { name: "STET_MEMORY", value: memory }],
+  }
+
   :started(server) = exec.start(program, options) else panic("the server didn't start")
   if Exec.stream(server, :output)?.next() is none { panic("the server didn't start") }
   server
+}
+
+fn restart(edit server: exec.Child, memory: Setting) {
+  _ = exec.stop(server, :term, 10s)
+  server = start(memory)
 }
 
 fn name_of(attendee: Int) -> Text { "attendee-{attendee}" }
@@ -47,6 +58,16 @@ fn sign_up(url: Url, attendee: Int) -> web.Client {
 fn issue_tokens(organizer: web.Client, round: Str, attendee: Int) -> u16? {
   put = web.Request { method: "PUT", body: :json(`{"tokens":1000}`) }
   organizer.send("/rounds/{round}/attendees/{name_of(attendee)}", put).status()
+}
+
+fn send_pledges(people: [web.Client], round: Str, pledges: List<Pledge>) {
+  ballot = json.encode(Pledges { pledges })
+  _ = tasks.map_index(people.size, 8, i => {
+    people[i].request("/rounds/{round}/pledges", web.Request {
+      method: "PUT",
+      body: :json(ballot),
+    }).status
+  })
 }
 
 fn check(holds: Bool, what: Str) {
@@ -69,13 +90,7 @@ fn fill_round(people: [web.Client], grant: Int = 0) -> Text {
   }
 
   pledges = List.filled_by(project_count, i => Pledge { project: i + 1, tokens: 1 + i % 9 })
-  ballot = json.encode(Pledges { pledges })
-  _ = tasks.map_index(attendee_count, 8, i => {
-    people[i].request("/rounds/{round}/pledges", web.Request {
-      method: "PUT",
-      body: :json(ballot),
-    }).status
-  })
+  send_pledges(people[..attendee_count], round, pledges)
 
   for list in ["attendees", "projects", "pledges"] { _ = organizer.get("/rounds/{round}/{list}") }
   round
@@ -126,10 +141,50 @@ fn check_grants(people: [web.Client], grant: Int, paid: Int) {
   check(breakdown.grant == paid, "a breakdown has the grant that was paid")
 }
 
+// Opens a round in which each of `people` pledges 5 to every project, and each team is one of them.
+fn fill_evenly(people: [web.Client], projects: Int) -> Text {
+  organizer = people[0]
+  terms = NewRound { name: "Accra", pot: 1_000_000, cap: 1_000_000, grant: 0 }
+  round = organizer.post_json<Round>("/rounds", json.encode(terms)).id
+  _ = tasks.map_index(people.size, 8, i => issue_tokens(organizer, round, i))
+  for project in 0..projects {
+    entry = Entry { name: "Solar", team: [name_of(project)] }
+    _ = organizer.post_json<Entry>("/rounds/{round}/projects", json.encode(entry))
+  }
+
+  send_pledges(people, round, List.filled_by(projects, i => Pledge { project: i + 1, tokens: 5 }))
+  round
+}
+
+// Only the built server has a real limit on memory. This has to run while it has no other rounds.
+fn check_short_of_memory(edit server: exec.Child, people: [web.Client]) {
+  organizer = people[0]
+  (large, small) = (fill_evenly(people, project_count), fill_evenly(people[..3], 2))
+  restart(edit server, "36M")
+  _ = organizer.post("/rounds/{large}/close", :empty)
+  _ = Timer.sleep(4s)
+  _ = organizer.post("/rounds/{small}/close", :empty)
+  wait_for_count(organizer, small)
+  status = organizer.get_json<Round>("/rounds/{large}").status
+  check(status == "counting", "36 MB is too little to count the largest round")
+
+  // README.md says to allow 88 MB for one such round. Another restart should change nothing.
+  limits: List<Setting> = ["88M", "2G"]
+  for memory in limits {
+    restart(edit server, memory)
+    wait_for_count(organizer, large)
+    results = organizer.get_json<Results>("/rounds/{large}/results")
+    awards = results.awards.map(line => line.award)
+    check(awards == List.filled(project_count, 5000) and results.unspent == 0, "it's shared evenly")
+  }
+}
+
 fn main() {
   url = settings.url("URL") else panic("URL isn't set")
   var server = start()
   people = tasks.map_index(attendee_count + 1, 4, i => sign_up(url, i))
+  check_short_of_memory(edit server, people[..attendee_count])
+
   round = fill_round(people)
   organizer = people[0]
 
