@@ -1805,6 +1805,29 @@ test "every way to merge three projects and withdraw one agrees with the model" 
   })
 }
 
+// Generated actions seldom have someone pledge while others of their pledges are suspended.
+test "pledges that are sent while projects are withdrawn agree with the model" (
+  opening: Opening,
+  changes: [StatusChange; 2],
+  amounts: [[SmallPledge; 2]; 5],
+) with scenarios {
+  with_server(() => {
+    clients = Person.all.map(person => sign_up(person.name))
+    var twin = Twin.open(clients, opening)
+    for change in changes { twin.act(:change_status(change)) }
+    twin.act(:change_status(:withdraw(1)))
+    twin.act(:enter(:org))
+    for person in Person.all {
+      for tokens in amounts[Int(person)] { twin.act(:pledge(person, [(4, tokens)])) }
+    }
+
+    twin.compare_ballots()
+    for project in 1..=3 { twin.act(:change_status(:reinstate(project))) }
+    twin.act(:close)
+    twin.compare_after_closing()
+  })
+}
+
 // ## Every route
 
 // Creates one customer, which here is an organizer's rounds and their people. The next two tests

@@ -79,8 +79,15 @@ pub fn Model.pledge(edit self, person: Person, pledges: [(Int, Int)]) -> Int {
   }
 
   if pledges.any(pledge => @is_suspended(pledge.0)) { return 409 }
-  if pledges.sum(pledge => pledge.1) > (@issued.get(person) else 0) { return 409 }
+  spare = (@issued.get(person) else 0) - pledges.sum(pledge => pledge.1)
+  if spare < 0 { return 409 }
+
+  suspended = @ballot(person).filter(pledge => @is_suspended(pledge.project))
   @pledges[person] = pledges.map(((project, tokens)) => Pledged { project, tokens })
+  if pledges.size > 0 and suspended.sum(pledge => pledge.tokens) <= spare {
+    @pledges[person].append(suspended)
+  }
+
   200
 }
 

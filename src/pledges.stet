@@ -110,11 +110,26 @@ fn check_none_suspended(projects: Projects, round: Str, pledges: [Pledge]) {
 // Suspended ones go too, or reinstating their project could spend the same tokens twice.
 pub fn save_pledges(edit state: State, tx: Tx, round: Str, pledges: [Pledge]) -> BallotView {
   claim succeeds == may_pledge(old state, round, tx.user_id, pledges)
+
+  spec earlier = access.saved_ballot(old state, round, tx.user_id) else Ballot {}
+  spec suspended = suspended_in(earlier, (old state).projects, round)
   claim if succeeds {
+    keeps = pledges.size > 0 and total(pledges) + total(suspended) <= result.issued
     access.saved_ballot(state, round, tx.user_id) is some(saved)
-      and holds(saved, pledges)
+      and holds(saved, pledges + result.suspended)
+      and state.attendees.row((round, tx.user_id))?.tokens == result.issued
+      and result.left == result.issued - total(pledges)
       and result.pledges == pledges
-      and result.suspended.is_empty()
+      and if keeps { result.suspended == suspended } else { result.suspended.is_empty() }
+  }
+
+  // I lose a suspended pledge only if I send none, or need the tokens.
+  claim if succeeds and access.saved_ballot(state, round, tx.user_id) is some(saved) {
+    every pledge in suspended {
+      saved.pledges.get(pledge.project) == pledge.tokens
+        or pledges.is_empty()
+        or result.left < total(suspended)
+    }
   }
 
   // Nothing else changes.
@@ -172,6 +187,13 @@ spec fn is_suspended(projects: Projects, round: Str, number: Int) -> Bool {
   is_withdrawn(projects, round, number)
     or (projects.row((round, number))?.status is some(:merged(into))
       and is_withdrawn(projects, round, into))
+}
+
+spec fn suspended_in(ballot: Ballot, projects: Projects, round: Str) -> [Pledge] {
+  ballot.pledges
+    .entry_list()
+    .map(entry => Pledge { project: entry.key, tokens: entry.value })
+    .filter(pledge => is_suspended(projects, round, pledge.project))
 }
 
 // Each of the ballot's pledges is in just one of the two lists, and both keep its order.
