@@ -14,7 +14,7 @@
 2. No award, with its grant, is more than the cap.
 3. A pledge to my own team earns it no match. A project's team includes its duplicates' teams.
 4. A project's lone backer earns it no match.
-5. Nobody pledges more tokens than they were issued, whatever is withdrawn, merged or reinstated.
+5. Nobody pledges more tokens than they were issued, whatever is withdrawn, merged, kept or reinstated.
 6. Nobody else can read or set my pledges. The organizer can only discard them, with all my tokens.
 7. Once a round closes, its pledges, its teams, its projects' statuses and its awards never change.
 8. Before the count, no reply depends on anyone else's pledges. After it, an attendee is told only the
@@ -40,6 +40,7 @@
 20. A round's grant is at most its cap, and never changes.
 21. Every closed round gets its awards once there's memory to count it, just once, and the same as if it
     had been counted straight away.
+22. Sending pledges loses my suspended ones only if I send none, or need their tokens.
 
 ## Other rules
 - While a key is set, a member whose `organizer-key` is missing, wrong or sent twice gets 403

@@ -145,8 +145,11 @@ by the statuses at closing, and only active projects have an award or a breakdow
 
 **Pledges to a withdrawn project, or to its duplicates, are suspended,** and count for nothing. Their
 backers see them under `suspended`, with the tokens counted as `left`, and a new one gets 409
-`project_withdrawn`. They count again on reinstatement, unless their backer has since sent other
-pledges or had their tokens taken back.
+`project_withdrawn`. They count again on reinstatement, unless they've been discarded.
+
+**Sending pledges keeps my suspended ones if they all fit,** with the new ones, within the tokens that I
+was issued. They then come after the new ones, in their earlier order. Otherwise they're all discarded,
+even if some would fit. An empty list discards them too, and so does taking back my tokens.
 
 **A project and its duplicates are counted as one,** with its number and name, one cap, and all their
 teams as its team. Pledges are still made and shown by each number, and someone's are added into one
@@ -175,7 +178,7 @@ the data once this one has saved a project, so take a backup before upgrading.
 | `POST /rounds/:round/projects/:number/merge` | The organizer | Makes it a duplicate of the project numbered `into` |
 | `POST /rounds/:round/projects/:number/reinstate` | The organizer | Makes it active, if it isn't already |
 | `GET /rounds/:round/pledges` | An attendee | Shows their own `pledges`, those that are `suspended`, and the tokens they have `left` |
-| `PUT /rounds/:round/pledges` | An attendee | Replaces all their `pledges` |
+| `PUT /rounds/:round/pledges` | An attendee | Replaces their `pledges`, and keeps the suspended ones if they all fit |
 | `POST /rounds/:round/close` | The organizer | Closes the round. With enough memory, the largest is counted in a second or two |
 | `GET /rounds/:round/results` | An attendee | Shows each active project's award, and what's `unspent` |
 | `GET /rounds/:round/projects/:number/breakdown` | Its team, or an organizer who has no pledges, even suspended ones | Shows how an active project's award came about |
@@ -233,8 +236,10 @@ round may carry an `idempotency-key` header, so that it's safe to send again.
 **Of the replies:**
 - An attendee's pledges are accepted if the round is open, and they're to different projects of that
   round, wouldn't be suspended, and are within their tokens. Any others are refused. They're saved as
-  they were sent, and nothing else changes.
-- They're read back as they were sent and in that order, with just the suspended ones under
+  they were sent, and nothing changes but that attendee's pledges in that round.
+- Their suspended pledges are all kept, after the new ones and in their earlier order, unless they sent
+  none or the two together would be over their tokens. Then they're all discarded.
+- They're read back as they were saved and in that order, with just the suspended ones under
   `suspended`. `left` is the tokens issued, less the pledges that aren't suspended.
 - Once a round is counted, its results are shown to its attendees and nobody else. A breakdown is
   shown to the project's team, to an organizer who has no pledges, and to nobody else. So it's never

@@ -5,6 +5,7 @@
 // - Someone other than the organizer issues tokens or changes a team. `State.rules` refuses that.
 // - Someone else withdraws or merges a project, or merges form a chain. `State.rules` refuses that.
 // - Someone pledges more than they were issued, or in another's name. `State.rules` refuses that.
+// - Sending pledges loses suspended ones needlessly. `pledges.save_pledges` claims that it doesn't.
 // - Someone reads another's pledges. The claim below and those in access.stet refuse that.
 // - A reply depends on another's ballot, other than by the count. privacy.stet rules that out.
 // - A reply tells more of a match than its whole tokens, rounded up. privacy.stet rules that out

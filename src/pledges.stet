@@ -74,7 +74,9 @@ fn show(caller: SignedIn<Text>, request: Request, round: Str) -> BallotView {
 
 fn ballot_of(state: State, round: Str, pledges: [Pledge]) -> Ballot {
   claim succeeds == are_for_different_projects(state, round, pledges)
-  claim if succeeds { holds(result, pledges) }
+  claim if succeeds {
+    listed(result) == pledges and result.spent() == total(pledges)
+  }
 
   var ballot = Ballot {}
   for at, Pledge { project, tokens } in pledges {
@@ -96,6 +98,8 @@ fn ballot_of(state: State, round: Str, pledges: [Pledge]) -> Ballot {
 }
 
 fn check_none_suspended(projects: Projects, round: Str, pledges: [Pledge]) {
+  claim succeeds == every pledge in pledges { not is_suspended(projects, round, pledge.project) }
+
   for Pledge { project, .. } in pledges {
     if suspends_pledges(projects, round, project) {
       fail error.conflict(
@@ -106,8 +110,49 @@ fn check_none_suspended(projects: Projects, round: Str, pledges: [Pledge]) {
   }
 }
 
-// The new pledges take the place of all the caller's earlier ones, so an empty list withdraws them.
-// Suspended ones go too, or reinstating their project could spend the same tokens twice.
+// Returns those of the earlier pledges that stay beside the ones that were sent. They're the
+// suspended ones if they all fit, so that reinstating never spends a token twice.
+fn pledges_to_keep(
+  projects: Projects,
+  round: Str,
+  issued: Tokens,
+  earlier: Ballot,
+  sent: [Pledge],
+) -> List<Pledge> {
+  spec suspended = suspended_in(earlier, projects, round)
+  claim if sent.size > 0 and total(sent) + total(suspended) <= issued {
+    result == suspended
+  } else {
+    result.is_empty()
+  }
+
+  claim has_no_repeated_project(result)
+  claim every pledge in result { is_suspended(projects, round, pledge.project) }
+
+  waiting = view(projects, round, issued, earlier).suspended
+  needed = sent.sum(pledge => pledge.tokens) + waiting.sum(pledge => pledge.tokens)
+  if sent.size > 0 and needed <= issued { waiting } else { [] }
+}
+
+fn add_pledges(edit ballot: Ballot, more: [Pledge]) {
+  proved require has_no_repeated_project(more)
+  proved require every pledge in more { not ballot.pledges.has(pledge.project) }
+  claim listed(ballot) == listed(old ballot) + more
+  claim ballot.spent() == (old ballot).spent() + total(more)
+  claim every pledge in more { ballot.pledges.get(pledge.project) == pledge.tokens }
+
+  for at, Pledge { project, tokens } in more {
+    invariant listed(ballot) == listed(old ballot) + more[..at]
+    invariant ballot.spent() == (old ballot).spent() + total(more[..at])
+    invariant every i in at..more.size { not ballot.pledges.has(more[i].project) }
+    invariant every i in 0..at { ballot.pledges.get(more[i].project) == more[i].tokens }
+
+    ballot.pledges[project] = tokens
+  }
+}
+
+// The new pledges take the place of the caller's earlier ones, apart from any that are kept. An
+// empty list withdraws them all.
 pub fn save_pledges(edit state: State, tx: Tx, round: Str, pledges: [Pledge]) -> BallotView {
   claim succeeds == may_pledge(old state, round, tx.user_id, pledges)
 
@@ -116,7 +161,8 @@ pub fn save_pledges(edit state: State, tx: Tx, round: Str, pledges: [Pledge]) ->
   claim if succeeds {
     keeps = pledges.size > 0 and total(pledges) + total(suspended) <= result.issued
     access.saved_ballot(state, round, tx.user_id) is some(saved)
-      and holds(saved, pledges + result.suspended)
+      and listed(saved) == pledges + result.suspended
+      and saved.spent() <= result.issued
       and state.attendees.row((round, tx.user_id))?.tokens == result.issued
       and result.left == result.issued - total(pledges)
       and result.pledges == pledges
@@ -141,7 +187,7 @@ pub fn save_pledges(edit state: State, tx: Tx, round: Str, pledges: [Pledge]) ->
   claim if fails { identical(state, old state) }
 
   viewer = access.writer_for(state, tx, round)
-  ballot = ballot_of(state, round, pledges)
+  var ballot = ballot_of(state, round, pledges)
   check_none_suspended(state.projects, round, pledges)
   if ballot.spent() > viewer.tokens {
     fail error.conflict(
@@ -150,7 +196,10 @@ pub fn save_pledges(edit state: State, tx: Tx, round: Str, pledges: [Pledge]) ->
     )
   }
 
+  kept = pledges_to_keep(state.projects, round, viewer.tokens, viewer.own_ballot(state), pledges)
+  add_pledges(edit ballot, kept)
   state.ballots.put((round, tx.user_id), Private(tx.user_id, ballot))
+  proof shown_apart(state.projects, round, pledges, kept)
   view(state.projects, round, viewer.tokens, ballot)
 }
 
@@ -171,6 +220,16 @@ fn replace_pledges(
 
 spec fn total(pledges: [Pledge]) -> Int { pledges.sum(pledge => pledge.tokens) }
 
+spec fn listed(ballot: Ballot) -> [Pledge] {
+  ballot.pledges.entry_list().map(entry => Pledge { project: entry.key, tokens: entry.value })
+}
+
+spec fn has_no_repeated_project(pledges: [Pledge]) -> Bool {
+  every j in 0..pledges.size {
+    every i in 0..j { pledges[i].project != pledges[j].project }
+  }
+}
+
 // The ballot has just these pledges, in this order.
 spec fn holds(ballot: Ballot, pledges: [Pledge]) -> Bool {
   entries = ballot.pledges.entry_list()
@@ -190,18 +249,23 @@ spec fn is_suspended(projects: Projects, round: Str, number: Int) -> Bool {
 }
 
 spec fn suspended_in(ballot: Ballot, projects: Projects, round: Str) -> [Pledge] {
-  ballot.pledges
-    .entry_list()
+  ballot.pledges.entry_list()
     .map(entry => Pledge { project: entry.key, tokens: entry.value })
     .filter(pledge => is_suspended(projects, round, pledge.project))
 }
 
 // Each of the ballot's pledges is in just one of the two lists, and both keep its order.
 spec fn shows(shown: BallotView, projects: Projects, round: Str, ballot: Ballot) -> Bool {
-  saved =
-    ballot.pledges.entry_list().map(entry => Pledge { project: entry.key, tokens: entry.value })
+  saved = listed(ballot)
   shown.pledges == saved.filter(pledge => not is_suspended(projects, round, pledge.project))
     and shown.suspended == saved.filter(pledge => is_suspended(projects, round, pledge.project))
+}
+
+proof fn shown_apart(projects: Projects, round: Str, sent: [Pledge], kept: [Pledge]) {
+  require every pledge in sent { not is_suspended(projects, round, pledge.project) }
+  require every pledge in kept { is_suspended(projects, round, pledge.project) }
+  claim (sent + kept).filter(pledge => not is_suspended(projects, round, pledge.project)) == sent
+  claim (sent + kept).filter(pledge => is_suspended(projects, round, pledge.project)) == kept
 }
 
 spec fn are_for_different_projects(state: State, round: Str, pledges: [Pledge]) -> Bool {
