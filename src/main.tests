@@ -1507,6 +1507,49 @@ test "a withdrawal that races with closing is either counted or refused" with sc
   })
 }
 
+// ## Idempotency keys
+
+fn under_key(member: TestClient, key: Str) -> TestClient {
+  member.with_header("idempotency-key", key)
+}
+
+test "a member saves changes under at most 5,000 keys in 24 hours, across all rounds"
+    with scenarios {
+  set_time_limit(5m)
+  with_server(() => {
+    Trial { round, esi, yaw, .. } = trial_with_one_team()
+    other = open_round(round.organizer)
+    expect other.issue("esi", 1).status() == 200
+
+    three = [(1, 4), (2, 9), (3, 25)]
+    first = round.pledge(under_key(esi, "k0"), three)
+    expect first.status() == 200
+    for i in 1..5000 {
+      expect round.pledge(under_key(esi, "k{i}"), three).status() == 200
+    }
+
+    expect refusal(round.pledge(under_key(esi, "new"), [(1, 1)])) == "429 too_many"
+    check_ballot(round.ballot(esi), left: 62, pledges: three)
+
+    expect round.pledge(under_key(esi, "k0"), three).body == first.body
+    expect round.pledge(esi, three).status() == 200
+    expect round.pledge(under_key(yaw, "new"), [(1, 9), (3, 16)]).status() == 200
+    expect post_join("abena").status() == 200
+    expect round.close_and_count() == [(1, 158), (2, 316), (3, 526)]
+
+    // Only time brings her keys back, and not a restart, a new session or another round or route.
+    start([])
+    wait(23h)
+    again = under_key(log_in("esi"), "new")
+    for reply in [other.pledge(again, []), post_round(again, 1, 1)] {
+      expect refusal(reply) == "429 too_many"
+    }
+
+    wait(1h)
+    expect other.pledge(again, []).status() == 200
+  })
+}
+
 // ## Grants
 
 // Returns a breakdown's steps from the grant to the award.
