@@ -88,6 +88,8 @@
 - An organizer who has pledges in a round gets 403 for the breakdowns of teams that they aren't on.
 - A member's name has up to 64 bytes, and its case is ignored. It can't have a slash, or an @ after
   its first character, so it's never an email address.
+- Only a change that's saved uses up one of a member's 5,000 idempotency keys, and each comes back 24
+  hours later. Signing up, and logging in or out, ignore the key.
 - An account can't be renamed or deleted, and a forgotten password can't be reset.
 - Limits: a member organizes 100 rounds. A round has 1,000 attendees, counting its organizer, and 200
   projects. A team has 1 to 50 members, and a round's or a project's name has 1 to 100 characters. An

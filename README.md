@@ -187,6 +187,12 @@ the data once this one has saved a project, so take a backup before upgrading.
 A refusal looks like `{"error":"round_closed","message":"The round has closed."}`. A change to a
 round may carry an `idempotency-key` header, so that it's safe to send again.
 
+**A member may save changes under 5,000 different keys in 24 hours,** across all rounds. Past that, a new
+key gets 429 `too_many`, and nothing is saved. Repeats under their earlier keys and changes with no key
+still work. Each key's reply is kept in memory for those 24 hours, so 5,000 take about 8 MB with 24
+pledges in each, and 36 MB with 200. **Many members together can still fill a small server,** and then
+sign-ups get 503.
+
 ## What's proved, and what's tested
 
 ### Proved
@@ -301,6 +307,7 @@ worked out again. Arithmetic is checked for overflow.
 - That an organizer's valid changes are accepted, and saved as they were sent.
 - While a key is set, no route lets a stranger store anything but accounts and sessions. The key is
   never saved, logged or sent back, and a bad one stops the service before it opens its data.
+- The limit on a member's idempotency keys.
 - Whoever can join can be admitted and put on a team, whatever their name.
 - Requests that race, and that a round still gets counted after a crash or a disk fault.
 - That a count which runs out of memory is never given up and holds up no other, and that a start with

@@ -20,6 +20,7 @@
 // - A merged project fares unlike one entered once. `tally.merging_is_entering_once` refutes that.
 // - Reinstating a project leaves a trace. `projects.reinstating_undoes` rules that out.
 // - Someone joins by a name that no organizer can admit. `accounts.join` refuses that.
+// - One member's idempotency keys fill the server. `main` limits how many the store keeps for each.
 // - Someone opens a round without the operator's key. `rounds.save_round` takes an `access.Opener`.
 // - That key is saved, logged or sent. Only organizer_key.stet may read it, as package.stet says.
 
@@ -87,8 +88,10 @@ fn main() {
 
   // A whole hackathon may sign up from the venue's one address.
   sign_ups = members.Options { max_hourly_sign_ups_per_ip: 2 * attendees.max_attendees }
-  with saved_state.Store = database.open(saved_state.Options { members: sign_ups }),
-      settings.Given = settings.give(key) {
+
+  // Each key's reply is kept in memory for 24 hours, where it takes room that sign-ups need.
+  store_options = saved_state.Options { members: sign_ups, max_idempotency_keys_per_caller: 5_000 }
+  with saved_state.Store = database.open(store_options), settings.Given = settings.give(key) {
     cores.each(config.core_count(port), _ => {
       http.serve(
         host,
