@@ -1,14 +1,5 @@
 # Notes
 
-## Open questions
-- **What if the pot can't cover every grant?** The ticket doesn't say, and paying them in full would
-  break rule 1. For now, each project that earned a match gets the same smaller grant: the pot divided
-  by their number, rounded down. The few units left are shared by the matches, as usual. So with a pot
-  of 1,000, a grant of 400 and matches of 3, 6 and 10, the awards are 333, 333 and 334. The round and
-  its results still show `grant` 400, and each breakdown shows 333. Would you rather pay full grants to
-  the best matched projects, and none to the others? Refusing to close isn't an option, as it would
-  tell the organizer about sealed pledges (rule 8).
-
 ## What must always hold
 1. The awards and the unspent remainder add up to the pot exactly.
 2. No award, with its grant, is more than the cap.
@@ -41,6 +32,9 @@
 21. Every closed round gets its awards once there's memory to count it, just once, and the same as if it
     had been counted straight away.
 22. Sending pledges loses my suspended ones only if I send none, or need their tokens.
+23. If the pot can't cover every grant, each project that earned a match gets the same smaller one: the
+    pot divided by their number, rounded down. The round and its results show the grant that was set,
+    and a breakdown shows the one that was paid.
 
 ## Other rules
 - While a key is set, a member whose `organizer-key` is missing, wrong or sent twice gets 403
@@ -69,7 +63,6 @@
   delays no other round's count. While the store is full, a count's awards wait for room.
 - The 409 `counting` has the same message for every round, whether or not its count has failed.
 - A cap may be more than the pot, and then limits nothing. A grant within such a cap may be too.
-- Any match earns the whole grant, so two pledges of one token from outside the team are enough.
 - Tokens aren't money. They only steer the pot, and an award is all that a project gets.
 - A pledge to one's own team spends tokens, and counts for nothing. It doesn't stop another backer
   from being alone, or add to the projects that a pair share.

@@ -40,6 +40,10 @@ any other value, even an empty one, the service exits with 2.
 Strangers can still make accounts and sessions, which take up room too. And whoever has opened a
 round goes on running it, even after the key is set or changed.
 
+A venue's attendees usually share one address. Someone there can use up its 2,000 sign-ups an hour, or
+hold off a person's login from there by guessing at their password. Both get 429. Other addresses still
+work, and so do sessions that have already begun.
+
 To try it with no key set, run this in another shell:
 
 ```sh
@@ -114,7 +118,8 @@ counts toward the cap, which now moves 70,000, and the last call prints:
 
 A breakdown's `grant`, `share_of_pot` and `redistributed` add up to its `award`. A round's grant is from
 0 up to its cap, is 0 if it's left out, and can't be changed. A project that earned no match gets
-nothing, and a project and its duplicates get one grant between them.
+nothing, and a project and its duplicates get one grant between them. Any match is enough, so **two pledges
+of one token from outside its team earn a project a whole grant.**
 
 **If the pot can't cover every grant, they're all cut equally,** to the pot divided by the number of
 projects that earned a match, rounded down. The matches then decide only the few units that are left, so
