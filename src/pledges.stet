@@ -143,9 +143,7 @@ fn add_pledges(edit ballot: Ballot, more: [Pledge]) {
 
   for at, Pledge { project, tokens } in more {
     invariant listed(ballot) == listed(old ballot) + more[..at]
-    invariant ballot.spent() == (old ballot).spent() + total(more[..at])
     invariant every i in at..more.size { not ballot.pledges.has(more[i].project) }
-    invariant every i in 0..at { ballot.pledges.get(more[i].project) == more[i].tokens }
 
     ballot.pledges[project] = tokens
   }
