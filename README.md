@@ -99,7 +99,7 @@ round that it can't count. One of the largest was counted with a limit of 56 MB 
 out of memory", or that "a result is waiting to be saved", which can also mean that the disk is full.
 Nothing is lost, however long that takes. The service never gives up on a count, and goes on counting
 other rounds. At each start, it counts every closed round that has no awards, even one that an earlier
-build gave up on. On four cores, twelve of the largest took 6 seconds.
+build gave up on. On four cores, twelve of the largest took about 7 seconds.
 
 ## Giving each matched project a starter grant
 

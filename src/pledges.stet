@@ -80,7 +80,7 @@ fn ballot_of(state: State, round: Str, pledges: [Pledge]) -> Ballot {
 
   var ballot = Ballot {}
   for at, Pledge { project, tokens } in pledges {
-    invariant holds(ballot, pledges[..at])
+    invariant listed(ballot) == pledges[..at]
       and are_for_different_projects(state, round, pledges[..at])
 
     if not state.projects.has((round, project)) {
@@ -225,14 +225,6 @@ spec fn listed(ballot: Ballot) -> [Pledge] {
 spec fn has_no_repeated_project(pledges: [Pledge]) -> Bool {
   every j in 0..pledges.size {
     every i in 0..j { pledges[i].project != pledges[j].project }
-  }
-}
-
-// The ballot has just these pledges, in this order.
-spec fn holds(ballot: Ballot, pledges: [Pledge]) -> Bool {
-  entries = ballot.pledges.entry_list()
-  entries.size == pledges.size and every i in 0..pledges.size {
-    entries[i].key == pledges[i].project and entries[i].value == pledges[i].tokens
   }
 }
 
