@@ -142,6 +142,22 @@ test "an email address is refused as a name, and no account is made" with scenar
   })
 }
 
+test "a name's case is ignored, and logging out ends just that session, even across a crash"
+    with scenarios {
+  with_server(() => {
+    Trial { round, esi, .. } = trial_with_one_team()
+    expect refusal(post_join("ESI")) == "409 taken"
+    second =
+      as_user("esi").with_login(anonymous().post("/login", "name=ESI&password=esi+password", :form))
+    expect esi.post("/logout", "").status() == 204
+
+    kill()
+    start([])
+    expect round.ballot(esi).status() == 401
+    check_ballot(round.ballot(second), left: 62, pledges: [(1, 4), (2, 9), (3, 25)])
+  })
+}
+
 // Joins by this name, and takes part in the round by it. Returns false if the name is refused.
 fn Hackathon.try_name(self, name: Str) -> Bool {
   joined = post_join(name)
@@ -965,6 +981,25 @@ test "an organizer who has pledged sees only their own teams' breakdowns" with s
   })
 }
 
+test "a breakdown's 403 comes before its 409, and ends when the organizer's pledges do"
+    with scenarios {
+  with_server(() => {
+    Trial { round, ama, esi, .. } = trial_with_one_team()
+    kofi = round.organizer
+    _ = (round.correct(1, "Solar", ["ama"]), round.issue("kofi", 5))
+    expect round.pledge(kofi, [(1, 5)]).status() == 200
+    expect refusal(round.breakdown(esi, 1)) == "403 not_on_team"
+    expect refusal(round.breakdown(kofi, 1)) == "403 has_pledged"
+    expect refusal(round.breakdown(ama, 1)) == "409 round_open"
+
+    expect round.pledge(kofi, []).status() == 200
+    expect refusal(round.breakdown(kofi, 1)) == "409 round_open"
+    _ = round.close_and_count()
+    shown = round.breakdown(kofi, 1)
+    expect ["backers", "tokens", "award"].map(name => shown.int_at(name)) == [2, 13, 158]
+  })
+}
+
 test "an organizer who backs a project can't tell what its other backer pledged" with scenarios {
   set_time_limit(5m)
   two_worlds.run(with_server, worlds => {
@@ -1090,11 +1125,11 @@ test "a team member can work out the one other pledge to a project that they bac
 
 // ## Withdrawing, merging and reinstating
 
-// A round that Kofi organizes, with a pot of 1,000 and three projects.
+// A round that Kofi organizes, with three projects.
 data Trial { round: Hackathon, ama: TestClient, esi: TestClient, kojo: TestClient, yaw: TestClient }
 
-fn Trial.open(teams: [Text; 3], cap: Int = 700, grant: Int? = none) -> Trial {
-  round = open_round(sign_up("kofi"), 1000, cap, grant)
+fn Trial.open(teams: [Text; 3], pot: Int = 1000, cap: Int = 700, grant: Int? = none) -> Trial {
+  round = open_round(sign_up("kofi"), pot, cap, grant)
   (ama, esi, kojo, yaw) =
     (round.admit("ama"), round.admit("esi"), round.admit("kojo"), round.admit("yaw"))
   for i, name in ["Solar", "Trotro", "Clinic"] {
@@ -1106,7 +1141,7 @@ fn Trial.open(teams: [Text; 3], cap: Int = 700, grant: Int? = none) -> Trial {
 
 // The projects' matches are 3, 6 and 10.
 fn trial_with_one_team(cap: Int = 700, grant: Int? = none) -> Trial {
-  trial = Trial.open(["kofi", "kofi", "kofi"], cap, grant)
+  trial = Trial.open(["kofi", "kofi", "kofi"], cap: cap, grant: grant)
   expect trial.round.pledge(trial.esi, [(1, 4), (2, 9), (3, 25)]).status() == 200
   expect trial.round.pledge(trial.yaw, [(1, 9), (3, 16)]).status() == 200
   expect trial.round.pledge(trial.ama, [(2, 4)]).status() == 200
@@ -1252,6 +1287,18 @@ test "a suspended pledge is discarded if the new ones need one of its tokens" wi
   })
 }
 
+test "a suspended pledge is kept if a top-up has made room for it" with scenarios {
+  with_server(() => {
+    Trial { round, esi, .. } = trial_with_one_team()
+    _ = (round.withdraw(3), round.issue("esi", 101))
+    sent = [(1, 67), (2, 9)]
+    check_ballot(round.pledge(esi, sent), left: 25, pledges: sent, suspended: [(3, 25)])
+    _ = round.reinstate(3)
+    check_ballot(round.ballot(esi), left: 0, pledges: [(1, 67), (2, 9), (3, 25)])
+    expect round.close_and_count() == [(1, 434), (2, 212), (3, 354)]
+  })
+}
+
 test "kept pledges come after the new ones, in their earlier order" with scenarios {
   with_server(() => {
     Trial { round, esi, .. } = trial_with_one_team()
@@ -1263,6 +1310,20 @@ test "kept pledges come after the new ones, in their earlier order" with scenari
     _ = (round.reinstate(1), round.reinstate(3))
     check_ballot(round.ballot(esi), left: 0, pledges: [(2, 71), (1, 4), (3, 25)])
     expect round.close_and_count() == [(1, 100), (2, 565), (3, 335)]
+  })
+}
+
+test "kept pledges aren't sorted by number, and come back one at a time" with scenarios {
+  with_server(() => {
+    Trial { round, esi, .. } = trial_with_one_team()
+    _ = (round.pledge(esi, [(3, 25), (2, 9), (1, 4)]), round.withdraw(1), round.withdraw(3))
+    sent = [(2, 9)]
+    check_ballot(round.pledge(esi, sent), left: 91, pledges: sent, suspended: [(3, 25), (1, 4)])
+    _ = round.reinstate(1)
+    expect round.ballot(esi).body
+      == `{"issued":100,"left":87,"pledges":[{"project":2,"tokens":9},{"project":1,"tokens":4}],`
+        + `"suspended":[{"project":3,"tokens":25}]}`
+    expect round.close_and_count() == [(1, 500), (2, 500)]
   })
 }
 
@@ -1374,6 +1435,16 @@ test "a project and its duplicate are counted as one, with both teams" with scen
 
     expect refusal(round.breakdown(esi, 1)) == "403 not_on_team"
     expect refusal(round.breakdown(kojo, 3)) == "409 not_active"
+  })
+}
+
+test "a tie for an odd unit goes by a project's own number, and not by its duplicate's"
+    with scenarios {
+  with_server(() => {
+    Trial { round, esi, yaw, .. } = Trial.open(["kofi", "kofi", "kofi"], pot: 1001)
+    _ = (round.pledge(esi, [(1, 4), (2, 4)]), round.pledge(yaw, [(3, 9), (2, 9)]))
+    expect round.merge(1, into: 3).status() == 200
+    expect round.close_and_count() == [(2, 501), (3, 500)]
   })
 }
 
@@ -1511,6 +1582,23 @@ test "a withdrawal that races with closing is either counted or refused" with sc
 
 fn under_key(member: TestClient, key: Str) -> TestClient {
   member.with_header("idempotency-key", key)
+}
+
+test "a key is tied to the first request that's saved under it, even after closing" with scenarios {
+  with_server(() => {
+    Trial { round, esi, .. } = trial_with_one_team()
+    keyed = under_key(esi, "k")
+    expect refusal(round.pledge(keyed, [(1, 101)])) == "409 not_enough_tokens"
+    saved = round.pledge(keyed, [(1, 16)])
+    check_ballot(saved, left: 84, pledges: [(1, 16)])
+    expect refusal(round.pledge(keyed, [(1, 25)])) == "409 key_reused"
+
+    expect round.close_and_count() == [(1, 700), (2, 0), (3, 0)]
+    expect round.results().int_at("unspent") == 300
+    repeated = round.pledge(keyed, [(1, 16)])
+    expect repeated.status() == 200 and repeated.body == saved.body
+    expect refusal(round.pledge(esi, [(1, 16)])) == "409 round_closed"
+  })
 }
 
 test "a member saves changes under at most 5,000 keys in 24 hours, across all rounds"
