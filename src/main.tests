@@ -19,9 +19,20 @@ fn post_join(name: Str) -> Reply {
 
 fn sign_up(name: Str) -> TestClient { as_user(name).with_login(post_join(name)) }
 
-fn log_in(name: Str) -> TestClient {
-  as_user(name)
-    .with_login(anonymous().post("/login", "name={name}&password={name}+password", :form))
+// `name` may be spelled differently from the one that they joined by.
+fn post_login(name: Str, joined_as: Str) -> Reply {
+  anonymous().post("/login", "name={name}&password={joined_as}+password", :form)
+}
+
+fn log_in(name: Str) -> TestClient { as_user(name).with_login(post_login(name, name)) }
+
+// An empty key sends no header.
+fn with_organizer_key(member: TestClient, key: Str) -> TestClient {
+  member.with_header("organizer-key", key)
+}
+
+fn with_idempotency_key(member: TestClient, key: Str) -> TestClient {
+  member.with_header("idempotency-key", key)
 }
 
 data Terms is json.Json { name: Text, pot: Int, cap: Int, grant: Int? }
@@ -31,8 +42,15 @@ fn post_round(organizer: TestClient, pot: Int, cap: Int, grant: Int? = none) -> 
   organizer.post("/rounds", json.encode(terms))
 }
 
-// A round that a test has opened.
-data Hackathon { organizer: TestClient, path: Text }
+// A round that a test has opened. A method that's given no client sends its request as `actor`, who
+// is the organizer unless `acting_as` chose someone else.
+data Hackathon { organizer: TestClient, actor: TestClient, path: Text }
+
+fn Hackathon.new(organizer: TestClient, round_id: Str) -> Hackathon {
+  Hackathon { organizer, actor: organizer, path: "/rounds/{round_id}" }
+}
+
+fn Hackathon.acting_as(self, actor: TestClient) -> Hackathon { Hackathon { ..self, actor } }
 
 fn open_round(
   organizer: TestClient,
@@ -40,11 +58,11 @@ fn open_round(
   cap: Int = 1000,
   grant: Int? = none,
 ) -> Hackathon {
-  Hackathon { organizer, path: "/rounds/{post_round(organizer, pot, cap, grant).text_at("id")}" }
+  Hackathon(organizer, post_round(organizer, pot, cap, grant).text_at("id"))
 }
 
 fn Hackathon.issue(self, name: Str, tokens: Int) -> Reply {
-  @organizer.put("{@path}/attendees/{name}", json.object().put("tokens", tokens).finish())
+  @actor.put("{@path}/attendees/{name}", json.object().put("tokens", tokens).finish())
 }
 
 // Signs someone up, and lets them in.
@@ -55,32 +73,29 @@ fn Hackathon.admit(self, name: Str, tokens: Int = 100) -> TestClient {
 }
 
 fn Hackathon.enter(self, name: Str, team: List<Text>) -> Reply {
-  @organizer.post("{@path}/projects", json.object().put("name", name).put("team", team).finish())
+  @actor.post("{@path}/projects", json.object().put("name", name).put("team", team).finish())
 }
 
 fn Hackathon.correct(self, number: Int, name: Str, team: List<Text>) -> Reply {
   entry = json.object().put("name", name).put("team", team)
-  @organizer.put("{@path}/projects/{number}", entry.finish())
+  @actor.put("{@path}/projects/{number}", entry.finish())
 }
 
 fn Hackathon.withdraw(self, number: Int, reason: Str = "Built before the weekend") -> Reply {
-  @organizer.post(
-    "{@path}/projects/{number}/withdraw",
-    json.object().put("reason", reason).finish(),
-  )
+  @actor.post("{@path}/projects/{number}/withdraw", json.object().put("reason", reason).finish())
 }
 
 fn Hackathon.merge(self, number: Int, into: Int) -> Reply {
-  @organizer.post("{@path}/projects/{number}/merge", json.object().put("into", into).finish())
+  @actor.post("{@path}/projects/{number}/merge", json.object().put("into", into).finish())
 }
 
 fn Hackathon.reinstate(self, number: Int) -> Reply {
-  @organizer.post("{@path}/projects/{number}/reinstate", "")
+  @actor.post("{@path}/projects/{number}/reinstate", "")
 }
 
 // Sends a request to each route that sets a status.
 fn Hackathon.change_statuses_and_back(self) {
-  _ = (@withdraw(1, "{@organizer.name}'s reason"), @reinstate(1), @merge(1, 2), @reinstate(1))
+  _ = (@withdraw(1, "{@actor.name}'s reason"), @reinstate(1), @merge(1, 2), @reinstate(1))
 }
 
 fn Hackathon.projects(self, asker: TestClient) -> Reply { asker.get("{@path}/projects") }
@@ -94,15 +109,19 @@ fn Hackathon.pledge(self, backer: TestClient, pledges: [(Int, Int)]) -> Reply {
 fn Hackathon.ballot(self, backer: TestClient) -> Reply { backer.get("{@path}/pledges") }
 
 fn Hackathon.take_back(self, name: Str) -> Reply {
-  @organizer.delete("{@path}/attendees/{name}/tokens")
+  @actor.delete("{@path}/attendees/{name}/tokens")
 }
 
-fn Hackathon.close(self) -> Reply { @organizer.post("{@path}/close", "") }
+fn Hackathon.close(self) -> Reply { @actor.post("{@path}/close", "") }
+
+fn Hackathon.status(self) -> Text { @actor.get(@path).text_at("status") }
+
+fn Hackathon.results_now(self, asker: TestClient) -> Reply { asker.get("{@path}/results") }
 
 // Waits for the count, and returns the results.
 fn Hackathon.results(self) -> Reply {
-  expect becomes_true(15m, () => @organizer.get(@path).text_at("status") == "closed")
-  @organizer.get("{@path}/results")
+  expect becomes_true(15m, () => @status() == "closed")
+  @results_now(@actor)
 }
 
 fn Hackathon.breakdown(self, asker: TestClient, number: Int) -> Reply {
@@ -138,7 +157,7 @@ test "an email address is refused as a name, and no account is made" with scenar
     name = each("ama@example.com", "ama@home")
     expect post_join(name).status() == 400
     expect refusal(post_join(name)) == "400 bad_name"
-    expect anonymous().post("/login", "name={name}&password={name}+password", :form).status() == 401
+    expect post_login(name, name).status() == 401
   })
 }
 
@@ -147,8 +166,7 @@ test "a name's case is ignored, and logging out ends just that session, even acr
   with_server(() => {
     Trial { round, esi, .. } = trial_with_one_team()
     expect refusal(post_join("ESI")) == "409 taken"
-    second =
-      as_user("esi").with_login(anonymous().post("/login", "name=ESI&password=esi+password", :form))
+    second = as_user("esi").with_login(post_login("ESI", joined_as: "esi"))
     expect esi.post("/logout", "").status() == 204
 
     kill()
@@ -192,7 +210,7 @@ test "whoever can join can take part, whatever their name begins and ends with" 
 
 test "a round is opened once for each idempotency key, even across a crash" with scenarios {
   with_server(() => {
-    org = sign_up("org").with_header("idempotency-key", "k")
+    org = with_idempotency_key(sign_up("org"), "k")
     first = post_round(org, 1000, 600)
     expect first.status() == 201 and first.int_at("pot") == 1000 and first.int_at("cap") == 600
 
@@ -248,19 +266,16 @@ fn with_keyed_server(scenario: fn()) {
   scenarios.run(main, settings: ["ORGANIZER_KEY={accra_key}"], scenario)
 }
 
-// An empty key sends no header.
-fn with_key(member: TestClient, key: Str) -> TestClient { member.with_header("organizer-key", key) }
-
 test "a member whose key is missing or wrong can't open a round" with scenarios {
   with_keyed_server(() => {
     kofi = sign_up("kofi")
     for key in ["", "accra-2027-open-sesam", "ACCRA-2027-OPEN-SESAME"] {
-      reply = post_round(with_key(kofi, key), 1000, 600)
+      reply = post_round(with_organizer_key(kofi, key), 1000, 600)
       expect reply.status() == 403 and reply.text_at("error") == "organizer_key_needed"
     }
 
     expect kofi.get("/rounds").json_at("rounds") == "[]"
-    expect post_round(with_key(anonymous(), accra_key), 1000, 600).status() == 401
+    expect post_round(with_organizer_key(anonymous(), accra_key), 1000, 600).status() == 401
   })
 }
 
@@ -276,7 +291,7 @@ test "no key will do that's longer, shorter or one character off" (other: Char) 
         "{head}{mark}{tail}",
         "{head}{mark}{tail.last_bytes(max(tail.size - 1, 0))}",
       ] {
-        expect post_round(with_key(kofi, key), 1, 1).status()
+        expect post_round(with_organizer_key(kofi, key), 1, 1).status()
           == if key == accra_key { 201 } else { 403 }
       }
     }
@@ -285,19 +300,19 @@ test "no key will do that's longer, shorter or one character off" (other: Char) 
 
 test "the key is checked before the body, and before a repeat is answered" with scenarios {
   with_keyed_server(() => {
-    kofi = sign_up("kofi").with_header("idempotency-key", "k")
+    kofi = with_idempotency_key(sign_up("kofi"), "k")
     expect refusal(kofi.post("/rounds", each("not JSON", `{"name":" "}`)))
       == "403 organizer_key_needed"
 
-    first = post_round(with_key(kofi, accra_key), 1000, 600)
+    first = post_round(with_organizer_key(kofi, accra_key), 1000, 600)
     expect first.status() == 201
     expect refusal(post_round(kofi, 1000, 600)) == "403 organizer_key_needed"
-    expect post_round(with_key(kofi, accra_key), 1000, 600).body == first.body
+    expect post_round(with_organizer_key(kofi, accra_key), 1000, 600).body == first.body
   })
 }
 
 // A TestClient sends each header once, so this writes the request itself.
-fn post_with_keys(token: Str, keys: [Text]) -> Reply {
+fn post_round_with_organizer_keys(token: Str, keys: [Text]) -> Reply {
   body = `{"name":"Accra","pot":1,"cap":1}`
   var head = "POST /rounds HTTP/1.1\r\nhost: 127.0.0.1\r\nauthorization: Bearer {token}\r\n"
   head += "content-type: application/json\r\ncontent-length: {body.size}\r\n"
@@ -308,9 +323,11 @@ fn post_with_keys(token: Str, keys: [Text]) -> Reply {
 test "a key that's sent twice is a wrong one" with scenarios {
   with_keyed_server(() => {
     token = post_join("kofi").text_at("token")
-    expect post_with_keys(token, [accra_key]).status() == 201
-    expect refusal(post_with_keys(token, [accra_key, "another"])) == "403 organizer_key_needed"
-    expect refusal(post_with_keys(token, ["another", accra_key])) == "403 organizer_key_needed"
+    expect post_round_with_organizer_keys(token, [accra_key]).status() == 201
+    expect refusal(post_round_with_organizer_keys(token, [accra_key, "another"]))
+      == "403 organizer_key_needed"
+    expect refusal(post_round_with_organizer_keys(token, ["another", accra_key]))
+      == "403 organizer_key_needed"
   })
 }
 
@@ -319,10 +336,11 @@ test "a round is run without the key, even after that changes, and no key is kep
     (since, kumasi_key) = (scenarios.checkpoint(), "kumasi-2027-open-sesame")
     start(["ORGANIZER_KEY={accra_key}"])
     kofi = sign_up("kofi")
-    opened = post_round(with_key(kofi, accra_key).with_header("idempotency-key", "k"), 1000, 600)
+    keyed = with_idempotency_key(with_organizer_key(kofi, accra_key), "k")
+    opened = post_round(keyed, 1000, 600)
     expect opened.status() == 201
 
-    round = Hackathon { organizer: kofi, path: "/rounds/{opened.text_at("id")}" }
+    round = Hackathon(kofi, opened.text_at("id"))
     (esi, yaw) = (round.admit("esi"), round.admit("yaw"))
     expect round.enter("Solar", ["kofi"]).status() == 201
     for backer in [esi, yaw] { expect round.pledge(backer, [(1, 4)]).status() == 200 }
@@ -330,11 +348,11 @@ test "a round is run without the key, even after that changes, and no key is kep
     expect refusal(unkeyed) == "403 organizer_key_needed"
 
     start(["ORGANIZER_KEY={kumasi_key}"])
-    stale = post_round(with_key(kofi, accra_key), 1000, 600)
+    stale = post_round(with_organizer_key(kofi, accra_key), 1000, 600)
     expect refusal(stale) == "403 organizer_key_needed"
     expect round.close().status() == 202
     expect awards_in(round.results()) == [600]
-    second = post_round(with_key(kofi, kumasi_key), 1000, 600)
+    second = post_round(with_organizer_key(kofi, kumasi_key), 1000, 600)
     expect second.status() == 201
 
     scenarios.send_sigterm()
@@ -352,7 +370,7 @@ test "with no key set, anyone opens a round, and still runs it once one is" with
     round = round_with_projects()
     token = post_join("kofi").text_at("token")
     for keys in [List<Text>(), [accra_key], ["ɛ ɔ"], ["one", "another"]] {
-      expect post_with_keys(token, keys).status() == 201
+      expect post_round_with_organizer_keys(token, keys).status() == 201
     }
 
     start(["ORGANIZER_KEY={accra_key}"])
@@ -390,7 +408,7 @@ test "a key has 16 to 200 of any visible ASCII characters" with scenarios {
   scenarios.run(main, settings: ["ORGANIZER_KEY={key}"], () => {
     kofi = sign_up("kofi")
     expect post_round(kofi, 1, 1).status() == 403
-    expect post_round(with_key(kofi, key), 1, 1).status() == 201
+    expect post_round(with_organizer_key(kofi, key), 1, 1).status() == 201
   })
 }
 
@@ -416,7 +434,7 @@ test "an attendee can't issue tokens, or list who has them" with scenarios {
   with_server(() => {
     round = open_round(sign_up("org"))
     ama = round.admit("ama", 10)
-    expect refusal(Hackathon { ..round, organizer: ama }.issue("ama", 99)) == "403 not_organizer"
+    expect refusal(round.acting_as(ama).issue("ama", 99)) == "403 not_organizer"
     expect refusal(ama.get("{round.path}/attendees")) == "403 not_organizer"
   })
 }
@@ -433,7 +451,7 @@ test "the organizer enters and corrects projects, and attendees see them" with s
     expect round.correct(2, "Trotro map", ["kofi", "ama"]).status() == 200
     expect round.correct(3, "Ghost", ["ama"]).status() == 404
 
-    listed = ama.get("{round.path}/projects")
+    listed = round.projects(ama)
     expect listed.int_at("projects.size") == 2
     expect listed.json_at("projects.1")
       == `{"number":2,"name":"Trotro map","team":["kofi","ama"],"status":"active"}`
@@ -443,7 +461,7 @@ test "the organizer enters and corrects projects, and attendees see them" with s
 test "a team is made of attendees, who can't change it themselves" with scenarios {
   with_server(() => {
     round = open_round(sign_up("org"))
-    as_ama = Hackathon { ..round, organizer: round.admit("ama") }
+    as_ama = round.acting_as(round.admit("ama"))
     _ = sign_up("stranger")
     expect round.enter("Solar", []).status() == 400
     expect refusal(round.enter("Solar", ["ama", "stranger"])) == "400 not_an_attendee"
@@ -507,7 +525,7 @@ test "taking back someone's tokens takes their pledges too" with scenarios {
     round = round_with_projects()
     ama = round.admit("ama", 1000)
     _ = round.pledge(ama, [(1, 900)])
-    expect refusal(Hackathon { ..round, organizer: ama }.take_back("org")) == "403 not_organizer"
+    expect refusal(round.acting_as(ama).take_back("org")) == "403 not_organizer"
     expect round.take_back("ama").status() == 204
     expect round.issue("ama", 100).status() == 200
     expect round.ballot(ama).body == `{"issued":100,"left":100,"pledges":[],"suspended":[]}`
@@ -568,8 +586,8 @@ test "only the organizer closes a round, and then nothing in it changes" with sc
     round = round_with_projects()
     ama = round.admit("ama")
     saved = round.pledge(ama, [(1, 3)])
-    expect refusal(Hackathon { ..round, organizer: ama }.close()) == "403 not_organizer"
-    expect ama.get(round.path).text_at("status") == "open"
+    expect refusal(round.acting_as(ama).close()) == "403 not_organizer"
+    expect round.acting_as(ama).status() == "open"
     expect round.close().status() == 202
 
     late = [
@@ -614,7 +632,7 @@ fn weekend() -> Weekend {
 test "closing shares the pot, and every attendee sees the awards" with scenarios {
   with_server(() => {
     Weekend { round, ama, .. } = weekend()
-    expect refusal(round.organizer.get("{round.path}/results")) == "409 round_open"
+    expect refusal(round.results_now(round.organizer)) == "409 round_open"
     expect round.close().text_at("status") == "counting"
 
     results = round.results()
@@ -623,8 +641,8 @@ test "closing shares the pot, and every attendee sees the awards" with scenarios
 
     kill()
     start([])
-    expect ama.get("{round.path}/results").body == results.body
-    expect sign_up("stranger").get("{round.path}/results").status() == 404
+    expect round.results_now(ama).body == results.body
+    expect round.results_now(sign_up("stranger")).status() == 404
   })
 }
 
@@ -745,15 +763,11 @@ fn open_small(organizer: TestClient, backers: [TestClient]) -> Hackathon {
   open_evenly_backed(organizer, backers[..2], projects: 2)
 }
 
-fn Hackathon.status(self) -> Text { @organizer.get(@path).text_at("status") }
-
 // A session lasts 30 days.
-fn Hackathon.with_new_session(self) -> Hackathon {
-  Hackathon { ..self, organizer: log_in(@organizer.name) }
-}
+fn Hackathon.with_new_session(self) -> Hackathon { @acting_as(log_in(@actor.name)) }
 
 fn Hackathon.check_is_shared_evenly(self, projects: Int) {
-  results = @organizer.get("{@path}/results")
+  results = @results_now(@actor)
   expect @status() == "closed" and results.int_at("unspent") == 0
   expect awards_in(results) == List.filled(projects, 1_000_000 / projects)
 }
@@ -770,10 +784,7 @@ test "a count that has failed for four days is still tried, and is done after a 
     wait(1h)
     expect since.was_logged("it will be retried: it ran out of memory")
     expect round.status() == "counting" and refusal(round.close()) == "409 round_closed"
-    for reply in [
-      round.organizer.get("{round.path}/results"),
-      round.breakdown(round.organizer, 1),
-    ] {
+    for reply in [round.results_now(round.organizer), round.breakdown(round.organizer, 1)] {
       expect refusal(reply) == "409 counting"
       expect reply.text_at("message")
         == "The round is being counted. Try again in a moment. "
@@ -808,7 +819,7 @@ test "a round that an earlier build gave up on is counted unasked" with scenario
 
     lost.with_new_session().check_is_shared_evenly(projects: 20)
     again = counted.with_new_session()
-    expect [again.results().body, again.breakdown(again.organizer, 1).body] == shown
+    expect [again.results().body, again.breakdown(again.actor, 1).body] == shown
     expect open.with_new_session().status() == "open"
   })
 }
@@ -881,7 +892,7 @@ test "a round that's found at a start on a full store is counted once there's ro
 
     runtime.simulate_memory_shortage(true)
     restart_as(:roomy)
-    expect post_round(again.organizer, 1, 1).status() == 507
+    expect post_round(again.actor, 1, 1).status() == 507
     wait(96h, jumps: 10)
     expect again.status() == "counting"
 
@@ -896,7 +907,7 @@ test "a round that's found at a start on a full store is counted once there's ro
 test "a team sees how its pledges became its award" with scenarios {
   with_server(() => {
     Weekend { round, ama, kofi, esi } = weekend()
-    _ = (round.close(), round.results())
+    _ = round.close_and_count()
     expect round.breakdown(ama, 1).body
       == `{"project":1,"name":"Solar","backers":3,"tokens":19,`
         + `"match_before_discount":15,"overlap_discount":4,"match":11,`
@@ -921,7 +932,7 @@ test "README.md's examples print what it says" with scenarios {
     _ = (round.enter("Solar lamp", ["ama"]), round.enter("Trotro map", ["esi"]))
     _ = (round.pledge(ama, [(2, 4)]), round.pledge(esi, [(1, 36)]))
     _ = round.pledge(yaw, [(1, 16), (2, 9)])
-    _ = (round.close(), round.results())
+    _ = round.close_and_count()
     expect round.breakdown(ama, 1).body
       == `{"project":1,"name":"Solar lamp","backers":2,"tokens":52,`
         + `"match_before_discount":24,"overlap_discount":0,"match":24,`
@@ -938,7 +949,7 @@ test "matches are saved exactly, and rounded up only as they're shown" with scen
     for _ in 0..4 { _ = round.enter("Solar", ["ama"]) }
     _ = round.pledge(esi, [(1, 1), (2, 1), (3, 3), (4, 5)])
     _ = round.pledge(yaw, [(1, 2), (2, 1), (3, 3)])
-    _ = (round.close(), round.results())
+    _ = round.close_and_count()
 
     // Rounds that closed before matches were shown rounded have rows just like this one.
     saved = json.parse(scenarios.stored_rows("outcomes")[0].value)
@@ -960,7 +971,7 @@ test "a breakdown is for its team and the organizer, after closing" with scenari
   with_server(() => {
     Weekend { round, ama, kofi, .. } = weekend()
     expect refusal(round.breakdown(ama, 1)) == "409 round_open"
-    _ = (round.close(), round.results())
+    _ = round.close_and_count()
     expect refusal(round.breakdown(kofi, 1)) == "403 not_on_team"
     expect round.breakdown(round.organizer, 1).body == round.breakdown(ama, 1).body
     expect round.breakdown(round.organizer, 4).status() == 404
@@ -972,7 +983,7 @@ test "an organizer who has pledged sees only their own teams' breakdowns" with s
     round = weekend().round
     _ = (round.issue("org", 1), round.enter("Library", ["org"]))
     expect round.pledge(round.organizer, [(1, 1)]).status() == 200
-    _ = (round.close(), round.results())
+    _ = round.close_and_count()
     for number in 1..=3 {
       expect refusal(round.breakdown(round.organizer, number)) == "403 has_pledged"
     }
@@ -1016,7 +1027,7 @@ test "an organizer who backs a project can't tell what its other backer pledged"
 
     _ = (round.correct(1, "Solar lamp", ["kofi"]), round.take_back("kofi"))
     round.change_statuses_and_back()
-    _ = (round.close(), round.results())
+    _ = round.close_and_count()
     worlds.also_get([1, 2].map(number => "{round.path}/projects/{number}/breakdown"))
   })
 }
@@ -1034,12 +1045,12 @@ test "after closing, nobody can tell what a lone backer or a team's own member p
     )
 
     for outsider in [round.organizer, kofi, esi] {
-      attempt = Hackathon { ..round, organizer: outsider }
+      attempt = round.acting_as(outsider)
       _ = (attempt.correct(1, "Solar lamp", ["ama"]), attempt.take_back("org"))
       attempt.change_statuses_and_back()
     }
 
-    _ = (round.close(), round.results())
+    _ = round.close_and_count()
     worlds.also_get([1, 2, 3].map(number => "{round.path}/projects/{number}/breakdown"))
   })
 }
@@ -1081,7 +1092,7 @@ fn breakdown_of_pledges(ama: TestClient, guests: [TestClient], amounts: [Int]) -
     expect round.pledge(guest, [(1, amounts[i])]).status() == 200
   }
 
-  _ = (round.close(), round.results())
+  _ = round.close_and_count()
   round.breakdown(ama, 1)
 }
 
@@ -1215,8 +1226,8 @@ fn with_saved_data(saved: [(Str, [u8])], scenario: fn()) {
 test "projects that were saved before there were statuses are active" with scenarios {
   with_saved_data(data_before_statuses, () => {
     (kofi, esi) = (log_in("kofi"), log_in("esi"))
-    closed = Hackathon { organizer: kofi, path: "/rounds/b5faa4f04779c83cf46ed008dce87a11" }
-    open = Hackathon { organizer: kofi, path: "/rounds/ff754fbf13190db823a71f2ec5f7b284" }
+    closed = Hackathon(kofi, "b5faa4f04779c83cf46ed008dce87a11")
+    open = Hackathon(kofi, "ff754fbf13190db823a71f2ec5f7b284")
     for round in [closed, open] {
       expect statuses_in(round.projects(esi)) == ["active", "active", "active"]
     }
@@ -1511,9 +1522,9 @@ test "a change of status gets the first refusal that applies, and saves nothing"
     expect refusal(round.merge(1, into: 2)) == "409 has_duplicates"
     for reason in ["", " ", "ɛ".repeat(101)] { expect round.withdraw(2, reason).status() == 400 }
 
-    as_ama = Hackathon { ..round, organizer: ama }
+    as_ama = round.acting_as(ama)
     expect as_ama.refusals_for(3).all(found => found == "403 not_organizer")
-    as_stranger = Hackathon { ..round, organizer: sign_up("stranger") }
+    as_stranger = round.acting_as(sign_up("stranger"))
     expect as_stranger.refusals_for(3).all(found => found == "404 not_found")
 
     expect round.close_and_count() == [(1, 700), (2, 300)]
@@ -1522,17 +1533,13 @@ test "a change of status gets the first refusal that applies, and saves nothing"
   })
 }
 
-fn Hackathon.with_idempotency_key(self, key: Str) -> Hackathon {
-  Hackathon { ..self, organizer: @organizer.with_header("idempotency-key", key) }
-}
-
 test "a repeated change of status gets its first reply, and undoes no later one" with scenarios {
   with_server(() => {
     round = trial_with_one_team().round
     (first, second, third) = (
-      round.with_idempotency_key("a"),
-      round.with_idempotency_key("b"),
-      round.with_idempotency_key("c"),
+      round.acting_as(with_idempotency_key(round.organizer, "a")),
+      round.acting_as(with_idempotency_key(round.organizer, "b")),
+      round.acting_as(with_idempotency_key(round.organizer, "c")),
     )
     replies = [first.withdraw(1).body, second.merge(2, into: 3).body, third.reinstate(3).body]
     _ = (round.reinstate(1), round.reinstate(2), round.withdraw(3))
@@ -1580,14 +1587,10 @@ test "a withdrawal that races with closing is either counted or refused" with sc
 
 // ## Idempotency keys
 
-fn under_key(member: TestClient, key: Str) -> TestClient {
-  member.with_header("idempotency-key", key)
-}
-
 test "a key is tied to the first request that's saved under it, even after closing" with scenarios {
   with_server(() => {
     Trial { round, esi, .. } = trial_with_one_team()
-    keyed = under_key(esi, "k")
+    keyed = with_idempotency_key(esi, "k")
     expect refusal(round.pledge(keyed, [(1, 101)])) == "409 not_enough_tokens"
     saved = round.pledge(keyed, [(1, 16)])
     check_ballot(saved, left: 84, pledges: [(1, 16)])
@@ -1610,25 +1613,25 @@ test "a member saves changes under at most 5,000 keys in 24 hours, across all ro
     expect other.issue("esi", 1).status() == 200
 
     three = [(1, 4), (2, 9), (3, 25)]
-    first = round.pledge(under_key(esi, "k0"), three)
+    first = round.pledge(with_idempotency_key(esi, "k0"), three)
     expect first.status() == 200
     for i in 1..5000 {
-      expect round.pledge(under_key(esi, "k{i}"), three).status() == 200
+      expect round.pledge(with_idempotency_key(esi, "k{i}"), three).status() == 200
     }
 
-    expect refusal(round.pledge(under_key(esi, "new"), [(1, 1)])) == "429 too_many"
+    expect refusal(round.pledge(with_idempotency_key(esi, "new"), [(1, 1)])) == "429 too_many"
     check_ballot(round.ballot(esi), left: 62, pledges: three)
 
-    expect round.pledge(under_key(esi, "k0"), three).body == first.body
+    expect round.pledge(with_idempotency_key(esi, "k0"), three).body == first.body
     expect round.pledge(esi, three).status() == 200
-    expect round.pledge(under_key(yaw, "new"), [(1, 9), (3, 16)]).status() == 200
+    expect round.pledge(with_idempotency_key(yaw, "new"), [(1, 9), (3, 16)]).status() == 200
     expect post_join("abena").status() == 200
     expect round.close_and_count() == [(1, 158), (2, 316), (3, 526)]
 
     // Only time brings her keys back, and not a restart, a new session or another round or route.
     start([])
     wait(23h)
-    again = under_key(log_in("esi"), "new")
+    again = with_idempotency_key(log_in("esi"), "new")
     for reply in [other.pledge(again, []), post_round(again, 1, 1)] {
       expect refusal(reply) == "429 too_many"
     }
@@ -1642,7 +1645,7 @@ test "a member saves changes under at most 5,000 keys in 24 hours, across all ro
 
 // Returns a breakdown's steps from the grant to the award.
 fn Hackathon.payout(self, number: Int) -> List<Int> {
-  shown = @breakdown(@organizer, number)
+  shown = @breakdown(@actor, number)
   ["grant", "share_of_pot", "redistributed", "award"].map(name => shown.int_at(name))
 }
 
@@ -1757,8 +1760,8 @@ const data_before_grants = embed "before_grants/"
 test "rounds that were saved before there were grants have a grant of 0" with scenarios {
   with_saved_data(data_before_grants, () => {
     kofi = log_in("kofi")
-    closed = Hackathon { organizer: kofi, path: "/rounds/ccec9313d2983ff55f18e10a3e7d5791" }
-    open = Hackathon { organizer: kofi, path: "/rounds/d7e57dbf657ca59b933d6872461efdb2" }
+    closed = Hackathon(kofi, "ccec9313d2983ff55f18e10a3e7d5791")
+    open = Hackathon(kofi, "d7e57dbf657ca59b933d6872461efdb2")
     expect open.close().status() == 202
     for round in [closed, open] {
       expect kofi.get(round.path).int_at("grant") == 0 and round.results().int_at("grant") == 0
@@ -1979,7 +1982,7 @@ fn set_up_customer(name: Str) -> Customer {
     }
 
     _ = round.withdraw(2, "{name}'s reason")
-    if is_closed { _ = (round.close(), round.results()) }
+    if is_closed { _ = round.close_and_count() }
   }
 
   Customer {
@@ -2023,7 +2026,10 @@ fn with_server_for_strangers(scenario: fn()) {
 
 fn set_up_strangers(name: Str) -> Customer {
   Customer {
-    people: [sign_up(name), with_key(sign_up("{name}-guesser"), "open-sesame-if-you-please")],
+    people: [
+      sign_up(name),
+      with_organizer_key(sign_up("{name}-guesser"), "open-sesame-if-you-please"),
+    ],
   }
 }
 
