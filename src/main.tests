@@ -6,149 +6,19 @@ import tasks
 import server/access_test { Customer }
 import server/jobs
 import server/request_search
-import server/scenarios { Reply, TestClient, anonymous, as_user, becomes_true, kill, start, wait }
+import server/scenarios { anonymous, as_user, kill, Reply, start, TestClient, wait }
 import server/two_worlds
-import ./model { Model, Person, Pledged }
+import ./model { Model, Person }
+import ./scenes/helpers {
+  awards_in, check_ballot, Hackathon, log_in, open_round, post_join, post_login, post_round,
+  refusal, sign_up, statuses_in, with_idempotency_key, with_organizer_key,
+}
+import ./scenes/samples {
+  check_withdrawing_clinic, round_with_projects, Trial, trial_with_duplicate, trial_with_one_team,
+  Weekend, weekend,
+}
 
 fn with_server(scenario: fn()) { scenarios.run(main, scenario) }
-
-fn post_join(name: Str) -> Reply {
-  login = json.object().put("name", name).put("password", "{name} password")
-  anonymous().post("/join", login.finish())
-}
-
-fn sign_up(name: Str) -> TestClient { as_user(name).with_login(post_join(name)) }
-
-// `name` may be spelled differently from the one that they joined by.
-fn post_login(name: Str, joined_as: Str) -> Reply {
-  anonymous().post("/login", "name={name}&password={joined_as}+password", :form)
-}
-
-fn log_in(name: Str) -> TestClient { as_user(name).with_login(post_login(name, name)) }
-
-// An empty key sends no header.
-fn with_organizer_key(member: TestClient, key: Str) -> TestClient {
-  member.with_header("organizer-key", key)
-}
-
-fn with_idempotency_key(member: TestClient, key: Str) -> TestClient {
-  member.with_header("idempotency-key", key)
-}
-
-data Terms is json.Json { name: Text, pot: Int, cap: Int, grant: Int? }
-
-fn post_round(organizer: TestClient, pot: Int, cap: Int, grant: Int? = none) -> Reply {
-  terms = Terms { name: "{organizer.name}'s round", pot, cap, grant }
-  organizer.post("/rounds", json.encode(terms))
-}
-
-// A round that a test has opened. A method that's given no client sends its request as `actor`, who
-// is the organizer unless `acting_as` chose someone else.
-data Hackathon { organizer: TestClient, actor: TestClient, path: Text }
-
-fn Hackathon.new(organizer: TestClient, round_id: Str) -> Hackathon {
-  Hackathon { organizer, actor: organizer, path: "/rounds/{round_id}" }
-}
-
-fn Hackathon.acting_as(self, actor: TestClient) -> Hackathon { Hackathon { ..self, actor } }
-
-fn open_round(
-  organizer: TestClient,
-  pot: Int = 1000,
-  cap: Int = 1000,
-  grant: Int? = none,
-) -> Hackathon {
-  Hackathon(organizer, post_round(organizer, pot, cap, grant).text_at("id"))
-}
-
-fn Hackathon.issue(self, name: Str, tokens: Int) -> Reply {
-  @actor.put("{@path}/attendees/{name}", json.object().put("tokens", tokens).finish())
-}
-
-// Signs someone up, and lets them in.
-fn Hackathon.admit(self, name: Str, tokens: Int = 100) -> TestClient {
-  attendee = sign_up(name)
-  expect @issue(name, tokens).status() == 200
-  attendee
-}
-
-fn Hackathon.enter(self, name: Str, team: List<Text>) -> Reply {
-  @actor.post("{@path}/projects", json.object().put("name", name).put("team", team).finish())
-}
-
-fn Hackathon.correct(self, number: Int, name: Str, team: List<Text>) -> Reply {
-  entry = json.object().put("name", name).put("team", team)
-  @actor.put("{@path}/projects/{number}", entry.finish())
-}
-
-fn Hackathon.withdraw(self, number: Int, reason: Str = "Built before the weekend") -> Reply {
-  @actor.post("{@path}/projects/{number}/withdraw", json.object().put("reason", reason).finish())
-}
-
-fn Hackathon.merge(self, number: Int, into: Int) -> Reply {
-  @actor.post("{@path}/projects/{number}/merge", json.object().put("into", into).finish())
-}
-
-fn Hackathon.reinstate(self, number: Int) -> Reply {
-  @actor.post("{@path}/projects/{number}/reinstate", "")
-}
-
-// Sends a request to each route that sets a status.
-fn Hackathon.change_statuses_and_back(self) {
-  _ = (@withdraw(1, "{@actor.name}'s reason"), @reinstate(1), @merge(1, 2), @reinstate(1))
-}
-
-fn Hackathon.projects(self, asker: TestClient) -> Reply { asker.get("{@path}/projects") }
-
-// Each pledge is a project's number and the tokens for it.
-fn Hackathon.pledge(self, backer: TestClient, pledges: [(Int, Int)]) -> Reply {
-  listed = pledges.map(((project, tokens)) => Pledged { project, tokens })
-  backer.put("{@path}/pledges", json.object().put("pledges", listed).finish())
-}
-
-fn Hackathon.ballot(self, backer: TestClient) -> Reply { backer.get("{@path}/pledges") }
-
-fn Hackathon.take_back(self, name: Str) -> Reply {
-  @actor.delete("{@path}/attendees/{name}/tokens")
-}
-
-fn Hackathon.close(self) -> Reply { @actor.post("{@path}/close", "") }
-
-fn Hackathon.status(self) -> Text { @actor.get(@path).text_at("status") }
-
-fn Hackathon.results_now(self, asker: TestClient) -> Reply { asker.get("{@path}/results") }
-
-// Waits for the count, and returns the results.
-fn Hackathon.results(self) -> Reply {
-  expect becomes_true(15m, () => @status() == "closed")
-  @results_now(@actor)
-}
-
-fn Hackathon.breakdown(self, asker: TestClient, number: Int) -> Reply {
-  asker.get("{@path}/projects/{number}/breakdown")
-}
-
-fn awards_in(results: Reply) -> List<Int> {
-  List.filled_by(results.int_at("awards.size"), i => results.int_at("awards.{i}.award"))
-}
-
-// Closes the round, and returns each listed project's number and award.
-fn Hackathon.close_and_count(self) -> List<(Int, Int)> {
-  expect @close().status() == 202
-  results = @results()
-  awards = awards_in(results)
-  List.filled_by(awards.size, i => (results.int_at("awards.{i}.project"), awards[i]))
-}
-
-// Opens a round with two projects, whose team is its organizer.
-fn round_with_projects() -> Hackathon {
-  round = open_round(sign_up("org"))
-  for name in ["Solar", "Trotro"] { expect round.enter(name, ["org"]).status() == 201 }
-  round
-}
-
-// Returns a refusal's status and code, as in "409 round_closed".
-fn refusal(reply: Reply) -> Text { "{reply.status()} {reply.text_at("error")}" }
 
 // ## Accounts
 
@@ -604,30 +474,6 @@ test "only the organizer closes a round, and then nothing in it changes" with sc
 }
 
 // ## Results
-
-// A round that's ready to close, and its attendees.
-data Weekend { round: Hackathon, ama: TestClient, kofi: TestClient, esi: TestClient }
-
-// Solar earns 10.5, as in tally.tests, and Trotro earns 2. Clinic has only one backer who isn't on
-// its team.
-fn weekend() -> Weekend {
-  round = open_round(sign_up("org"), pot: 125_000, cap: 100_000)
-  (ama, kofi, esi, yaw) =
-    (round.admit("ama"), round.admit("kofi"), round.admit("esi"), round.admit("yaw"))
-  _ = (
-    round.enter("Solar", ["ama"]),
-    round.enter("Trotro", ["kofi"]),
-    round.enter("Clinic", ["esi", "yaw"]),
-  )
-  replies = [
-    round.pledge(esi, [(1, 9), (2, 4), (3, 80)]),
-    round.pledge(yaw, [(1, 9), (2, 4), (3, 80)]),
-    round.pledge(kofi, [(1, 1), (2, 50)]),
-    round.pledge(ama, [(1, 30), (3, 70)]),
-  ]
-  expect replies.all(reply => reply.status() == 200)
-  Weekend { round, ama, kofi, esi }
-}
 
 test "closing shares the pot, and every attendee sees the awards" with scenarios {
   with_server(() => {
@@ -1136,76 +982,6 @@ test "a team member can work out the one other pledge to a project that they bac
 
 // ## Withdrawing, merging and reinstating
 
-// A round that Kofi organizes, with three projects.
-data Trial { round: Hackathon, ama: TestClient, esi: TestClient, kojo: TestClient, yaw: TestClient }
-
-fn Trial.open(teams: [Text; 3], pot: Int = 1000, cap: Int = 700, grant: Int? = none) -> Trial {
-  round = open_round(sign_up("kofi"), pot, cap, grant)
-  (ama, esi, kojo, yaw) =
-    (round.admit("ama"), round.admit("esi"), round.admit("kojo"), round.admit("yaw"))
-  for i, name in ["Solar", "Trotro", "Clinic"] {
-    expect round.enter(name, [teams[i]]).status() == 201
-  }
-
-  Trial { round, ama, esi, kojo, yaw }
-}
-
-// The projects' matches are 3, 6 and 10.
-fn trial_with_one_team(cap: Int = 700, grant: Int? = none) -> Trial {
-  trial = Trial.open(["kofi", "kofi", "kofi"], cap: cap, grant: grant)
-  expect trial.round.pledge(trial.esi, [(1, 4), (2, 9), (3, 25)]).status() == 200
-  expect trial.round.pledge(trial.yaw, [(1, 9), (3, 16)]).status() == 200
-  expect trial.round.pledge(trial.ama, [(2, 4)]).status() == 200
-  trial
-}
-
-// Kojo's project, number 3, has been merged into Ama's, number 1.
-fn trial_with_duplicate() -> Trial {
-  trial = Trial.open(["ama", "kofi", "kojo"])
-  expect trial.round.pledge(trial.esi, [(1, 9), (2, 4), (3, 16)]).status() == 200
-  expect trial.round.pledge(trial.yaw, [(2, 1), (3, 4)]).status() == 200
-  expect trial.round.pledge(trial.kojo, [(1, 49)]).status() == 200
-  expect trial.round.pledge(trial.ama, [(3, 36)]).status() == 200
-
-  reply = trial.round.merge(3, into: 1)
-  expect reply.status() == 200
-  expect reply.body == `{"number":3,"name":"Clinic","team":["kojo"],"status":"merged","into":1}`
-  trial
-}
-
-fn statuses_in(listed: Reply) -> List<Text> {
-  List.filled_by(listed.int_at("projects.size"), i => listed.text_at("projects.{i}.status"))
-}
-
-fn pledges_in(ballot: Reply, list: Str) -> List<(Int, Int)> {
-  json.decode<List<Pledged>>(ballot.json_at(list)).map(pledge => (pledge.project, pledge.tokens))
-}
-
-fn check_ballot(shown: Reply, left: Int, pledges: [(Int, Int)], suspended: [(Int, Int)] = []) {
-  expect shown.status() == 200 and shown.int_at("left") == left
-  expect pledges_in(shown, "pledges") == pledges and pledges_in(shown, "suspended") == suspended
-}
-
-fn check_withdrawing_clinic(round: Hackathon, esi: TestClient) {
-  reply = round.withdraw(3)
-  expect reply.status() == 200
-  expect reply.body
-    == `{"number":3,"name":"Clinic","team":["kofi"],`
-      + `"status":"withdrawn","reason":"Built before the weekend"}`
-  expect round.projects(esi).json_at("projects.2") == reply.body
-  expect statuses_in(round.projects(esi)) == ["active", "active", "withdrawn"]
-  expect round.ballot(esi).body
-    == `{"issued":100,"left":87,"pledges":[{"project":1,"tokens":4},{"project":2,"tokens":9}],`
-      + `"suspended":[{"project":3,"tokens":25}]}`
-
-  expect round.close_and_count() == [(1, 500), (2, 500)]
-  solar = round.breakdown(round.organizer, 1)
-  expect ["overlap_discount", "match", "all_matches"].map(name => solar.int_at(name)) == [0, 6, 12]
-  for asker in [round.organizer, esi] {
-    expect refusal(round.breakdown(asker, 3)) == "409 not_active"
-  }
-}
-
 test "a withdrawn project stays listed, and is left out of the count" with scenarios {
   with_server(() => {
     Trial { round, esi, .. } = trial_with_one_team()
@@ -1642,12 +1418,6 @@ test "a member saves changes under at most 5,000 keys in 24 hours, across all ro
 }
 
 // ## Grants
-
-// Returns a breakdown's steps from the grant to the award.
-fn Hackathon.payout(self, number: Int) -> List<Int> {
-  shown = @breakdown(@actor, number)
-  ["grant", "share_of_pot", "redistributed", "award"].map(name => shown.int_at(name))
-}
 
 test "a round's grant is shown with its cap, outlasts a crash, and is paid first" with scenarios {
   with_server(() => {
