@@ -6,74 +6,27 @@ import tasks
 import server/access_test { Customer }
 import server/jobs
 import server/request_search
-import server/scenarios { anonymous, as_user, kill, Reply, start, TestClient, wait }
+import server/scenarios { anonymous, kill, Reply, start, TestClient, wait }
 import server/two_worlds
 import ./model { Model, Person }
 import ./scenes/helpers {
-  awards_in, check_ballot, Hackathon, log_in, open_round, post_join, post_login, post_round,
-  refusal, sign_up, statuses_in, with_idempotency_key, with_organizer_key,
+  awards_in, check_ballot, Hackathon, log_in, open_round, post_join, post_round, refusal, sign_up,
+  statuses_in, with_idempotency_key,
 }
 import ./scenes/samples {
   check_withdrawing_clinic, round_with_projects, Trial, trial_with_duplicate, trial_with_one_team,
   Weekend, weekend,
 }
 
-fn with_server(scenario: fn()) { scenarios.run(main, scenario) }
+pub fn with_server(scenario: fn()) { scenarios.run(main, scenario) }
 
-// ## Accounts
-
-test "an email address is refused as a name, and no account is made" with scenarios {
-  with_server(() => {
-    name = each("ama@example.com", "ama@home")
-    expect post_join(name).status() == 400
-    expect refusal(post_join(name)) == "400 bad_name"
-    expect post_login(name, name).status() == 401
-  })
-}
-
-test "a name's case is ignored, and logging out ends just that session, even across a crash"
-    with scenarios {
-  with_server(() => {
-    Trial { round, esi, .. } = trial_with_one_team()
-    expect refusal(post_join("ESI")) == "409 taken"
-    second = as_user("esi").with_login(post_login("ESI", joined_as: "esi"))
-    expect esi.post("/logout", "").status() == 204
-
-    kill()
-    start([])
-    expect round.ballot(esi).status() == 401
-    check_ballot(round.ballot(second), left: 62, pledges: [(1, 4), (2, 9), (3, 25)])
-  })
-}
-
-// Joins by this name, and takes part in the round by it. Returns false if the name is refused.
-fn Hackathon.try_name(self, name: Str) -> Bool {
-  joined = post_join(name)
-  if joined.status() == 400 { return false }
-
-  in_path = name.percent_encode()
-  expect @issue(in_path, 7).text_at("name") == name
-  expect @ballot(as_user(name).with_login(joined)).int_at("issued") == 7
-  expect @enter("Solar", [name]).text_at("team.0") == name
-  expect @take_back(in_path).status() == 204
-  true
-}
-
-test "whoever can join can take part, whichever ASCII character their name has" with scenarios {
-  with_server(() => {
-    round = open_round(sign_up("org"))
-    for name in ["Nii-Ayi", "Ɛsi Kɔfi", "O'Neil", "@ama"] { expect round.try_name(name) }
-
-    // The numbers keep the names apart, whatever their case.
-    for mark in 32..127 { _ = round.try_name("ama{Char(u8(mark))}{mark}.gh") }
-  })
-}
-
-test "whoever can join can take part, whatever their name begins and ends with" (
-  first: Char,
-  last: Char,
-) with scenarios {
-  with_server(() => { _ = open_round(sign_up("org")).try_name("{first}ama{last}") })
+pub fn with_custom_server(
+  autostart: Bool = true,
+  settings: [Str] = [],
+  files: [(Str, [u8])] = [],
+  scenario: fn(),
+) {
+  scenarios.run(main, autostart: autostart, settings: settings, files: files, scenario)
 }
 
 // ## Rounds
@@ -125,160 +78,6 @@ test "a member sees the rounds that they're in, and no others" with scenarios {
     last = org.get("/rounds?limit=1&from={page.text_at("next")}")
     expect last.text_at("rounds.0.id") != page.text_at("rounds.0.id")
     expect last.json_at("next") == "null"
-  })
-}
-
-// ## The organizer key
-
-const accra_key = "accra-2027-open-sesame"
-
-fn with_keyed_server(scenario: fn()) {
-  scenarios.run(main, settings: ["ORGANIZER_KEY={accra_key}"], scenario)
-}
-
-test "a member whose key is missing or wrong can't open a round" with scenarios {
-  with_keyed_server(() => {
-    kofi = sign_up("kofi")
-    for key in ["", "accra-2027-open-sesam", "ACCRA-2027-OPEN-SESAME"] {
-      reply = post_round(with_organizer_key(kofi, key), 1000, 600)
-      expect reply.status() == 403 and reply.text_at("error") == "organizer_key_needed"
-    }
-
-    expect kofi.get("/rounds").json_at("rounds") == "[]"
-    expect post_round(with_organizer_key(anonymous(), accra_key), 1000, 600).status() == 401
-  })
-}
-
-test "no key will do that's longer, shorter or one character off" (other: Char) with scenarios {
-  with_keyed_server(() => {
-    kofi = sign_up("kofi")
-    mark = if other is '!'..='~' or Int(other) > 127 { other } else { '?' }
-    for at in 0..=accra_key.size {
-      (head, tail) = (accra_key[..at], accra_key[at..])
-      for key in [
-        head,
-        tail,
-        "{head}{mark}{tail}",
-        "{head}{mark}{tail.last_bytes(max(tail.size - 1, 0))}",
-      ] {
-        expect post_round(with_organizer_key(kofi, key), 1, 1).status()
-          == if key == accra_key { 201 } else { 403 }
-      }
-    }
-  })
-}
-
-test "the key is checked before the body, and before a repeat is answered" with scenarios {
-  with_keyed_server(() => {
-    kofi = with_idempotency_key(sign_up("kofi"), "k")
-    expect refusal(kofi.post("/rounds", each("not JSON", `{"name":" "}`)))
-      == "403 organizer_key_needed"
-
-    first = post_round(with_organizer_key(kofi, accra_key), 1000, 600)
-    expect first.status() == 201
-    expect refusal(post_round(kofi, 1000, 600)) == "403 organizer_key_needed"
-    expect post_round(with_organizer_key(kofi, accra_key), 1000, 600).body == first.body
-  })
-}
-
-// A TestClient sends each header once, so this writes the request itself.
-fn post_round_with_organizer_keys(token: Str, keys: [Text]) -> Reply {
-  body = `{"name":"Accra","pot":1,"cap":1}`
-  var head = "POST /rounds HTTP/1.1\r\nhost: 127.0.0.1\r\nauthorization: Bearer {token}\r\n"
-  head += "content-type: application/json\r\ncontent-length: {body.size}\r\n"
-  for key in keys { head += "organizer-key: {key}\r\n" }
-  scenarios.write("raw", "{head}\r\n{body}", 2s)[0]
-}
-
-test "a key that's sent twice is a wrong one" with scenarios {
-  with_keyed_server(() => {
-    token = post_join("kofi").text_at("token")
-    expect post_round_with_organizer_keys(token, [accra_key]).status() == 201
-    expect refusal(post_round_with_organizer_keys(token, [accra_key, "another"]))
-      == "403 organizer_key_needed"
-    expect refusal(post_round_with_organizer_keys(token, ["another", accra_key]))
-      == "403 organizer_key_needed"
-  })
-}
-
-test "a round is run without the key, even after that changes, and no key is kept" with scenarios {
-  scenarios.run(main, autostart: false, () => {
-    (since, kumasi_key) = (scenarios.checkpoint(), "kumasi-2027-open-sesame")
-    start(["ORGANIZER_KEY={accra_key}"])
-    kofi = sign_up("kofi")
-    keyed = with_idempotency_key(with_organizer_key(kofi, accra_key), "k")
-    opened = post_round(keyed, 1000, 600)
-    expect opened.status() == 201
-
-    round = Hackathon(kofi, opened.text_at("id"))
-    (esi, yaw) = (round.admit("esi"), round.admit("yaw"))
-    expect round.enter("Solar", ["kofi"]).status() == 201
-    for backer in [esi, yaw] { expect round.pledge(backer, [(1, 4)]).status() == 200 }
-    unkeyed = post_round(esi, 1000, 600)
-    expect refusal(unkeyed) == "403 organizer_key_needed"
-
-    start(["ORGANIZER_KEY={kumasi_key}"])
-    stale = post_round(with_organizer_key(kofi, accra_key), 1000, 600)
-    expect refusal(stale) == "403 organizer_key_needed"
-    expect round.close().status() == 202
-    expect awards_in(round.results()) == [600]
-    second = post_round(with_organizer_key(kofi, kumasi_key), 1000, 600)
-    expect second.status() == 201
-
-    scenarios.send_sigterm()
-    expect scenarios.count_writes_containing("Solar") > 0 and since.was_logged("POST /rounds")
-    for key in [accra_key, kumasi_key] {
-      expect scenarios.count_writes_containing(key) == 0
-      expect since.places_reached(key).is_empty() and not since.output().contains(key)
-      expect not [opened, unkeyed, stale, second].any(reply => reply.contains(key))
-    }
-  })
-}
-
-test "with no key set, anyone opens a round, and still runs it once one is" with scenarios {
-  with_server(() => {
-    round = round_with_projects()
-    token = post_join("kofi").text_at("token")
-    for keys in [List<Text>(), [accra_key], ["ɛ ɔ"], ["one", "another"]] {
-      expect post_round_with_organizer_keys(token, keys).status() == 201
-    }
-
-    start(["ORGANIZER_KEY={accra_key}"])
-    expect refusal(post_round(round.organizer, 1, 1)) == "403 organizer_key_needed"
-    expect round.issue("org", 5).status() == 200 and round.take_back("org").status() == 204
-    expect round.correct(1, "Solar lamp", ["org"]).status() == 200
-    expect round.close().status() == 202 and awards_in(round.results()) == [0, 0]
-  })
-}
-
-test "a bad key stops the server before it opens its data" with scenarios {
-  key: Text = each(
-    "fifteen-letters",
-    "a key with spaces in it",
-    " sixteen-letters!",
-    "sixteen-letters!\n",
-    "sixteen\tletters!",
-    "sixteen-letters\u{7f}",
-    "sixteen-lettersɛ",
-    "k".repeat(201),
-  )
-  scenarios.run(main, autostart: false, settings: ["ORGANIZER_KEY={key}"], () => {
-    // A scene's own data folder is there from the start.
-    ended = scenarios.run_command("DATA=fresh")
-    printed = ended.stdout + ended.stderr
-    expect ended.exit_code == 2 and printed.contains("ORGANIZER_KEY")
-    expect not printed.contains(key.trim())
-    expect not scenarios.main_host().edit_disk(disk => disk.is_folder("fresh"))
-  })
-}
-
-test "a key has 16 to 200 of any visible ASCII characters" with scenarios {
-  visible = List.filled_by(94, i => "{Char(u8(33 + i))}").join("")
-  key: Text = each("sixteen-letters!", "k".repeat(200), visible)
-  scenarios.run(main, settings: ["ORGANIZER_KEY={key}"], () => {
-    kofi = sign_up("kofi")
-    expect post_round(kofi, 1, 1).status() == 403
-    expect post_round(with_organizer_key(kofi, key), 1, 1).status() == 201
   })
 }
 
@@ -1774,49 +1573,4 @@ test "each route keeps rounds apart" with scenarios {
 // This fails if a generated request breaks a rule in state.stet, causes a panic or gets a 500.
 test "no sequence of requests breaks a rule" (seed: request_search.Seed) with scenarios {
   request_search.run(with_server, seed, set_up_customer)
-}
-
-// What the store has a fixed number of, and what signing up and logging in add to it.
-const tables_open_to_strangers: List<Text> = [
-  "kit_store_id",
-  "kit_files_tag",
-  "kit_files_recount",
-  "kit_last_id",
-  "kit_people",
-  "kit_member_sessions.by_key",
-  "kit_member_sessions.by_user",
-]
-
-fn with_server_for_strangers(scenario: fn()) {
-  with_keyed_server(() => {
-    scenario()
-    for row in scenarios.stored_rows() { expect tables_open_to_strangers.has(row.table) }
-  })
-}
-
-fn set_up_strangers(name: Str) -> Customer {
-  Customer {
-    people: [
-      sign_up(name),
-      with_organizer_key(sign_up("{name}-guesser"), "open-sesame-if-you-please"),
-    ],
-  }
-}
-
-test "whatever strangers send, they store only accounts and sessions" (seed: request_search.Seed)
-    with scenarios {
-  // These are still searched. Listing them only says that they aren't meant to save anything here.
-  never_save = [
-    "POST /rounds",
-    "POST /rounds/:round/close",
-    "PUT /rounds/:round/attendees/:name",
-    "DELETE /rounds/:round/attendees/:name/tokens",
-    "POST /rounds/:round/projects",
-    "PUT /rounds/:round/projects/:number",
-    "POST /rounds/:round/projects/:number/withdraw",
-    "POST /rounds/:round/projects/:number/merge",
-    "POST /rounds/:round/projects/:number/reinstate",
-    "PUT /rounds/:round/pledges",
-  ]
-  request_search.run(with_server_for_strangers, seed, set_up_strangers, except: never_save)
 }
