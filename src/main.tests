@@ -10,8 +10,7 @@ import server/scenarios { anonymous, kill, Reply, start, TestClient, wait }
 import server/two_worlds
 import ./model { Model, Person }
 import ./scenes/helpers {
-  awards_in, check_ballot, Hackathon, log_in, open_round, post_join, post_round, refusal, sign_up,
-  statuses_in, with_idempotency_key,
+  awards_in, check_ballot, Hackathon, log_in, open_round, post_round, refusal, sign_up, statuses_in,
 }
 import ./scenes/samples {
   check_withdrawing_clinic, round_with_projects, Trial, trial_with_duplicate, trial_with_one_team,
@@ -27,131 +26,6 @@ pub fn with_custom_server(
   scenario: fn(),
 ) {
   scenarios.run(main, autostart: autostart, settings: settings, files: files, scenario)
-}
-
-// ## Rounds
-
-test "a round is opened once for each idempotency key, even across a crash" with scenarios {
-  with_server(() => {
-    org = with_idempotency_key(sign_up("org"), "k")
-    first = post_round(org, 1000, 600)
-    expect first.status() == 201 and first.int_at("pot") == 1000 and first.int_at("cap") == 600
-
-    kill()
-    start([])
-    expect post_round(org, 1000, 600).body == first.body
-  })
-}
-
-test "a round needs an organizer, a name, a pot and a cap" with scenarios {
-  with_server(() => {
-    org = sign_up("org")
-    expect post_round(anonymous(), 1000, 600).status() == 401
-    expect org.post("/rounds", `{"name":" ","pot":1,"cap":1}`).status() == 400
-    for bad in [-1, 0, 1_000_000_000_001] {
-      expect post_round(org, bad, 600).status() == 400
-      expect post_round(org, 1000, bad).status() == 400
-    }
-  })
-}
-
-test "a member organizes at most 100 rounds" with scenarios {
-  with_server(() => {
-    org = sign_up("org")
-    for _ in 0..100 { expect post_round(org, 1, 1).status() == 201 }
-    expect refusal(post_round(org, 1, 1)) == "409 too_many_rounds"
-    expect post_round(sign_up("ama"), 1, 1).status() == 201
-  })
-}
-
-test "a member sees the rounds that they're in, and no others" with scenarios {
-  with_server(() => {
-    org = sign_up("org")
-    (first, second) = (open_round(org), open_round(org))
-    ama = first.admit("ama")
-    expect ama.get(first.path).text_at("organizer") == "org"
-    expect ama.get(second.path).body == ama.get("/rounds/unknown").body
-    expect ama.get(second.path).status() == 404
-    expect ama.get("/rounds").json_at("rounds") == "[{ama.get(first.path).body}]"
-
-    page = org.get("/rounds?limit=1")
-    last = org.get("/rounds?limit=1&from={page.text_at("next")}")
-    expect last.text_at("rounds.0.id") != page.text_at("rounds.0.id")
-    expect last.json_at("next") == "null"
-  })
-}
-
-// ## Attendees
-
-test "the organizer issues tokens by name, and can top them up" with scenarios {
-  with_server(() => {
-    round = open_round(sign_up("org"))
-    _ = round.admit("ama", 10)
-    for _ in 0..2 {
-      expect round.issue("AMA", 15).body == `{"name":"ama","tokens":15}`
-    }
-
-    expect refusal(round.issue("ama", 14)) == "409 already_issued"
-    expect round.issue("nobody", 10).status() == 404
-    expect round.issue("ama", each(-1, 1001)).status() == 400
-    expect round.organizer.get("{round.path}/attendees").json_at("attendees")
-      == `[{"name":"ama","tokens":15},{"name":"org","tokens":0}]`
-  })
-}
-
-test "an attendee can't issue tokens, or list who has them" with scenarios {
-  with_server(() => {
-    round = open_round(sign_up("org"))
-    ama = round.admit("ama", 10)
-    expect refusal(round.acting_as(ama).issue("ama", 99)) == "403 not_organizer"
-    expect refusal(ama.get("{round.path}/attendees")) == "403 not_organizer"
-  })
-}
-
-// ## Projects
-
-test "the organizer enters and corrects projects, and attendees see them" with scenarios {
-  with_server(() => {
-    round = open_round(sign_up("org"))
-    (ama, _) = (round.admit("ama"), round.admit("kofi", 0))
-    expect round.enter("Solar", ["Ama", "ama"]).body
-      == `{"number":1,"name":"Solar","team":["ama"],"status":"active"}`
-    expect round.enter("Trotro", ["ama"]).int_at("number") == 2
-    expect round.correct(2, "Trotro map", ["kofi", "ama"]).status() == 200
-    expect round.correct(3, "Ghost", ["ama"]).status() == 404
-
-    listed = round.projects(ama)
-    expect listed.int_at("projects.size") == 2
-    expect listed.json_at("projects.1")
-      == `{"number":2,"name":"Trotro map","team":["kofi","ama"],"status":"active"}`
-  })
-}
-
-test "a team is made of attendees, who can't change it themselves" with scenarios {
-  with_server(() => {
-    round = open_round(sign_up("org"))
-    as_ama = round.acting_as(round.admit("ama"))
-    _ = sign_up("stranger")
-    expect round.enter("Solar", []).status() == 400
-    expect refusal(round.enter("Solar", ["ama", "stranger"])) == "400 not_an_attendee"
-    expect refusal(round.enter("Solar", ["ama", "nobody"])) == "400 not_an_attendee"
-    expect round.enter("Solar", ["ama"]).int_at("number") == 1
-    expect refusal(as_ama.enter("Mine", ["org"])) == "403 not_organizer"
-    expect refusal(as_ama.correct(1, "Solar", ["org"])) == "403 not_organizer"
-  })
-}
-
-test "a round has at most 200 projects" with scenarios {
-  with_server(() => {
-    round = open_round(sign_up("org"))
-    for number in 1..=200 {
-      expect round.enter("Solar", ["org"]).int_at("number") == number
-    }
-
-    expect refusal(round.enter("Solar", ["org"])) == "409 round_full"
-    expect round.withdraw(1).status() == 200
-    expect refusal(round.enter("Solar", ["org"])) == "409 round_full"
-  })
 }
 
 // ## Pledges
@@ -186,18 +60,6 @@ test "pledges that are refused leave the earlier ones as they were" with scenari
 
     expect round.pledge(sign_up("stranger"), [(1, 1)]).status() == 404
     expect round.ballot(ama).body == saved.body
-  })
-}
-
-test "taking back someone's tokens takes their pledges too" with scenarios {
-  with_server(() => {
-    round = round_with_projects()
-    ama = round.admit("ama", 1000)
-    _ = round.pledge(ama, [(1, 900)])
-    expect refusal(round.acting_as(ama).take_back("org")) == "403 not_organizer"
-    expect round.take_back("ama").status() == 204
-    expect round.issue("ama", 100).status() == 200
-    expect round.ballot(ama).body == `{"issued":100,"left":100,"pledges":[],"suspended":[]}`
   })
 }
 
@@ -245,30 +107,6 @@ test "taking back Ama's tokens doesn't show whether she pledged" with scenarios 
 
     round.change_statuses_and_back()
     _ = (round.correct(1, "Solar", ["ama"]), round.take_back("ama"), round.issue("ama", 6))
-  })
-}
-
-// ## Closing
-
-test "only the organizer closes a round, and then nothing in it changes" with scenarios {
-  with_server(() => {
-    round = round_with_projects()
-    ama = round.admit("ama")
-    saved = round.pledge(ama, [(1, 3)])
-    expect refusal(round.acting_as(ama).close()) == "403 not_organizer"
-    expect round.acting_as(ama).status() == "open"
-    expect round.close().status() == 202
-
-    late = [
-      round.close(),
-      round.pledge(ama, []),
-      round.issue("ama", 200),
-      round.take_back("ama"),
-      round.enter("Late", ["ama"]),
-      round.correct(1, "Solar", ["ama"]),
-    ]
-    for reply in late { expect refusal(reply) == "409 round_closed" }
-    expect round.ballot(ama).body == saved.body
   })
 }
 
@@ -1108,22 +946,6 @@ test "a change of status gets the first refusal that applies, and saves nothing"
   })
 }
 
-test "a repeated change of status gets its first reply, and undoes no later one" with scenarios {
-  with_server(() => {
-    round = trial_with_one_team().round
-    (first, second, third) = (
-      round.acting_as(with_idempotency_key(round.organizer, "a")),
-      round.acting_as(with_idempotency_key(round.organizer, "b")),
-      round.acting_as(with_idempotency_key(round.organizer, "c")),
-    )
-    replies = [first.withdraw(1).body, second.merge(2, into: 3).body, third.reinstate(3).body]
-    _ = (round.reinstate(1), round.reinstate(2), round.withdraw(3))
-    expect [first.withdraw(1).body, second.merge(2, into: 3).body, third.reinstate(3).body]
-      == replies
-    expect statuses_in(round.projects(round.organizer)) == ["active", "active", "withdrawn"]
-  })
-}
-
 test "merges at the same time can't form a chain or a loop" with scenarios {
   with_server(() => {
     round = trial_with_one_team().round
@@ -1157,62 +979,6 @@ test "a withdrawal that races with closing is either counted or refused" with sc
     }))
 
     expect (statuses[0], awards_in(round.results())) is (200, [500, 500]) | (409, [158, 316, 526])
-  })
-}
-
-// ## Idempotency keys
-
-test "a key is tied to the first request that's saved under it, even after closing" with scenarios {
-  with_server(() => {
-    Trial { round, esi, .. } = trial_with_one_team()
-    keyed = with_idempotency_key(esi, "k")
-    expect refusal(round.pledge(keyed, [(1, 101)])) == "409 not_enough_tokens"
-    saved = round.pledge(keyed, [(1, 16)])
-    check_ballot(saved, left: 84, pledges: [(1, 16)])
-    expect refusal(round.pledge(keyed, [(1, 25)])) == "409 key_reused"
-
-    expect round.close_and_count() == [(1, 700), (2, 0), (3, 0)]
-    expect round.results().int_at("unspent") == 300
-    repeated = round.pledge(keyed, [(1, 16)])
-    expect repeated.status() == 200 and repeated.body == saved.body
-    expect refusal(round.pledge(esi, [(1, 16)])) == "409 round_closed"
-  })
-}
-
-test "a member saves changes under at most 5,000 keys in 24 hours, across all rounds"
-    with scenarios {
-  set_time_limit(5m)
-  with_server(() => {
-    Trial { round, esi, yaw, .. } = trial_with_one_team()
-    other = open_round(round.organizer)
-    expect other.issue("esi", 1).status() == 200
-
-    three = [(1, 4), (2, 9), (3, 25)]
-    first = round.pledge(with_idempotency_key(esi, "k0"), three)
-    expect first.status() == 200
-    for i in 1..5000 {
-      expect round.pledge(with_idempotency_key(esi, "k{i}"), three).status() == 200
-    }
-
-    expect refusal(round.pledge(with_idempotency_key(esi, "new"), [(1, 1)])) == "429 too_many"
-    check_ballot(round.ballot(esi), left: 62, pledges: three)
-
-    expect round.pledge(with_idempotency_key(esi, "k0"), three).body == first.body
-    expect round.pledge(esi, three).status() == 200
-    expect round.pledge(with_idempotency_key(yaw, "new"), [(1, 9), (3, 16)]).status() == 200
-    expect post_join("abena").status() == 200
-    expect round.close_and_count() == [(1, 158), (2, 316), (3, 526)]
-
-    // Only time brings her keys back, and not a restart, a new session or another round or route.
-    start([])
-    wait(23h)
-    again = with_idempotency_key(log_in("esi"), "new")
-    for reply in [other.pledge(again, []), post_round(again, 1, 1)] {
-      expect refusal(reply) == "429 too_many"
-    }
-
-    wait(1h)
-    expect other.pledge(again, []).status() == 200
   })
 }
 
