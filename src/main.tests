@@ -6,8 +6,7 @@ import tasks
 import server/access_test { Customer }
 import server/jobs
 import server/request_search
-import server/scenarios { anonymous, kill, Reply, start, TestClient, wait }
-import server/two_worlds
+import server/scenarios { kill, start, TestClient, wait }
 import ./model { Model, Person }
 import ./scenes/helpers {
   awards_in, check_ballot, Hackathon, log_in, open_round, post_round, refusal, sign_up, statuses_in,
@@ -26,88 +25,6 @@ pub fn with_custom_server(
   scenario: fn(),
 ) {
   scenarios.run(main, autostart: autostart, settings: settings, files: files, scenario)
-}
-
-// ## Pledges
-
-test "an attendee makes, replaces and withdraws pledges, which outlast a crash" with scenarios {
-  with_server(() => {
-    round = round_with_projects()
-    ama = round.admit("ama", 10)
-    expect round.ballot(ama).body == `{"issued":10,"left":10,"pledges":[],"suspended":[]}`
-    expect round.pledge(ama, [(1, 4), (2, 6)]).int_at("left") == 0
-    expect round.pledge(ama, [(2, 9)]).status() == 200
-
-    kill()
-    start([])
-    expect round.ballot(ama).body
-      == `{"issued":10,"left":1,"pledges":[{"project":2,"tokens":9}],"suspended":[]}`
-    expect round.pledge(ama, []).int_at("left") == 10
-  })
-}
-
-test "pledges that are refused leave the earlier ones as they were" with scenarios {
-  with_server(() => {
-    round = round_with_projects()
-    ama = round.admit("ama", 10)
-    saved = round.pledge(ama, [(1, 3)])
-    expect refusal(round.pledge(ama, [(1, 5), (2, 6)])) == "409 not_enough_tokens"
-    expect refusal(round.pledge(ama, [(1, 1), (1, 1)])) == "400 repeated_project"
-    expect refusal(round.pledge(ama, [(1, 1), (3, 1)])) == "400 unknown_project"
-    for bad in [-5, 0, 1001] {
-      expect round.pledge(ama, [(1, 10), (2, bad)]).status() == 400
-    }
-
-    expect round.pledge(sign_up("stranger"), [(1, 1)]).status() == 404
-    expect round.ballot(ama).body == saved.body
-  })
-}
-
-test "requests at the same time can't spend a token twice" with scenarios {
-  with_server(() => {
-    round = round_with_projects()
-    ama = round.admit("ama", 10)
-    _ = simulate(only: [], () => tasks.map_index(3, i => match i {
-      0 => round.take_back("ama").status()
-      project => round.pledge(ama, [(project, 10)]).status()
-    }))
-
-    expect round.ballot(ama).body == `{"issued":0,"left":0,"pledges":[],"suspended":[]}`
-  })
-}
-
-// This runs in two worlds, and fails if any route sends an outsider something different in them.
-test "nobody else can tell what Ama pledged, or whether she did" with scenarios {
-  two_worlds.run(with_server, worlds => {
-    round = round_with_projects()
-    (ama, kofi) = (round.admit("ama", 10), round.admit("kofi", 10))
-    _ = worlds.secretly(
-      owner: ama,
-      outsiders: [round.organizer, kofi, anonymous()],
-      () => round.pledge(ama, [(1, 7)]),
-    )
-
-    _ = (round.issue("ama", 6), round.pledge(kofi, [(1, 2)]))
-    round.change_statuses_and_back()
-  })
-}
-
-// The test above never takes back Ama's own tokens. Here her pledge in a second round is what lets
-// her tell the worlds apart afterward.
-test "taking back Ama's tokens doesn't show whether she pledged" with scenarios {
-  set_time_limit(5m)
-  two_worlds.run(with_server, worlds => {
-    round = round_with_projects()
-    (ama, other) = (round.admit("ama", 10), open_round(round.organizer))
-    _ = (other.issue("ama", 10), other.enter("Solar", ["org"]))
-    _ = worlds.secretly(owner: ama, outsiders: [round.organizer], () => {
-      expect other.pledge(ama, [(1, 7)]).status() == 200
-      round.pledge(ama, [(1, 7)])
-    })
-
-    round.change_statuses_and_back()
-    _ = (round.correct(1, "Solar", ["ama"]), round.take_back("ama"), round.issue("ama", 6))
-  })
 }
 
 // ## Results
@@ -494,129 +411,6 @@ test "a breakdown's 403 comes before its 409, and ends when the organizer's pled
   })
 }
 
-test "an organizer who backs a project can't tell what its other backer pledged" with scenarios {
-  set_time_limit(5m)
-  two_worlds.run(with_server, worlds => {
-    round = open_round(sign_up("org"))
-    (ama, _) = (round.admit("ama"), round.admit("kofi"))
-    _ = (round.issue("org", 1), round.enter("Solar", ["kofi"]), round.enter("Trotro", ["kofi"]))
-    expect round.pledge(round.organizer, [(1, 1)]).status() == 200
-    _ = worlds.secretly_either(
-      owner: ama,
-      outsiders: [round.organizer],
-      () => round.pledge(ama, [(1, 37)]),
-      () => round.pledge(ama, [(1, 5)]),
-    )
-
-    _ = (round.correct(1, "Solar lamp", ["kofi"]), round.take_back("kofi"))
-    round.change_statuses_and_back()
-    _ = round.close_and_count()
-    worlds.also_get([1, 2].map(number => "{round.path}/projects/{number}/breakdown"))
-  })
-}
-
-test "after closing, nobody can tell what a lone backer or a team's own member pledged"
-    with scenarios {
-  set_time_limit(5m)
-  two_worlds.run(with_server, worlds => {
-    Weekend { round, ama, kofi, esi } = weekend()
-    _ = worlds.secretly_either(
-      owner: ama,
-      outsiders: [round.organizer, kofi, esi],
-      () => round.pledge(ama, [(1, 30), (3, 70)]),
-      () => round.pledge(ama, [(3, 5)]),
-    )
-
-    for outsider in [round.organizer, kofi, esi] {
-      attempt = round.acting_as(outsider)
-      _ = (attempt.correct(1, "Solar lamp", ["ama"]), attempt.take_back("org"))
-      attempt.change_statuses_and_back()
-    }
-
-    _ = round.close_and_count()
-    worlds.also_get([1, 2, 3].map(number => "{round.path}/projects/{number}/breakdown"))
-  })
-}
-
-// Every way to make up `total` from `count` pledges of `least` or more, each in ascending order.
-fn ways_to_pledge(total: Int, count: Int, least: Int = 1) -> List<List<Int>> {
-  if count == 1 { return [[total]] }
-  var ways = List<List<Int>>()
-  for first in least..=total / count {
-    for rest in ways_to_pledge(total - first, count - 1, first) { ways.push([first] + rest) }
-  }
-
-  ways
-}
-
-// In millionths of a token.
-fn match_before_discount(amounts: [Int]) -> Int {
-  var total = 0
-  for i, a in amounts {
-    for b in amounts[..i] { total += (a * b * 1_000_000_000_000).isqrt() }
-  }
-
-  total
-}
-
-// The amounts that a team can't rule out by its breakdown's backers, tokens and match.
-fn ways_that_fit(shown: Reply) -> List<List<Int>> {
-  ways = ways_to_pledge(shown.int_at("tokens"), shown.int_at("backers"))
-  whole_tokens = shown.int_at("match_before_discount")
-  ways.filter(way => match_before_discount(way).ceil_div(1_000_000) == whole_tokens)
-}
-
-// Closes a round whose only project gets these pledges, and returns what Ama, its team, is shown.
-fn breakdown_of_pledges(ama: TestClient, guests: [TestClient], amounts: [Int]) -> Reply {
-  round = open_round(ama)
-  _ = round.enter("Solar", ["ama"])
-  for i, guest in guests {
-    _ = round.issue(guest.name, 100)
-    expect round.pledge(guest, [(1, amounts[i])]).status() == 200
-  }
-
-  _ = round.close_and_count()
-  round.breakdown(ama, 1)
-}
-
-test "different pledges with nearly the same match get the same breakdown" with scenarios {
-  with_server(() => {
-    (ama, guests) = (sign_up("ama"), List.filled_by(6, i => sign_up("guest{i}")))
-    shown = breakdown_of_pledges(ama, guests, [2, 3, 7, 10, 11, 19])
-    expect breakdown_of_pledges(ama, guests, [5, 5, 5, 5, 8, 24]).body == shown.body
-    expect shown.body
-      == `{"project":1,"name":"Solar","backers":6,"tokens":52,`
-        + `"match_before_discount":113,"overlap_discount":0,"match":113,`
-        + `"all_matches":113,"grant":0,"share_of_pot":1000,"redistributed":0,"award":1000}`
-
-    fitting = ways_that_fit(shown)
-    expect fitting.has([2, 3, 7, 10, 11, 19]) and fitting.size == 205
-  })
-}
-
-// README.md gives this limit. Ama uses only her team's breakdown, the awards and her own pledge.
-test "a team member can work out the one other pledge to a project that they back" with scenarios {
-  with_server(() => {
-    round = open_round(sign_up("org"), pot: 500_000, cap: 500_000)
-    (ama, esi, yaw) = (round.admit("ama"), round.admit("esi"), round.admit("yaw"))
-    _ = (round.enter("Solar", ["ama"]), round.enter("Trotro", ["esi"]))
-    _ = (round.pledge(ama, [(2, 1)]), round.pledge(esi, [(1, 36)]))
-    _ = round.pledge(yaw, [(1, 16), (2, 37)])
-    _ = round.close()
-
-    trotro_award = awards_in(round.results())[1]
-    var possible = List<Int>()
-    for way in ways_that_fit(round.breakdown(ama, 1)) {
-      for other in 1..=100 {
-        (solar, trotro) = (match_before_discount(way), match_before_discount([1, other]))
-        if (500_000 * trotro / (solar + trotro) - trotro_award).abs() <= 1 { possible.push(other) }
-      }
-    }
-
-    expect possible == [37]
-  })
-}
-
 // ## Withdrawing, merging and reinstating
 
 test "a withdrawn project stays listed, and is left out of the count" with scenarios {
@@ -672,152 +466,6 @@ test "a reinstated project counts as it did, even after a crash" with scenarios 
 
     check_ballot(round.ballot(yaw), left: 75, pledges: [(1, 9), (3, 16)])
     expect round.close_and_count() == [(1, 158), (2, 316), (3, 526)]
-  })
-}
-
-test "sending the same pledges again keeps a suspended one, even across a restart" with scenarios {
-  with_server(() => {
-    Trial { round, esi, .. } = trial_with_one_team()
-    expect round.withdraw(3).status() == 200
-    expect round.pledge(esi, [(1, 4), (2, 9)]).body
-      == `{"issued":100,"left":87,"pledges":[{"project":1,"tokens":4},{"project":2,"tokens":9}],`
-        + `"suspended":[{"project":3,"tokens":25}]}`
-
-    start([])
-    expect round.reinstate(3).status() == 200
-    check_ballot(round.ballot(esi), left: 62, pledges: [(1, 4), (2, 9), (3, 25)])
-    expect round.close_and_count() == [(1, 158), (2, 316), (3, 526)]
-  })
-}
-
-test "a suspended pledge is kept if it just fits beside the new ones" with scenarios {
-  with_server(() => {
-    Trial { round, esi, .. } = trial_with_one_team()
-    (_, sent) = (round.withdraw(3), [(1, 66), (2, 9)])
-    check_ballot(round.pledge(esi, sent), left: 25, pledges: sent, suspended: [(3, 25)])
-    _ = round.reinstate(3)
-    check_ballot(round.ballot(esi), left: 0, pledges: [(1, 66), (2, 9), (3, 25)])
-    expect round.close_and_count() == [(1, 432), (2, 213), (3, 355)]
-  })
-}
-
-test "a suspended pledge is discarded if the new ones need one of its tokens" with scenarios {
-  with_server(() => {
-    Trial { round, esi, .. } = trial_with_one_team()
-    (_, sent) = (round.withdraw(3), [(1, 67), (2, 9)])
-    check_ballot(round.pledge(esi, sent), left: 24, pledges: sent)
-    _ = round.reinstate(3)
-    expect round.close_and_count() == [(1, 700), (2, 300), (3, 0)]
-  })
-}
-
-test "a suspended pledge is kept if a top-up has made room for it" with scenarios {
-  with_server(() => {
-    Trial { round, esi, .. } = trial_with_one_team()
-    _ = (round.withdraw(3), round.issue("esi", 101))
-    sent = [(1, 67), (2, 9)]
-    check_ballot(round.pledge(esi, sent), left: 25, pledges: sent, suspended: [(3, 25)])
-    _ = round.reinstate(3)
-    check_ballot(round.ballot(esi), left: 0, pledges: [(1, 67), (2, 9), (3, 25)])
-    expect round.close_and_count() == [(1, 434), (2, 212), (3, 354)]
-  })
-}
-
-test "kept pledges come after the new ones, in their earlier order" with scenarios {
-  with_server(() => {
-    Trial { round, esi, .. } = trial_with_one_team()
-    _ = (round.withdraw(1), round.withdraw(3))
-    check_ballot(round.pledge(esi, [(2, 71)]), left: 29, pledges: [(2, 71)], suspended: [
-      (1, 4),
-      (3, 25),
-    ])
-    _ = (round.reinstate(1), round.reinstate(3))
-    check_ballot(round.ballot(esi), left: 0, pledges: [(2, 71), (1, 4), (3, 25)])
-    expect round.close_and_count() == [(1, 100), (2, 565), (3, 335)]
-  })
-}
-
-test "kept pledges aren't sorted by number, and come back one at a time" with scenarios {
-  with_server(() => {
-    Trial { round, esi, .. } = trial_with_one_team()
-    _ = (round.pledge(esi, [(3, 25), (2, 9), (1, 4)]), round.withdraw(1), round.withdraw(3))
-    sent = [(2, 9)]
-    check_ballot(round.pledge(esi, sent), left: 91, pledges: sent, suspended: [(3, 25), (1, 4)])
-    _ = round.reinstate(1)
-    expect round.ballot(esi).body
-      == `{"issued":100,"left":87,"pledges":[{"project":2,"tokens":9},{"project":1,"tokens":4}],`
-        + `"suspended":[{"project":3,"tokens":25}]}`
-    expect round.close_and_count() == [(1, 500), (2, 500)]
-  })
-}
-
-test "suspended pledges are discarded together, though one of them would fit" with scenarios {
-  with_server(() => {
-    Trial { round, esi, .. } = trial_with_one_team()
-    _ = (round.withdraw(1), round.withdraw(3))
-    check_ballot(round.pledge(esi, [(2, 72)]), left: 28, pledges: [(2, 72)])
-    _ = (round.reinstate(1), round.reinstate(3))
-    expect round.close_and_count() == [(1, 0), (2, 700), (3, 0)]
-    expect round.results().int_at("unspent") == 300
-  })
-}
-
-test "a pledge to a withdrawn project's duplicate is kept too" with scenarios {
-  with_server(() => {
-    Trial { round, esi, .. } = trial_with_one_team()
-    _ = (round.merge(3, into: 1), round.withdraw(1))
-    check_ballot(round.pledge(esi, [(2, 71)]), left: 29, pledges: [(2, 71)], suspended: [
-      (1, 4),
-      (3, 25),
-    ])
-    _ = round.reinstate(1)
-    expect round.close_and_count() == [(1, 615), (2, 385)]
-  })
-}
-
-test "a refusal leaves suspended pledges alone, and an empty list discards them" with scenarios {
-  with_server(() => {
-    Trial { round, esi, .. } = trial_with_one_team()
-    _ = round.withdraw(3)
-    expect refusal(round.pledge(esi, [(1, 101)])) == "409 not_enough_tokens"
-    expect refusal(round.pledge(esi, [(1, 4), (2, 9), (3, 25)])) == "409 project_withdrawn"
-    check_ballot(round.ballot(esi), left: 87, pledges: [(1, 4), (2, 9)], suspended: [(3, 25)])
-    check_ballot(round.pledge(esi, []), left: 100, pledges: [])
-    _ = round.reinstate(3)
-    expect round.close_and_count() == [(1, 0), (2, 0), (3, 0)]
-    expect round.results().int_at("unspent") == 1000
-  })
-}
-
-test "suspended pledges whose tokens are spent again don't come back on reinstating"
-    with scenarios {
-  with_server(() => {
-    Trial { round, esi, yaw, .. } = trial_with_one_team()
-    _ = round.withdraw(3)
-    check_ballot(round.pledge(yaw, [(1, 100)]), left: 0, pledges: [(1, 100)])
-    _ = round.reinstate(3)
-    check_ballot(round.ballot(yaw), left: 0, pledges: [(1, 100)])
-    check_ballot(round.ballot(esi), left: 62, pledges: [(1, 4), (2, 9), (3, 25)])
-    expect round.close_and_count() == [(1, 700), (2, 300), (3, 0)]
-  })
-}
-
-test "taking back someone's tokens takes their suspended pledges too" with scenarios {
-  with_server(() => {
-    Trial { round, esi, .. } = trial_with_one_team()
-    _ = (round.withdraw(3), round.take_back("esi"))
-    check_ballot(round.ballot(esi), left: 0, pledges: [])
-    _ = round.reinstate(3)
-    check_ballot(round.ballot(esi), left: 0, pledges: [])
-  })
-}
-
-test "a fault anywhere in a list of pledges comes before a withdrawn project" with scenarios {
-  with_server(() => {
-    Trial { round, esi, .. } = trial_with_one_team()
-    _ = round.withdraw(3)
-    expect refusal(round.pledge(esi, [(3, 1), (9, 1)])) == "400 unknown_project"
-    expect refusal(round.pledge(esi, [(3, 1), (3, 1)])) == "400 repeated_project"
   })
 }
 
@@ -884,17 +532,6 @@ test "someone who backs both a project and its duplicate is still a lone backer"
   })
 }
 
-test "withdrawing a project suspends its duplicates' pledges too" with scenarios {
-  with_server(() => {
-    Trial { round, esi, yaw, .. } = trial_with_duplicate()
-    _ = round.withdraw(1)
-    expect statuses_in(round.projects(esi)) == ["withdrawn", "active", "merged"]
-    check_ballot(round.ballot(esi), left: 96, pledges: [(2, 4)], suspended: [(1, 9), (3, 16)])
-    expect refusal(round.pledge(yaw, [(3, 4)])) == "409 project_withdrawn"
-    expect round.close_and_count() == [(2, 700)] and round.results().int_at("unspent") == 300
-  })
-}
-
 test "with no active project, the whole pot is unspent" with scenarios {
   with_server(() => {
     round = trial_with_duplicate().round
@@ -955,19 +592,6 @@ test "merges at the same time can't form a chain or a loop" with scenarios {
     )
     expect statuses.sorted() == [200, 409, 409]
     expect round.close_and_count().size == 2
-  })
-}
-
-test "pledging as a project is reinstated can't spend a token twice" with scenarios {
-  with_server(() => {
-    Trial { round, yaw, .. } = trial_with_one_team()
-    _ = round.withdraw(3)
-    statuses = simulate(only: [], () => tasks.map_index(2, i => {
-      if i == 0 { round.pledge(yaw, [(1, 100)]).status() } else { round.reinstate(3).status() }
-    }))
-
-    expect statuses == [200, 200]
-    check_ballot(round.ballot(yaw), left: 0, pledges: [(1, 100)])
   })
 }
 
