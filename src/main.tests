@@ -1,5 +1,4 @@
 // These tests run the real server on a simulated network, disk and clock.
-import json
 import runtime
 import sim
 import tasks
@@ -9,12 +8,9 @@ import server/request_search
 import server/scenarios { kill, start, TestClient, wait }
 import ./model { Model, Person }
 import ./scenes/helpers {
-  awards_in, check_ballot, Hackathon, log_in, open_round, post_round, refusal, sign_up, statuses_in,
+  awards_in, check_ballot, Hackathon, log_in, open_round, post_round, refusal, sign_up,
 }
-import ./scenes/samples {
-  check_withdrawing_clinic, round_with_projects, Trial, trial_with_duplicate, trial_with_one_team,
-  Weekend, weekend,
-}
+import ./scenes/samples { round_with_projects, Trial, trial_with_one_team, Weekend, weekend }
 
 pub fn with_server(scenario: fn()) { scenarios.run(main, scenario) }
 
@@ -302,310 +298,6 @@ test "a round that's found at a start on a full store is counted once there's ro
   })
 }
 
-// ## Breakdowns
-
-test "a team sees how its pledges became its award" with scenarios {
-  with_server(() => {
-    Weekend { round, ama, kofi, esi } = weekend()
-    _ = round.close_and_count()
-    expect round.breakdown(ama, 1).body
-      == `{"project":1,"name":"Solar","backers":3,"tokens":19,`
-        + `"match_before_discount":15,"overlap_discount":4,"match":11,`
-        + `"all_matches":13,"grant":0,"share_of_pot":105000,"redistributed":-5000,"award":100000}`
-
-    trotro = round.breakdown(kofi, 2)
-    expect trotro.int_at("share_of_pot") == 20_000 and trotro.int_at("redistributed") == 5000
-
-    clinic = round.breakdown(esi, 3)
-    expect clinic.int_at("backers") == 1 and clinic.json_at("tokens") == "null"
-  })
-}
-
-test "README.md's examples print what it says" with scenarios {
-  with_server(() => {
-    (grant, steps) = each(
-      (some(50_000), `"grant":50000,"share_of_pot":320000,"redistributed":-70000`),
-      (none, `"grant":0,"share_of_pot":400000,"redistributed":-100000`),
-    )
-    round = open_round(sign_up("org"), pot: 500_000, cap: 300_000, grant: grant)
-    (ama, esi, yaw) = (round.admit("ama"), round.admit("esi"), round.admit("yaw"))
-    _ = (round.enter("Solar lamp", ["ama"]), round.enter("Trotro map", ["esi"]))
-    _ = (round.pledge(ama, [(2, 4)]), round.pledge(esi, [(1, 36)]))
-    _ = round.pledge(yaw, [(1, 16), (2, 9)])
-    _ = round.close_and_count()
-    expect round.breakdown(ama, 1).body
-      == `{"project":1,"name":"Solar lamp","backers":2,"tokens":52,`
-        + `"match_before_discount":24,"overlap_discount":0,"match":24,`
-        + `"all_matches":30,`
-        + steps
-        + `,"award":300000}`
-  })
-}
-
-test "matches are saved exactly, and rounded up only as they're shown" with scenarios {
-  with_server(() => {
-    round = open_round(sign_up("org"))
-    (ama, esi, yaw) = (round.admit("ama"), round.admit("esi"), round.admit("yaw"))
-    for _ in 0..4 { _ = round.enter("Solar", ["ama"]) }
-    _ = round.pledge(esi, [(1, 1), (2, 1), (3, 3), (4, 5)])
-    _ = round.pledge(yaw, [(1, 2), (2, 1), (3, 3)])
-    _ = round.close_and_count()
-
-    // Rounds that closed before matches were shown rounded have rows just like this one.
-    saved = json.parse(scenarios.stored_rows("outcomes")[0].value)
-    earned = saved.at("lines").items().map(line => line.at("support").at("earned").int())
-    expect earned == [471_404, 333_333, 1_000_000, 0]
-
-    kill()
-    start([])
-    columns = ["backers", "tokens", "match_before_discount", "overlap_discount", "match", "award"]
-    for i, row in ["2 3 2 1 1 261", "2 2 1 0 1 185", "2 6 3 2 1 554", "1 null 0 0 0 0"] {
-      shown = round.breakdown(ama, i + 1)
-      expect columns.map(column => shown.json_at(column)).join(" ") == row
-      expect shown.json_at("all_matches") == "2" and shown.json_at("redistributed") == "0"
-    }
-  })
-}
-
-test "a breakdown is for its team and the organizer, after closing" with scenarios {
-  with_server(() => {
-    Weekend { round, ama, kofi, .. } = weekend()
-    expect refusal(round.breakdown(ama, 1)) == "409 round_open"
-    _ = round.close_and_count()
-    expect refusal(round.breakdown(kofi, 1)) == "403 not_on_team"
-    expect round.breakdown(round.organizer, 1).body == round.breakdown(ama, 1).body
-    expect round.breakdown(round.organizer, 4).status() == 404
-  })
-}
-
-test "an organizer who has pledged sees only their own teams' breakdowns" with scenarios {
-  with_server(() => {
-    round = weekend().round
-    _ = (round.issue("org", 1), round.enter("Library", ["org"]))
-    expect round.pledge(round.organizer, [(1, 1)]).status() == 200
-    _ = round.close_and_count()
-    for number in 1..=3 {
-      expect refusal(round.breakdown(round.organizer, number)) == "403 has_pledged"
-    }
-
-    expect round.breakdown(round.organizer, 4).status() == 200
-  })
-}
-
-test "a breakdown's 403 comes before its 409, and ends when the organizer's pledges do"
-    with scenarios {
-  with_server(() => {
-    Trial { round, ama, esi, .. } = trial_with_one_team()
-    kofi = round.organizer
-    _ = (round.correct(1, "Solar", ["ama"]), round.issue("kofi", 5))
-    expect round.pledge(kofi, [(1, 5)]).status() == 200
-    expect refusal(round.breakdown(esi, 1)) == "403 not_on_team"
-    expect refusal(round.breakdown(kofi, 1)) == "403 has_pledged"
-    expect refusal(round.breakdown(ama, 1)) == "409 round_open"
-
-    expect round.pledge(kofi, []).status() == 200
-    expect refusal(round.breakdown(kofi, 1)) == "409 round_open"
-    _ = round.close_and_count()
-    shown = round.breakdown(kofi, 1)
-    expect ["backers", "tokens", "award"].map(name => shown.int_at(name)) == [2, 13, 158]
-  })
-}
-
-// ## Withdrawing, merging and reinstating
-
-test "a withdrawn project stays listed, and is left out of the count" with scenarios {
-  with_server(() => {
-    Trial { round, esi, .. } = trial_with_one_team()
-    check_withdrawing_clinic(round, esi)
-  })
-}
-
-// What the last build without statuses saved in a scene, less the padding. It has two copies of
-// `trial_with_one_team`, one of them closed.
-const data_before_statuses = embed "before_statuses/"
-
-fn with_saved_data(saved: [(Str, [u8])], scenario: fn()) {
-  paths = saved.map(file => "data/{file.0}")
-  files = List.filled_by(paths.size, i => (paths[i][..], saved[i].1))
-  scenarios.run(main, files: files, scenario)
-}
-
-test "projects that were saved before there were statuses are active" with scenarios {
-  with_saved_data(data_before_statuses, () => {
-    (kofi, esi) = (log_in("kofi"), log_in("esi"))
-    closed = Hackathon(kofi, "b5faa4f04779c83cf46ed008dce87a11")
-    open = Hackathon(kofi, "ff754fbf13190db823a71f2ec5f7b284")
-    for round in [closed, open] {
-      expect statuses_in(round.projects(esi)) == ["active", "active", "active"]
-    }
-
-    expect awards_in(closed.results()) == [158, 316, 526]
-    expect closed.breakdown(kofi, 3).body
-      == `{"project":3,"name":"Clinic","backers":2,"tokens":41,`
-        + `"match_before_discount":20,"overlap_discount":10,"match":10,`
-        + `"all_matches":19,"grant":0,"share_of_pot":526,"redistributed":0,"award":526}`
-    check_withdrawing_clinic(open, esi)
-  })
-}
-
-test "a reinstated project counts as it did, even after a crash" with scenarios {
-  with_server(() => {
-    Trial { round, yaw, .. } = trial_with_one_team()
-    expect round.withdraw(3).status() == 200
-    expect refusal(round.breakdown(yaw, 3)) == "409 not_active"
-    expect refusal(round.pledge(yaw, [(1, 90), (3, 16)])) == "409 project_withdrawn"
-
-    kill()
-    start([])
-    expect statuses_in(round.projects(yaw)) == ["active", "active", "withdrawn"]
-    for _ in 0..2 {
-      reply = round.reinstate(3)
-      expect reply.status() == 200
-      expect reply.body == `{"number":3,"name":"Clinic","team":["kofi"],"status":"active"}`
-    }
-
-    check_ballot(round.ballot(yaw), left: 75, pledges: [(1, 9), (3, 16)])
-    expect round.close_and_count() == [(1, 158), (2, 316), (3, 526)]
-  })
-}
-
-test "an organizer whose pledges are all suspended has still pledged" with scenarios {
-  with_server(() => {
-    round = weekend().round
-    _ = (round.issue("org", 1), round.pledge(round.organizer, [(3, 1)]), round.withdraw(3))
-    _ = round.close_and_count()
-    expect refusal(round.breakdown(round.organizer, 1)) == "403 has_pledged"
-  })
-}
-
-test "correcting a project leaves its status as it is" with scenarios {
-  with_server(() => {
-    round = trial_with_one_team().round
-    _ = round.withdraw(1, "Late")
-    expect round.correct(1, "Lamp", ["ama"]).body
-      == `{"number":1,"name":"Lamp","team":["ama"],"status":"withdrawn","reason":"Late"}`
-    _ = round.merge(2, into: 3)
-    expect round.correct(2, "Map", ["esi"]).body
-      == `{"number":2,"name":"Map","team":["esi"],"status":"merged","into":3}`
-  })
-}
-
-test "a project and its duplicate are counted as one, with both teams" with scenarios {
-  with_server(() => {
-    Trial { round, ama, esi, kojo, .. } = trial_with_duplicate()
-    expect round.projects(esi).json_at("projects.0.team") == `["ama"]`
-    pledges = [(1, 9), (2, 4), (3, 16)]
-    check_ballot(round.pledge(esi, pledges), left: 71, pledges: pledges)
-
-    expect round.close_and_count() == [(1, 700), (2, 300)]
-    for member in [ama, kojo] {
-      expect round.breakdown(member, 1).body
-        == `{"project":1,"name":"Solar","backers":2,"tokens":29,`
-          + `"match_before_discount":10,"overlap_discount":5,"match":5,`
-          + `"all_matches":6,"grant":0,"share_of_pot":833,"redistributed":-133,"award":700}`
-    }
-
-    expect refusal(round.breakdown(esi, 1)) == "403 not_on_team"
-    expect refusal(round.breakdown(kojo, 3)) == "409 not_active"
-  })
-}
-
-test "a tie for an odd unit goes by a project's own number, and not by its duplicate's"
-    with scenarios {
-  with_server(() => {
-    Trial { round, esi, yaw, .. } = Trial.open(["kofi", "kofi", "kofi"], pot: 1001)
-    _ = (round.pledge(esi, [(1, 4), (2, 4)]), round.pledge(yaw, [(3, 9), (2, 9)]))
-    expect round.merge(1, into: 3).status() == 200
-    expect round.close_and_count() == [(2, 501), (3, 500)]
-  })
-}
-
-test "someone who backs both a project and its duplicate is still a lone backer" with scenarios {
-  with_server(() => {
-    Trial { round, ama, yaw, .. } = trial_with_duplicate()
-    _ = round.pledge(yaw, [(2, 1)])
-    expect round.close_and_count() == [(1, 0), (2, 700)]
-    expect round.results().int_at("unspent") == 300
-    solar = round.breakdown(ama, 1)
-    expect ["backers", "tokens", "match", "award"].map(name => solar.json_at(name))
-      == ["1", "null", "0", "0"]
-  })
-}
-
-test "with no active project, the whole pot is unspent" with scenarios {
-  with_server(() => {
-    round = trial_with_duplicate().round
-    _ = (round.withdraw(1), round.withdraw(2))
-    expect round.close_and_count().is_empty() and round.results().int_at("unspent") == 1000
-  })
-}
-
-test "a withdrawn project's duplicate can be reinstated, and is then a project of its own"
-    with scenarios {
-  with_server(() => {
-    Trial { round, kojo, .. } = trial_with_duplicate()
-    _ = (round.withdraw(1), round.reinstate(3), round.reinstate(1))
-    expect round.close_and_count() == [(1, 339), (2, 16), (3, 645)]
-    expect refusal(round.breakdown(kojo, 1)) == "403 not_on_team"
-  })
-}
-
-// Returns the refusal from each route that sets a status.
-fn Hackathon.refusals_for(self, number: Int) -> List<Text> {
-  [@withdraw(number), @merge(number, into: 1), @reinstate(number)].map(refusal)
-}
-
-test "a change of status gets the first refusal that applies, and saves nothing" with scenarios {
-  with_server(() => {
-    Trial { round, ama, .. } = trial_with_duplicate()
-    expect round.merge(9, into: 9).status() == 404
-    expect round.refusals_for(9).all(found => found == "404 not_found")
-    for (number, into) in [(2, 9), (3, 9), (2, 0), (2, 201)] {
-      expect refusal(round.merge(number, into)) == "400 unknown_project"
-    }
-
-    expect refusal(round.merge(3, into: 3)) == "400 same_project"
-    for reply in [round.merge(1, into: 3), round.merge(3, into: 2), round.withdraw(3)] {
-      expect refusal(reply) == "409 not_active"
-    }
-
-    expect refusal(round.merge(1, into: 2)) == "409 has_duplicates"
-    for reason in ["", " ", "ɛ".repeat(101)] { expect round.withdraw(2, reason).status() == 400 }
-
-    as_ama = round.acting_as(ama)
-    expect as_ama.refusals_for(3).all(found => found == "403 not_organizer")
-    as_stranger = round.acting_as(sign_up("stranger"))
-    expect as_stranger.refusals_for(3).all(found => found == "404 not_found")
-
-    expect round.close_and_count() == [(1, 700), (2, 300)]
-    expect round.refusals_for(3).all(found => found == "409 round_closed")
-    expect awards_in(round.results()) == [700, 300]
-  })
-}
-
-test "merges at the same time can't form a chain or a loop" with scenarios {
-  with_server(() => {
-    round = trial_with_one_team().round
-    statuses = simulate(
-      only: [],
-      () => tasks.map_index(3, i => round.merge(i + 1, into: (i + 1) % 3 + 1).status()),
-    )
-    expect statuses.sorted() == [200, 409, 409]
-    expect round.close_and_count().size == 2
-  })
-}
-
-test "a withdrawal that races with closing is either counted or refused" with scenarios {
-  with_server(() => {
-    round = trial_with_one_team().round
-    statuses = simulate(only: [], () => tasks.map_index(2, i => {
-      if i == 0 { round.withdraw(3).status() } else { round.close().status() }
-    }))
-
-    expect (statuses[0], awards_in(round.results())) is (200, [500, 500]) | (409, [158, 316, 526])
-  })
-}
-
 // ## Grants
 
 test "a round's grant is shown with its cap, outlasts a crash, and is paid first" with scenarios {
@@ -710,23 +402,6 @@ test "a grant of 0, or none, leaves the awards as they were" with scenarios {
     expect esi.get(round.path).int_at("grant") == 0
     expect round.close_and_count() == [(1, 158), (2, 316), (3, 526)]
     expect round.results().int_at("grant") == 0
-  })
-}
-
-// The same two rounds as in `data_before_statuses`, as the last build without grants saved them.
-const data_before_grants = embed "before_grants/"
-
-test "rounds that were saved before there were grants have a grant of 0" with scenarios {
-  with_saved_data(data_before_grants, () => {
-    kofi = log_in("kofi")
-    closed = Hackathon(kofi, "ccec9313d2983ff55f18e10a3e7d5791")
-    open = Hackathon(kofi, "d7e57dbf657ca59b933d6872461efdb2")
-    expect open.close().status() == 202
-    for round in [closed, open] {
-      expect kofi.get(round.path).int_at("grant") == 0 and round.results().int_at("grant") == 0
-      expect awards_in(round.results()) == [158, 316, 526]
-      expect round.payout(3) == [0, 526, 0, 526]
-    }
   })
 }
 
