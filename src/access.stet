@@ -8,8 +8,8 @@ import server/saved_state { Tx }
 import server/verbs
 import ./ballots { Ballot }
 import ./organizer_key { OrganizerKey }
-import ./state { Round, State, status_in }
-import ./tally { Entrant, Outcome, Vote }
+import ./state { is_active, Round, State }
+import ./teams
 import ./units { Tokens }
 
 // A member who may open a round. As a route's caller, they're checked before its body is read, and
@@ -76,7 +76,7 @@ pub fn Viewer.check_is_organizer(self) {
 }
 
 pub fn Viewer.check_sees_breakdown(self, state: State, number: Int) {
-  if whole_team(state, @round_id, number).has(@reader.owner) { return }
+  if teams.whole_team(state, @round_id, number).has(@reader.owner) { return }
   if @reader.owner != @round.organizer {
     fail error.forbidden("A breakdown is for the project's team.", code: "not_on_team")
   }
@@ -96,197 +96,11 @@ pub fn Viewer.own_ballot(self, state: State) -> Ballot {
   stored.read(@reader) else panic("a ballot is saved under its owner's id")
 }
 
-fn duplicates_of(state: State, round_id: Str, number: Int) -> List<Int> {
-  claim are_all_duplicates(state, round_id, result, number)
-
-  keys = state.projects.all_with_key(it => it.merged_into, (round_id, number)).keys()
-  prove every key in keys {
-    key.0 == round_id and is_duplicate(state, round_id, key.1, number)
-  }
-
-  keys.map(key => key.1)
-}
-
-// Returns the people on a project's team, and on its duplicates'.
-fn whole_team(state: State, round_id: Str, number: Int) -> List<Text> {
-  claim is_whole_team(state, round_id, result, number)
-
-  duplicates = duplicates_of(state, round_id, number)
-  var team = listed_team(state, round_id, number)
-  for at, other in duplicates {
-    invariant every member_id: Text {
-      team.has(member_id)
-        == (is_listed(state, round_id, member_id, number)
-          or any i in 0..at { is_listed(state, round_id, member_id, duplicates[i]) })
-    }
-
-    team.append(listed_team(state, round_id, other))
-  }
-
-  team
-}
-
-fn listed_team(state: State, round_id: Str, number: Int) -> List<Text> {
-  state.projects.get((round_id, number))?.team else panic("a project is never removed")
-}
-
-fn active_numbers(state: State, round_id: Str) -> List<Int> {
-  claim every j in 0..result.size {
-    every i in 0..j { result[i] < result[j] }
-  }
-
-  claim every number in result { is_active(state, round_id, number) }
-  claim every number: Int {
-    if is_active(state, round_id, number) { result.has(number) }
-  }
-
-  rows = state.projects.all().under(round_id).to_list()
-  numbers = rows.map((((_, number), _)) => number)
-  prove every j in 0..numbers.size {
-    every i in 0..j { numbers[i] < numbers[j] }
-  }
-
-  prove every number: Int {
-    if is_active(state, round_id, number) { numbers.has(number) }
-  }
-
-  numbers.filter(number => status_in(state.projects, round_id, number) is some(:active))
-}
-
-// Returns each of a round's active projects once, in the order that they were entered.
-fn entrants_in(state: State, round_id: Str) -> List<Entrant> {
-  claim tally.is_in_order(result)
-  claim every entrant in result {
-    is_active(state, round_id, entrant.number)
-      and is_whole_team(state, round_id, entrant.team, entrant.number)
-      and are_all_duplicates(state, round_id, entrant.duplicates, entrant.number)
-  }
-
-  claim every number: Int {
-    if is_active(state, round_id, number) {
-      any entrant in result { entrant.number == number }
-    }
-  }
-
-  active_numbers(state, round_id).map(number => Entrant {
-    number,
-    team: whole_team(state, round_id, number),
-    duplicates: duplicates_of(state, round_id, number),
-  })
-}
-
-// Returns each of a round's ballots once.
-fn votes_in(state: State, round_id: Str) -> List<Vote> {
-  claim tally.has_no_repeated_backer(result)
-  claim every vote in result {
-    saved_ballot(state, round_id, vote.backer) is some(ballot) and identical(ballot, vote.ballot)
-  }
-
-  claim every backer: Text {
-    if state.ballots.row((round_id, backer)) is not none {
-      any vote in result { vote.backer == backer }
-    }
-  }
-
-  rows = state.ballots.all().under(round_id).to_list()
-  rows.map((((_, backer), stored)) => {
-    ballot =
-      stored.read(private_rows.read_as(backer)) else panic("a ballot is saved under its owner's id")
-    Vote { backer, ballot }
-  })
-}
-
-// The one place that opens everyone's ballots. It does so only for a closed round, and only its
-// totals come out.
-pub fn count_sealed(state: State, round_id: Str) -> Outcome {
-  claim state.rounds.row(round_id) is some(round)
-    and result == tally.count(
-      round.pot,
-      round.cap,
-      round.grant,
-      entrants_in(state, round_id),
-      votes_in(state, round_id),
-    )
-
-  // A project that's withdrawn or merged is never paid.
-  claim every line in result.lines { is_active(state, round_id, line.project) }
-
-  // It takes two different people from outside a project's team to get it any money.
-  claim every line in result.lines {
-    if line.award > 0 {
-      any one: Text {
-        any other: Text {
-          one != other
-            and backs_from_outside(state, round_id, one, line.project)
-            and backs_from_outside(state, round_id, other, line.project)
-        }
-      }
-    }
-  }
-
-  round = state.rounds.get(round_id) else panic("a round is never removed")
-  if not round.is_closed { panic("only a closed round is counted") }
-
-  (entrants, votes) = (entrants_in(state, round_id), votes_in(state, round_id))
-  outcome = tally.count(round.pot, round.cap, round.grant, entrants, votes)
-  prove every entrant in entrants {
-    every vote in votes {
-      if tally.backs_from_outside(vote, entrant) {
-        backs_from_outside(state, round_id, vote.backer, entrant.number)
-      }
-    }
-  }
-
-  outcome
-}
-
 // ## For claims
 
 pub spec fn saved_ballot(state: State, round_id: Str, member_id: Str) -> Ballot? {
   stored = try state.ballots.row((round_id, member_id))
   stored.read(private_rows.read_as(member_id))
-}
-
-spec fn is_active(state: State, round_id: Str, number: Int) -> Bool {
-  state.projects.row((round_id, number))?.status is some(:active)
-}
-
-spec fn is_duplicate(state: State, round_id: Str, other: Int, number: Int) -> Bool {
-  state.projects.row((round_id, other))?.status is some(:merged(into)) and into == number
-}
-
-spec fn is_listed(state: State, round_id: Str, member_id: Str, number: Int) -> Bool {
-  state.projects.row((round_id, number)) is some(project) and project.team.has(member_id)
-}
-
-spec fn is_on_team(state: State, round_id: Str, member_id: Str, number: Int) -> Bool {
-  is_listed(state, round_id, member_id, number) or any other: Int {
-    is_duplicate(state, round_id, other, number) and is_listed(state, round_id, member_id, other)
-  }
-}
-
-spec fn is_whole_team(state: State, round_id: Str, team: [Text], number: Int) -> Bool {
-  every member_id: Text {
-    team.has(member_id) == is_on_team(state, round_id, member_id, number)
-  }
-}
-
-// The list has each of the project's duplicates once, and nothing else.
-spec fn are_all_duplicates(state: State, round_id: Str, listed: [Int], number: Int) -> Bool {
-  (every other: Int {
-    listed.has(other) == is_duplicate(state, round_id, other, number)
-  })
-    and every j in 0..listed.size {
-      every i in 0..j { listed[i] != listed[j] }
-    }
-}
-
-pub spec fn backs_from_outside(state: State, round_id: Str, member_id: Str, number: Int) -> Bool {
-  saved_ballot(state, round_id, member_id) is some(ballot)
-    and not is_on_team(state, round_id, member_id, number)
-    and (ballot.pledges.has(number) or any other: Int {
-      is_duplicate(state, round_id, other, number) and ballot.pledges.has(other)
-    })
 }
 
 pub spec fn may_see_results(state: State, round_id: Str, member_id: Str) -> Bool {
@@ -300,5 +114,5 @@ pub spec fn may_see_breakdown(state: State, round_id: Str, member_id: Str, numbe
   has_pledged = saved_ballot(state, round_id, member_id) is some(ballot) and ballot.pledges.size > 0
   may_see_results(state, round_id, member_id)
     and is_active(state, round_id, number)
-    and (is_on_team(state, round_id, member_id, number) or (is_organizer and not has_pledged))
+    and (teams.is_on_team(state, round_id, member_id, number) or (is_organizer and not has_pledged))
 }

@@ -6,7 +6,7 @@ import server/http
 import server/jobs
 import server/rules
 import server/saved_state { Tx }
-import ./access
+import ./round_count
 import ./state { database, State }
 import ./tally { Outcome }
 
@@ -55,10 +55,10 @@ fn organizers_waiting(state: State) -> Set<Text> {
 }
 
 fn count(job: jobs.Job<Text>) -> Outcome {
-  claim before access.count_sealed(_, round_id) { round_id == job.value }
+  claim before round_count.count_sealed(_, round_id) { round_id == job.value }
 
   state = database.state()
-  cores.compute(() => access.count_sealed(state, job.value))
+  cores.compute(() => round_count.count_sealed(state, job.value))
     else fail error.new(503, "the count was interrupted")
 }
 

@@ -14,9 +14,9 @@
 // - Grants overdraw the pot, or go to a project with no match. `tally.count` claims that they
 //   don't.
 // - A team's own pledges, or a lone backer's, earn a match. `tally.count` claims that they don't.
-// - A ballot is counted twice, or not at all. access.stet's claims and `State.rules` refuse that.
+// - A ballot is counted twice, or not at all. round_count.stet and `State.rules` rule that out.
 // - A closed round is never counted. counting.stet never gives up, and looks for one at each start.
-// - A withdrawn project or a duplicate is paid. `access.count_sealed` claims that it isn't.
+// - A withdrawn project or a duplicate is paid. `round_count.count_sealed` claims that it isn't.
 // - A merged project fares unlike one entered once. `tally.merging_is_entering_once` refutes that.
 // - Reinstating a project leaves a trace. `projects.reinstating_undoes` rules that out.
 // - Someone joins by a name that no organizer can admit. `accounts.join` refuses that.
@@ -42,6 +42,7 @@ import ./pledges
 import ./privacy
 import ./projects
 import ./results
+import ./round_count
 import ./rounds
 import ./state { database }
 import ./tally
@@ -51,13 +52,13 @@ import ./tally
 claim never uses private_rows.read_as except [
   access.viewer_for,
   access.writer_for,
-  access.count_sealed,
+  round_count.count_sealed,
   state.State.rules,
 ]
 
 // Every outcome is the count of a closed round's saved rows, and no route can ask for one.
-claim never uses tally.count except [access.count_sealed]
-claim never uses access.count_sealed except [counting.count]
+claim never uses tally.count except [round_count.count_sealed]
+claim never uses round_count.count_sealed except [counting.count]
 
 fn add_routes(edit router: http.Router<Text>) {
   accounts.add_routes(edit router)

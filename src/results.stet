@@ -6,6 +6,7 @@ import server/verbs { Verbs }
 import ./access { Viewer }
 import ./matching
 import ./projects
+import ./round_count
 import ./state { database, State }
 import ./tally { Line, Outcome }
 import ./units { Match }
@@ -126,7 +127,7 @@ pub fn breakdown_for(state: State, caller: SignedIn<Text>, round: Str, number: I
   claim succeeds == access.may_see_breakdown(state, round, caller.id, number)
 
   // Nobody is shown the breakdown of a project that counted a pledge of theirs.
-  claim if access.backs_from_outside(state, round, caller.id, number) { fails }
+  claim if round_count.backs_from_outside(state, round, caller.id, number) { fails }
   claim if succeeds {
     result.project == number
       and state.outcomes.row(round) is some(outcome)

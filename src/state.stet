@@ -224,3 +224,9 @@ pub fn State.attendee_name(self, round_id: Str, member_id: Str) -> Text {
 pub fn status_in(projects: Projects, round_id: Str, number: Int) -> ProjectStatus? {
   projects.read((round_id, number), project => project.status)
 }
+
+// ## For claims
+
+pub spec fn is_active(state: State, round_id: Str, number: Int) -> Bool {
+  state.projects.row((round_id, number))?.status is some(:active)
+}
