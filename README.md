@@ -172,21 +172,21 @@ the data once this one has saved a project, so take a backup before upgrading.
 | `POST /logout` | A member | Ends the session |
 | `POST /rounds` | A member, with the `organizer-key` if one is set | Opens a round with a `name`, a `pot`, a `cap` and an optional `grant`, as its organizer |
 | `GET /rounds` | A member | Lists their rounds, `limit` at a time. Pass `next` as `from` for more |
-| `GET /rounds/:round` | An attendee | Shows its terms and its `status`: `open`, `counting` or `closed` |
-| `GET /rounds/:round/attendees` | The organizer | Lists who was issued how many tokens |
-| `PUT /rounds/:round/attendees/:name` | The organizer | Admits a member with `tokens`, or raises their total to that |
-| `DELETE /rounds/:round/attendees/:name/tokens` | The organizer | Takes back all their tokens, and discards their pledges |
-| `GET /rounds/:round/projects` | An attendee | Lists the projects, with their teams and statuses |
-| `POST /rounds/:round/projects` | The organizer | Enters a project with a `name` and a `team` |
-| `PUT /rounds/:round/projects/:number` | The organizer | Corrects its `name` and `team` |
-| `POST /rounds/:round/projects/:number/withdraw` | The organizer | Withdraws it, with a `reason` of 1 to 100 characters |
-| `POST /rounds/:round/projects/:number/merge` | The organizer | Makes it a duplicate of the project numbered `into` |
-| `POST /rounds/:round/projects/:number/reinstate` | The organizer | Makes it active, if it isn't already |
-| `GET /rounds/:round/pledges` | An attendee | Shows their own `pledges`, those that are `suspended`, and the tokens they have `left` |
-| `PUT /rounds/:round/pledges` | An attendee | Replaces their `pledges`, and keeps the suspended ones if they all fit |
-| `POST /rounds/:round/close` | The organizer | Closes the round. With enough memory, the largest is counted in a second or two |
-| `GET /rounds/:round/results` | An attendee | Shows each active project's award, and what's `unspent` |
-| `GET /rounds/:round/projects/:number/breakdown` | Its team, or an organizer who has no pledges, even suspended ones | Shows how an active project's award came about |
+| `GET /rounds/:round_id` | An attendee | Shows its terms and its `status`: `open`, `counting` or `closed` |
+| `GET /rounds/:round_id/attendees` | The organizer | Lists who was issued how many tokens |
+| `PUT /rounds/:round_id/attendees/:name` | The organizer | Admits a member with `tokens`, or raises their total to that |
+| `DELETE /rounds/:round_id/attendees/:name/tokens` | The organizer | Takes back all their tokens, and discards their pledges |
+| `GET /rounds/:round_id/projects` | An attendee | Lists the projects, with their teams and statuses |
+| `POST /rounds/:round_id/projects` | The organizer | Enters a project with a `name` and a `team` |
+| `PUT /rounds/:round_id/projects/:number` | The organizer | Corrects its `name` and `team` |
+| `POST /rounds/:round_id/projects/:number/withdraw` | The organizer | Withdraws it, with a `reason` of 1 to 100 characters |
+| `POST /rounds/:round_id/projects/:number/merge` | The organizer | Makes it a duplicate of the project numbered `into` |
+| `POST /rounds/:round_id/projects/:number/reinstate` | The organizer | Makes it active, if it isn't already |
+| `GET /rounds/:round_id/pledges` | An attendee | Shows their own `pledges`, those that are `suspended`, and the tokens they have `left` |
+| `PUT /rounds/:round_id/pledges` | An attendee | Replaces their `pledges`, and keeps the suspended ones if they all fit |
+| `POST /rounds/:round_id/close` | The organizer | Closes the round. With enough memory, the largest is counted in a second or two |
+| `GET /rounds/:round_id/results` | An attendee | Shows each active project's award, and what's `unspent` |
+| `GET /rounds/:round_id/projects/:number/breakdown` | Its team, or an organizer who has no pledges, even suspended ones | Shows how an active project's award came about |
 | `GET /healthz` | Anyone | Says that the server is up |
 
 A refusal looks like `{"error":"round_closed","message":"The round has closed."}`. A change to a

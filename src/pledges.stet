@@ -11,8 +11,8 @@ import ./state { database, Projects, State, status_in }
 import ./units { PositiveTokens, Tokens }
 
 pub fn add_routes(edit router: http.Router<Text>) {
-  router.read("GET /rounds/:round/pledges", show)
-  router.write("PUT /rounds/:round/pledges", replace_pledges)
+  router.read("GET /rounds/:round_id/pledges", show)
+  router.write("PUT /rounds/:round_id/pledges", replace_pledges)
 }
 
 pub data Pledge is Json { project: Int, tokens: PositiveTokens }
@@ -24,25 +24,25 @@ pub data BallotView is Json {
   suspended: List<Pledge>,
 }
 
-fn suspends_pledges(projects: Projects, round: Str, number: Int) -> Bool {
-  claim result == is_suspended(projects, round, number)
+fn suspends_pledges(projects: Projects, round_id: Str, number: Int) -> Bool {
+  claim result == is_suspended(projects, round_id, number)
 
-  match status_in(projects, round, number) {
+  match status_in(projects, round_id, number) {
     some(:withdrawn(_)) => true
-    some(:merged(into)) => status_in(projects, round, into) is some(:withdrawn(_))
+    some(:merged(into)) => status_in(projects, round_id, into) is some(:withdrawn(_))
     some(:active) | none => false
   }
 }
 
 // This isn't given the whole State, so that privacy.stet can tell that it reads no other ballot.
-fn view(projects: Projects, round: Str, issued: Tokens, ballot: Ballot) -> BallotView {
-  claim shows(result, projects, round, ballot)
+fn view(projects: Projects, round_id: Str, issued: Tokens, ballot: Ballot) -> BallotView {
+  claim shows(result, projects, round_id, ballot)
   claim result.issued == issued and result.left == issued - total(result.pledges)
 
   saved = ballot.pledges.map((project, tokens) => Pledge { project, tokens })
   var pledges = List<Pledge>(), suspended = List<Pledge>()
   for pledge in saved {
-    if suspends_pledges(projects, round, pledge.project) {
+    if suspends_pledges(projects, round_id, pledge.project) {
       suspended.push(pledge)
     } else {
       pledges.push(pledge)
@@ -52,28 +52,28 @@ fn view(projects: Projects, round: Str, issued: Tokens, ballot: Ballot) -> Ballo
   BallotView { issued, left: issued - pledges.sum(pledge => pledge.tokens), pledges, suspended }
 }
 
-pub fn pledges_for(state: State, caller: SignedIn<Text>, round: Str) -> BallotView {
+pub fn pledges_for(state: State, caller: SignedIn<Text>, round_id: Str) -> BallotView {
   claim if succeeds {
     shows(
       result,
       state.projects,
-      round,
-      access.saved_ballot(state, round, caller.id) else Ballot {},
+      round_id,
+      access.saved_ballot(state, round_id, caller.id) else Ballot {},
     )
-      and state.attendees.row((round, caller.id))?.tokens == result.issued
+      and state.attendees.row((round_id, caller.id))?.tokens == result.issued
       and result.left == result.issued - total(result.pledges)
   }
 
-  viewer = access.viewer_for(state, caller, round)
-  view(state.projects, round, viewer.tokens, viewer.own_ballot(state))
+  viewer = access.viewer_for(state, caller, round_id)
+  view(state.projects, round_id, viewer.tokens, viewer.own_ballot(state))
 }
 
-fn show(caller: SignedIn<Text>, request: Request, round: Str) -> BallotView {
-  database.read(request, state => pledges_for(state, caller, round))
+fn show(caller: SignedIn<Text>, request: Request, round_id: Str) -> BallotView {
+  database.read(request, state => pledges_for(state, caller, round_id))
 }
 
-fn ballot_of(state: State, round: Str, pledges: [Pledge]) -> Ballot {
-  claim succeeds == are_for_different_projects(state, round, pledges)
+fn ballot_of(state: State, round_id: Str, pledges: [Pledge]) -> Ballot {
+  claim succeeds == are_for_different_projects(state, round_id, pledges)
   claim if succeeds {
     listed(result) == pledges and result.spent() == total(pledges)
   }
@@ -81,9 +81,9 @@ fn ballot_of(state: State, round: Str, pledges: [Pledge]) -> Ballot {
   var ballot = Ballot {}
   for at, Pledge { project, tokens } in pledges {
     invariant listed(ballot) == pledges[..at]
-      and are_for_different_projects(state, round, pledges[..at])
+      and are_for_different_projects(state, round_id, pledges[..at])
 
-    if not state.projects.has((round, project)) {
+    if not state.projects.has((round_id, project)) {
       fail error.bad_request("There's no project {project}.", code: "unknown_project")
     }
 
@@ -97,11 +97,11 @@ fn ballot_of(state: State, round: Str, pledges: [Pledge]) -> Ballot {
   ballot
 }
 
-fn check_none_suspended(projects: Projects, round: Str, pledges: [Pledge]) {
-  claim succeeds == every pledge in pledges { not is_suspended(projects, round, pledge.project) }
+fn check_none_suspended(projects: Projects, round_id: Str, pledges: [Pledge]) {
+  claim succeeds == every pledge in pledges { not is_suspended(projects, round_id, pledge.project) }
 
   for Pledge { project, .. } in pledges {
-    if suspends_pledges(projects, round, project) {
+    if suspends_pledges(projects, round_id, project) {
       fail error.conflict(
         "Project {project} is withdrawn, or is merged into one that is.",
         code: "project_withdrawn",
@@ -114,12 +114,12 @@ fn check_none_suspended(projects: Projects, round: Str, pledges: [Pledge]) {
 // suspended ones if they all fit, so that reinstating never spends a token twice.
 fn pledges_to_keep(
   projects: Projects,
-  round: Str,
+  round_id: Str,
   issued: Tokens,
   earlier: Ballot,
   sent: [Pledge],
 ) -> List<Pledge> {
-  spec suspended = suspended_in(earlier, projects, round)
+  spec suspended = suspended_in(earlier, projects, round_id)
   claim if sent.size > 0 and total(sent) + total(suspended) <= issued {
     result == suspended
   } else {
@@ -127,9 +127,9 @@ fn pledges_to_keep(
   }
 
   claim has_no_repeated_project(result)
-  claim every pledge in result { is_suspended(projects, round, pledge.project) }
+  claim every pledge in result { is_suspended(projects, round_id, pledge.project) }
 
-  waiting = view(projects, round, issued, earlier).suspended
+  waiting = view(projects, round_id, issued, earlier).suspended
   needed = sent.sum(pledge => pledge.tokens) + waiting.sum(pledge => pledge.tokens)
   if sent.size > 0 and needed <= issued { waiting } else { [] }
 }
@@ -151,24 +151,24 @@ fn add_pledges(edit ballot: Ballot, more: [Pledge]) {
 
 // The new pledges take the place of the caller's earlier ones, apart from any that are kept. An
 // empty list withdraws them all.
-pub fn save_pledges(edit state: State, tx: Tx, round: Str, pledges: [Pledge]) -> BallotView {
-  claim succeeds == may_pledge(old state, round, tx.user_id, pledges)
+pub fn save_pledges(edit state: State, tx: Tx, round_id: Str, pledges: [Pledge]) -> BallotView {
+  claim succeeds == may_pledge(old state, round_id, tx.user_id, pledges)
 
-  spec earlier = access.saved_ballot(old state, round, tx.user_id) else Ballot {}
-  spec suspended = suspended_in(earlier, (old state).projects, round)
+  spec earlier = access.saved_ballot(old state, round_id, tx.user_id) else Ballot {}
+  spec suspended = suspended_in(earlier, (old state).projects, round_id)
   claim if succeeds {
     keeps = pledges.size > 0 and total(pledges) + total(suspended) <= result.issued
-    access.saved_ballot(state, round, tx.user_id) is some(saved)
+    access.saved_ballot(state, round_id, tx.user_id) is some(saved)
       and listed(saved) == pledges + result.suspended
       and saved.spent() <= result.issued
-      and state.attendees.row((round, tx.user_id))?.tokens == result.issued
+      and state.attendees.row((round_id, tx.user_id))?.tokens == result.issued
       and result.left == result.issued - total(pledges)
       and result.pledges == pledges
       and if keeps { result.suspended == suspended } else { result.suspended.is_empty() }
   }
 
   // I lose a suspended pledge only if I send none, or need the tokens.
-  claim if succeeds and access.saved_ballot(state, round, tx.user_id) is some(saved) {
+  claim if succeeds and access.saved_ballot(state, round_id, tx.user_id) is some(saved) {
     every pledge in suspended {
       saved.pledges.get(pledge.project) == pledge.tokens
         or pledges.is_empty()
@@ -179,14 +179,14 @@ pub fn save_pledges(edit state: State, tx: Tx, round: Str, pledges: [Pledge]) ->
   // Nothing else changes.
   claim identical(state, State { ..old state, ballots: state.ballots })
   claim if succeeds {
-    state.ballots.differs_only_at(old state.ballots, (round, tx.user_id))
+    state.ballots.differs_only_at(old state.ballots, (round_id, tx.user_id))
   }
 
   claim if fails { identical(state, old state) }
 
-  viewer = access.writer_for(state, tx, round)
-  var ballot = ballot_of(state, round, pledges)
-  check_none_suspended(state.projects, round, pledges)
+  viewer = access.writer_for(state, tx, round_id)
+  var ballot = ballot_of(state, round_id, pledges)
+  check_none_suspended(state.projects, round_id, pledges)
   if ballot.spent() > viewer.tokens {
     fail error.conflict(
       "That's {ballot.spent()} tokens, and you were issued {viewer.tokens}.",
@@ -194,11 +194,11 @@ pub fn save_pledges(edit state: State, tx: Tx, round: Str, pledges: [Pledge]) ->
     )
   }
 
-  kept = pledges_to_keep(state.projects, round, viewer.tokens, viewer.own_ballot(state), pledges)
+  kept = pledges_to_keep(state.projects, round_id, viewer.tokens, viewer.own_ballot(state), pledges)
   add_pledges(edit ballot, kept)
-  state.ballots.put((round, tx.user_id), Private(tx.user_id, ballot))
-  proof shown_apart(state.projects, round, pledges, kept)
-  view(state.projects, round, viewer.tokens, ballot)
+  state.ballots.put((round_id, tx.user_id), Private(tx.user_id, ballot))
+  proof shown_apart(state.projects, round_id, pledges, kept)
+  view(state.projects, round_id, viewer.tokens, ballot)
 }
 
 data NewPledges is Json { pledges: List<Pledge> }
@@ -206,11 +206,11 @@ data NewPledges is Json { pledges: List<Pledge> }
 fn replace_pledges(
   caller: SignedIn<Text>,
   request: Request,
-  round: Str,
+  round_id: Str,
   new: NewPledges,
 ) -> Response {
   database.write(request, caller, (state, tx) => {
-    http.json_of(200, save_pledges(edit state, tx, round, new.pledges))
+    http.json_of(200, save_pledges(edit state, tx, round_id, new.pledges))
   })
 }
 
@@ -228,47 +228,47 @@ spec fn has_no_repeated_project(pledges: [Pledge]) -> Bool {
   }
 }
 
-spec fn is_withdrawn(projects: Projects, round: Str, number: Int) -> Bool {
-  projects.row((round, number))?.status is some(:withdrawn(_))
+spec fn is_withdrawn(projects: Projects, round_id: Str, number: Int) -> Bool {
+  projects.row((round_id, number))?.status is some(:withdrawn(_))
 }
 
-spec fn is_suspended(projects: Projects, round: Str, number: Int) -> Bool {
-  is_withdrawn(projects, round, number)
-    or (projects.row((round, number))?.status is some(:merged(into))
-      and is_withdrawn(projects, round, into))
+spec fn is_suspended(projects: Projects, round_id: Str, number: Int) -> Bool {
+  is_withdrawn(projects, round_id, number)
+    or (projects.row((round_id, number))?.status is some(:merged(into))
+      and is_withdrawn(projects, round_id, into))
 }
 
-spec fn suspended_in(ballot: Ballot, projects: Projects, round: Str) -> [Pledge] {
+spec fn suspended_in(ballot: Ballot, projects: Projects, round_id: Str) -> [Pledge] {
   ballot.pledges.entry_list()
     .map(entry => Pledge { project: entry.key, tokens: entry.value })
-    .filter(pledge => is_suspended(projects, round, pledge.project))
+    .filter(pledge => is_suspended(projects, round_id, pledge.project))
 }
 
 // Each of the ballot's pledges is in just one of the two lists, and both keep its order.
-spec fn shows(shown: BallotView, projects: Projects, round: Str, ballot: Ballot) -> Bool {
+spec fn shows(shown: BallotView, projects: Projects, round_id: Str, ballot: Ballot) -> Bool {
   saved = listed(ballot)
-  shown.pledges == saved.filter(pledge => not is_suspended(projects, round, pledge.project))
-    and shown.suspended == saved.filter(pledge => is_suspended(projects, round, pledge.project))
+  shown.pledges == saved.filter(pledge => not is_suspended(projects, round_id, pledge.project))
+    and shown.suspended == saved.filter(pledge => is_suspended(projects, round_id, pledge.project))
 }
 
-proof fn shown_apart(projects: Projects, round: Str, sent: [Pledge], kept: [Pledge]) {
-  require every pledge in sent { not is_suspended(projects, round, pledge.project) }
-  require every pledge in kept { is_suspended(projects, round, pledge.project) }
-  claim (sent + kept).filter(pledge => not is_suspended(projects, round, pledge.project)) == sent
-  claim (sent + kept).filter(pledge => is_suspended(projects, round, pledge.project)) == kept
+proof fn shown_apart(projects: Projects, round_id: Str, sent: [Pledge], kept: [Pledge]) {
+  require every pledge in sent { not is_suspended(projects, round_id, pledge.project) }
+  require every pledge in kept { is_suspended(projects, round_id, pledge.project) }
+  claim (sent + kept).filter(pledge => not is_suspended(projects, round_id, pledge.project)) == sent
+  claim (sent + kept).filter(pledge => is_suspended(projects, round_id, pledge.project)) == kept
 }
 
-spec fn are_for_different_projects(state: State, round: Str, pledges: [Pledge]) -> Bool {
+spec fn are_for_different_projects(state: State, round_id: Str, pledges: [Pledge]) -> Bool {
   every j in 0..pledges.size {
-    state.projects.row((round, pledges[j].project)) is not none
+    state.projects.row((round_id, pledges[j].project)) is not none
       and every i in 0..j { pledges[i].project != pledges[j].project }
   }
 }
 
-spec fn may_pledge(state: State, round: Str, member_id: Str, pledges: [Pledge]) -> Bool {
-  state.rounds.row(round)?.is_closed == false
-    and state.attendees.row((round, member_id)) is some(attendee)
+spec fn may_pledge(state: State, round_id: Str, member_id: Str, pledges: [Pledge]) -> Bool {
+  state.rounds.row(round_id)?.is_closed == false
+    and state.attendees.row((round_id, member_id)) is some(attendee)
     and total(pledges) <= attendee.tokens
-    and are_for_different_projects(state, round, pledges)
-    and every pledge in pledges { not is_suspended(state.projects, round, pledge.project) }
+    and are_for_different_projects(state, round_id, pledges)
+    and every pledge in pledges { not is_suspended(state.projects, round_id, pledge.project) }
 }

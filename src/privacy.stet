@@ -19,25 +19,25 @@ import ./tally { Line, Outcome }
 // Every route that reads the State, with its inputs. Add a case for each new one.
 pub type Read =
   | rounds(rounds.Wanted)
-  | round(round: Text)
-  | attendees(round: Text)
-  | projects(round: Text)
-  | pledges(round: Text)
-  | results(round: Text)
-  | breakdown(round: Text, number: Int)
+  | round(round_id: Text)
+  | attendees(round_id: Text)
+  | projects(round_id: Text)
+  | pledges(round_id: Text)
+  | results(round_id: Text)
+  | breakdown(round_id: Text, number: Int)
 
 // The same for the routes that change it.
 pub type Write =
-  | open(opener: access.Opener, id: Text, new: rounds.NewRound)
-  | close(round: Text)
-  | issue(round: Text, name: Text, issue: attendees.Issue)
-  | take_back(round: Text, name: Text)
-  | enter(round: Text, entry: projects.Entry)
-  | correct(round: Text, number: Int, entry: projects.Entry)
-  | withdraw(round: Text, number: Int, reason: Title)
-  | merge(round: Text, number: Int, into: Int)
-  | reinstate(round: Text, number: Int)
-  | pledge(round: Text, listed: List<pledges.Pledge>)
+  | open(opener: access.Opener, round_id: Text, new: rounds.NewRound)
+  | close(round_id: Text)
+  | issue(round_id: Text, name: Text, issue: attendees.Issue)
+  | take_back(round_id: Text, name: Text)
+  | enter(round_id: Text, entry: projects.Entry)
+  | correct(round_id: Text, number: Int, entry: projects.Entry)
+  | withdraw(round_id: Text, number: Int, reason: Title)
+  | merge(round_id: Text, number: Int, into: Int)
+  | reinstate(round_id: Text, number: Int)
+  | pledge(round_id: Text, listed: List<pledges.Pledge>)
 
 // A refusal could give a pledge away too, so those are compared as well.
 type Answer<T> = replied(T) | refused(error.Error)
@@ -49,29 +49,31 @@ fn answer_of<T>(reply: fn() -> T fails error.Error) -> Answer<T> {
 fn reply_to_read(state: State, caller: SignedIn<Text>, request: Read) -> Response {
   match request {
     :rounds(wanted) => http.json_of(200, rounds.rounds_for(state, caller, wanted))
-    :round(round) => http.json_of(200, rounds.round_for(state, caller, round))
-    :attendees(round) => http.json_of(200, attendees.attendees_for(state, caller, round))
-    :projects(round) => http.json_of(200, projects.projects_for(state, caller, round))
-    :pledges(round) => http.json_of(200, pledges.pledges_for(state, caller, round))
-    :results(round) => http.json_of(200, results.results_for(state, caller, round))
-    :breakdown(round, number) =>
-      http.json_of(200, results.breakdown_for(state, caller, round, number))
+    :round(round_id) => http.json_of(200, rounds.round_for(state, caller, round_id))
+    :attendees(round_id) => http.json_of(200, attendees.attendees_for(state, caller, round_id))
+    :projects(round_id) => http.json_of(200, projects.projects_for(state, caller, round_id))
+    :pledges(round_id) => http.json_of(200, pledges.pledges_for(state, caller, round_id))
+    :results(round_id) => http.json_of(200, results.results_for(state, caller, round_id))
+    :breakdown(round_id, number) =>
+      http.json_of(200, results.breakdown_for(state, caller, round_id, number))
   }
 }
 
 fn reply_to_write(edit state: State, tx: Tx, request: Write) -> Response {
   match request {
-    :open(opener, id, new) => rounds.save_round(edit state, tx, opener, id, new)
-    :close(round) => rounds.save_closing(edit state, tx, round)
-    :issue(round, name, issue) => attendees.save_tokens(edit state, tx, round, name, issue)
-    :take_back(round, name) => attendees.clear_tokens(edit state, tx, round, name)
-    :enter(round, entry) => projects.save_entry(edit state, tx, round, entry)
-    :correct(round, number, entry) => projects.save_correction(edit state, tx, round, number, entry)
-    :withdraw(round, number, reason) =>
-      projects.save_withdrawal(edit state, tx, round, number, reason)
-    :merge(round, number, into) => projects.save_merge(edit state, tx, round, number, into)
-    :reinstate(round, number) => projects.save_reinstatement(edit state, tx, round, number)
-    :pledge(round, listed) => http.json_of(200, pledges.save_pledges(edit state, tx, round, listed))
+    :open(opener, round_id, new) => rounds.save_round(edit state, tx, opener, round_id, new)
+    :close(round_id) => rounds.save_closing(edit state, tx, round_id)
+    :issue(round_id, name, issue) => attendees.save_tokens(edit state, tx, round_id, name, issue)
+    :take_back(round_id, name) => attendees.clear_tokens(edit state, tx, round_id, name)
+    :enter(round_id, entry) => projects.save_entry(edit state, tx, round_id, entry)
+    :correct(round_id, number, entry) =>
+      projects.save_correction(edit state, tx, round_id, number, entry)
+    :withdraw(round_id, number, reason) =>
+      projects.save_withdrawal(edit state, tx, round_id, number, reason)
+    :merge(round_id, number, into) => projects.save_merge(edit state, tx, round_id, number, into)
+    :reinstate(round_id, number) => projects.save_reinstatement(edit state, tx, round_id, number)
+    :pledge(round_id, listed) =>
+      http.json_of(200, pledges.save_pledges(edit state, tx, round_id, listed))
   }
 }
 
@@ -126,8 +128,14 @@ pub fn ballot_changes_no_write(
 }
 
 // Whether two outcomes of a round agree on all that this member may be told.
-spec fn looks_the_same(state: State, round: Str, member_id: Str, a: Outcome, b: Outcome) -> Bool {
-  if not access.may_see_results(state, round, member_id) { return true }
+spec fn looks_the_same(
+  state: State,
+  round_id: Str,
+  member_id: Str,
+  a: Outcome,
+  b: Outcome,
+) -> Bool {
+  if not access.may_see_results(state, round_id, member_id) { return true }
   a.pot == b.pot
     and a.cap == b.cap
     and a.grant == b.grant
@@ -136,7 +144,7 @@ spec fn looks_the_same(state: State, round: Str, member_id: Str, a: Outcome, b: 
     and every i, line in a.lines {
       line.project == b.lines[i].project
         and line.award == b.lines[i].award
-        and if access.may_see_breakdown(state, round, member_id, line.project) {
+        and if access.may_see_breakdown(state, round_id, member_id, line.project) {
           has_same_totals(line, b.lines[i]) and all_matches(a) == all_matches(b)
         }
     }
@@ -162,17 +170,17 @@ spec fn rounded_up(millionths: Int) -> Int { (millionths + 999_999) / 1_000_000 
 pub fn rest_of_outcome_changes_no_results(
   edit state: State,
   caller: SignedIn<Text>,
-  asked_round: Str,
-  round: Str,
+  asked_round_id: Str,
+  round_id: Str,
   other: Outcome,
 ) -> ProofOnly<Bool> fails nothing {
   claim result
 
-  outcome = state.outcomes.get(round) else return proof_only(true)
-  spec is_hidden = looks_the_same(state, round, caller.id, outcome, other)
-  before = answer_of(() => results.results_for(state, caller, asked_round))
-  state.outcomes.put(round, other)
-  after = answer_of(() => results.results_for(state, caller, asked_round))
+  outcome = state.outcomes.get(round_id) else return proof_only(true)
+  spec is_hidden = looks_the_same(state, round_id, caller.id, outcome, other)
+  before = answer_of(() => results.results_for(state, caller, asked_round_id))
+  state.outcomes.put(round_id, other)
+  after = answer_of(() => results.results_for(state, caller, asked_round_id))
   prove if is_hidden and before is :replied(a) and after is :replied(b) {
     a.awards.size == b.awards.size and every i in 0..a.awards.size { a.awards[i] == b.awards[i] }
   }
@@ -184,23 +192,23 @@ pub fn rest_of_outcome_changes_no_results(
 pub fn rest_of_outcome_changes_no_breakdown(
   edit state: State,
   caller: SignedIn<Text>,
-  asked_round: Str,
+  asked_round_id: Str,
   number: Int,
-  round: Str,
+  round_id: Str,
   other: Outcome,
 ) -> ProofOnly<Bool> fails nothing {
   claim result
 
-  outcome = state.outcomes.get(round) else return proof_only(true)
-  spec is_hidden = looks_the_same(state, round, caller.id, outcome, other)
-  prove if is_hidden and access.may_see_results(state, round, caller.id) {
+  outcome = state.outcomes.get(round_id) else return proof_only(true)
+  spec is_hidden = looks_the_same(state, round_id, caller.id, outcome, other)
+  prove if is_hidden and access.may_see_results(state, round_id, caller.id) {
     outcome.lines.find_where(line => line.project == number)
       == other.lines.find_where(line => line.project == number)
   }
 
-  before = answer_of(() => results.breakdown_for(state, caller, asked_round, number))
-  state.outcomes.put(round, other)
-  after = answer_of(() => results.breakdown_for(state, caller, asked_round, number))
+  before = answer_of(() => results.breakdown_for(state, caller, asked_round_id, number))
+  state.outcomes.put(round_id, other)
+  after = answer_of(() => results.breakdown_for(state, caller, asked_round_id, number))
   proof_only(if is_hidden { identical(before, after) })
 }
 
@@ -209,17 +217,17 @@ pub fn outcome_changes_no_other_read(
   edit state: State,
   caller: SignedIn<Text>,
   request: Read,
-  round: Str,
+  round_id: Str,
   other: Outcome,
 ) -> ProofOnly<Bool> fails nothing {
   claim result
 
-  if request is :results(_) | :breakdown(_, _) or not state.outcomes.has(round) {
+  if request is :results(_) | :breakdown(_, _) or not state.outcomes.has(round_id) {
     return proof_only(true)
   }
 
   before = answer_of(() => reply_to_read(state, caller, request))
-  state.outcomes.put(round, other)
+  state.outcomes.put(round_id, other)
   after = answer_of(() => reply_to_read(state, caller, request))
   proof_only(identical(before, after))
 }
@@ -229,20 +237,20 @@ pub fn outcome_changes_no_write(
   edit state: State,
   tx: Tx,
   request: Write,
-  round: Str,
+  round_id: Str,
   outcome: Outcome,
 ) -> ProofOnly<Bool> fails nothing {
   claim result
 
-  if not state.outcomes.has(round) { return proof_only(true) }
+  if not state.outcomes.has(round_id) { return proof_only(true) }
   var other = copy state
 
   // allow(lost-edit): the copy is only there to be compared
-  other.outcomes.put(round, outcome)
+  other.outcomes.put(round_id, outcome)
 
   // A write's reply may say whether a round has been counted.
-  prove every id: Text {
-    (state.outcomes.row(id) is none) == (other.outcomes.row(id) is none)
+  prove every key: Text {
+    (state.outcomes.row(key) is none) == (other.outcomes.row(key) is none)
   }
 
   answer = answer_of(() => reply_to_write(edit state, tx, request))

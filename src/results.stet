@@ -12,8 +12,8 @@ import ./tally { Line, Outcome }
 import ./units { Match }
 
 pub fn add_routes(edit router: http.Router<Text>) {
-  router.read("GET /rounds/:round/results", show_results)
-  router.read("GET /rounds/:round/projects/:number/breakdown", show_breakdown)
+  router.read("GET /rounds/:round_id/results", show_results)
+  router.read("GET /rounds/:round_id/projects/:number/breakdown", show_breakdown)
 }
 
 fn outcome_for(state: State, viewer: Viewer) -> Outcome {
@@ -30,7 +30,7 @@ fn outcome_for(state: State, viewer: Viewer) -> Outcome {
 pub data Award is Json { project: Int, name: Text, award: Int }
 pub data Results is Json { pot: Int, cap: Int, grant: Int, unspent: Int, awards: List<Award> }
 
-fn results_of(state: State, round: Str, outcome: Outcome) -> Results {
+fn results_of(state: State, round_id: Str, outcome: Outcome) -> Results {
   claim result.pot == outcome.pot
     and result.cap == outcome.cap
     and result.grant == outcome.grant
@@ -39,14 +39,14 @@ fn results_of(state: State, round: Str, outcome: Outcome) -> Results {
   claim every i, line in outcome.lines {
     result.awards[i].project == line.project
       and result.awards[i].award == line.award
-      and state.projects.row((round, line.project))?.name == result.awards[i].name
+      and state.projects.row((round_id, line.project))?.name == result.awards[i].name
   }
 
   claim result.awards.sum(line => line.award) + result.unspent == result.pot
   claim every line in result.awards { line.award <= result.cap }
 
   awards = outcome.lines.map(line => {
-    project = state.projects.get((round, line.project)) else panic("a project is never removed")
+    project = state.projects.get((round_id, line.project)) else panic("a project is never removed")
     Award { project: line.project, name: project.name, award: line.award }
   })
 
@@ -59,17 +59,17 @@ fn results_of(state: State, round: Str, outcome: Outcome) -> Results {
   }
 }
 
-pub fn results_for(state: State, caller: SignedIn<Text>, round: Str) -> Results {
-  claim succeeds == access.may_see_results(state, round, caller.id)
+pub fn results_for(state: State, caller: SignedIn<Text>, round_id: Str) -> Results {
+  claim succeeds == access.may_see_results(state, round_id, caller.id)
   claim if succeeds {
-    state.outcomes.row(round) is some(outcome) and result == results_of(state, round, outcome)
+    state.outcomes.row(round_id) is some(outcome) and result == results_of(state, round_id, outcome)
   }
 
-  results_of(state, round, outcome_for(state, access.viewer_for(state, caller, round)))
+  results_of(state, round_id, outcome_for(state, access.viewer_for(state, caller, round_id)))
 }
 
-fn show_results(caller: SignedIn<Text>, request: Request, round: Str) -> Results {
-  database.read(request, state => results_for(state, caller, round))
+fn show_results(caller: SignedIn<Text>, request: Request, round_id: Str) -> Results {
+  database.read(request, state => results_for(state, caller, round_id))
 }
 
 // A match is shown in whole tokens, since its millionths would say what each backer pledged. It's
@@ -123,26 +123,31 @@ fn breakdown_of(outcome: Outcome, line: Line, name: Str) -> Breakdown {
   }
 }
 
-pub fn breakdown_for(state: State, caller: SignedIn<Text>, round: Str, number: Int) -> Breakdown {
-  claim succeeds == access.may_see_breakdown(state, round, caller.id, number)
+pub fn breakdown_for(
+  state: State,
+  caller: SignedIn<Text>,
+  round_id: Str,
+  number: Int,
+) -> Breakdown {
+  claim succeeds == access.may_see_breakdown(state, round_id, caller.id, number)
 
   // Nobody is shown the breakdown of a project that counted a pledge of theirs.
-  claim if round_count.backs_from_outside(state, round, caller.id, number) { fails }
+  claim if round_count.backs_from_outside(state, round_id, caller.id, number) { fails }
   claim if succeeds {
     result.project == number
-      and state.outcomes.row(round) is some(outcome)
+      and state.outcomes.row(round_id) is some(outcome)
       and any line in outcome.lines { shows(result, outcome, line) }
   }
 
   // The results list this project, and only with the same award.
-  claim if succeeds and results_for(state, caller, round) returns results {
+  claim if succeeds and results_for(state, caller, round_id) returns results {
     results.awards.any(listed => listed.project == number) and every listed in results.awards {
       if listed.project == number { listed.award == result.award }
     }
   }
 
-  viewer = access.viewer_for(state, caller, round)
-  project = error.found(state.projects.get((round, number)))
+  viewer = access.viewer_for(state, caller, round_id)
+  project = error.found(state.projects.get((round_id, number)))
   projects.check_is_active(number, project)
   viewer.check_sees_breakdown(state, number)
   outcome = outcome_for(state, viewer)
@@ -151,8 +156,13 @@ pub fn breakdown_for(state: State, caller: SignedIn<Text>, round: Str, number: I
   breakdown_of(outcome, line, project.name)
 }
 
-fn show_breakdown(caller: SignedIn<Text>, request: Request, round: Str, number: Int) -> Breakdown {
-  database.read(request, state => breakdown_for(state, caller, round, number))
+fn show_breakdown(
+  caller: SignedIn<Text>,
+  request: Request,
+  round_id: Str,
+  number: Int,
+) -> Breakdown {
+  database.read(request, state => breakdown_for(state, caller, round_id, number))
 }
 
 // The breakdown has the line's figures, with its matches rounded up, and its steps add up to the

@@ -37,7 +37,7 @@ test "each route keeps rounds apart" with scenarios {
 
   // Accounts belong to no round, so an organizer may let in any member.
   exceptions: List<access_test.Exception> = [
-    :shared_input("PUT /rounds/:round/attendees/:name", "name"),
+    :shared_input("PUT /rounds/:round_id/attendees/:name", "name"),
   ]
   access_test.run(with_server, set_up_customer, exceptions)
 }

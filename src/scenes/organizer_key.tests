@@ -195,15 +195,15 @@ test "whatever strangers send, they store only accounts and sessions" (seed: req
   // These are still searched. Listing them only says that they aren't meant to save anything here.
   never_save = [
     "POST /rounds",
-    "POST /rounds/:round/close",
-    "PUT /rounds/:round/attendees/:name",
-    "DELETE /rounds/:round/attendees/:name/tokens",
-    "POST /rounds/:round/projects",
-    "PUT /rounds/:round/projects/:number",
-    "POST /rounds/:round/projects/:number/withdraw",
-    "POST /rounds/:round/projects/:number/merge",
-    "POST /rounds/:round/projects/:number/reinstate",
-    "PUT /rounds/:round/pledges",
+    "POST /rounds/:round_id/close",
+    "PUT /rounds/:round_id/attendees/:name",
+    "DELETE /rounds/:round_id/attendees/:name/tokens",
+    "POST /rounds/:round_id/projects",
+    "PUT /rounds/:round_id/projects/:number",
+    "POST /rounds/:round_id/projects/:number/withdraw",
+    "POST /rounds/:round_id/projects/:number/merge",
+    "POST /rounds/:round_id/projects/:number/reinstate",
+    "PUT /rounds/:round_id/pledges",
   ]
   request_search.run(with_server_for_strangers, seed, set_up_strangers, except: never_save)
 }
