@@ -14,11 +14,12 @@ import ./tally { Outcome }
 data Counts {}
 Counts is jobs.Queue { name = "counts" }
 
-// The limit keeps a backlog of counts from taking each other's memory.
-pub const retries = jobs.Options { give_up: :not_ever, max_concurrent: 8 }
+// A count that fails is retried for good, since nothing else can give a round its awards. Only a
+// few run at once, so that the counts in a backlog don't take each other's memory.
+pub const queue_options = jobs.Options { give_up: :not_ever, max_concurrent: 8 }
 
 // Tests pass other `options`, to leave a count too little memory.
-pub fn add_worker(edit router: http.Router<Text>, options: jobs.Options = retries) {
+pub fn add_worker(edit router: http.Router<Text>, options: jobs.Options = queue_options) {
   // With `:exact`, a count that fails delays no other.
   router.background(() => Counts {}.run(database, :exact, count, save, options))
   router.background(reschedule_uncounted)
@@ -63,6 +64,8 @@ fn count(job: jobs.Job<Text>) -> Outcome {
 }
 
 fn save(edit state: State, edit _tx: Tx, round_id: Text, outcome: Outcome) {
+  // `State.rules` tests this too, but it also has to be proved that no change breaks that rule. The
+  // count ran before this change began, and a proof can't follow the outcome from there to here.
   round = state.rounds.get(round_id) else panic("a round is never removed")
   if not round.is_closed
       or outcome.pot != round.pot

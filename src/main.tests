@@ -20,8 +20,8 @@ pub fn with_custom_server(
 
 // A scene's process has no memory limit, so this server sets one on each count. That leaves room
 // for a round from `open_small`, but not for one from `open_large`, in scenes/counting.tests.
-fn serve_short_of_memory(retries: jobs.Options) {
-  options = jobs.Options { ..retries, limits: tasks.Limits { memory: 20_000 } }
+fn serve_short_of_memory(queue_options: jobs.Options) {
+  options = jobs.Options { ..queue_options, limits: tasks.Limits { memory: 20_000 } }
   with saved_state.Store = database.open(),
       settings.Given = settings.give(organizer_key.from_settings()) {
     http.serve("127.0.0.1", scenarios.port, http.Config {}, sign_in, http.coded_errors, router => {
@@ -34,18 +34,18 @@ fn serve_short_of_memory(retries: jobs.Options) {
 }
 
 // Earlier builds gave up on a count after 3 days, and forgot it after 30 more, as these do.
-const earlier_retries = jobs.Options { give_up: :after(72h), keep_given_up_for: 720h }
+const earlier_queue_options = jobs.Options { give_up: :after(72h), keep_given_up_for: 720h }
 
 pub type Server = roomy | short | short_and_giving_up
 
 fn chosen_server() -> u8 {
-  retries = match Server.from_name(Env.get("SERVER") else "") {
+  queue_options = match Server.from_name(Env.get("SERVER") else "") {
     some(:roomy) | none => return main()
-    some(:short) => counting.retries
-    some(:short_and_giving_up) => earlier_retries
+    some(:short) => counting.queue_options
+    some(:short_and_giving_up) => earlier_queue_options
   }
 
-  serve_short_of_memory(retries) catch _ { return 1 }
+  serve_short_of_memory(queue_options) catch _ { return 1 }
   0
 }
 

@@ -8,7 +8,7 @@ import ./units { Match, Tokens }
 pub const million = 1_000_000
 
 // One backer's pledge to each project, by its position. It's 0 for a project that they don't back.
-pub type Pledges = List<Tokens>
+pub type TokensByProject = List<Tokens>
 
 // What a project was pledged, and what that earned it.
 pub data Support { backers: Int, tokens: Int, before_discount: Match, earned: Match }
@@ -33,7 +33,7 @@ fn count_shared(a: [Tokens], b: [Tokens]) -> Int {
 }
 
 // `shared[j][i]` is how many projects backers i and j both back, where i < j.
-fn support_for(project: Int, backers: [Pledges], shared: [List<Int>]) -> Support {
+fn support_for(project: Int, backers: [TokensByProject], shared: [List<Int>]) -> Support {
   require every pledges in backers { 0 <= project < pledges.size }
   proved require shared.size == backers.size
   proved require every j in 0..backers.size {
@@ -79,7 +79,7 @@ fn support_for(project: Int, backers: [Pledges], shared: [List<Int>]) -> Support
 }
 
 // Returns each project's support.
-pub fn weigh(project_count: Size, backers: [Pledges]) -> List<Support> {
+pub fn weigh(project_count: Size, backers: [TokensByProject]) -> List<Support> {
   require every pledges in backers { pledges.size == project_count }
   claim result.size == project_count
   claim every project in 0..project_count { is_support_for(project, backers, result[project]) }
@@ -110,13 +110,13 @@ spec fn earned_by_pair(project: Int, a: [Tokens], b: [Tokens]) -> Int {
 }
 
 // What backer `j` earns a project with each of the first `count` backers.
-spec fn earned_with_first(count: Int, j: Int, project: Int, backers: [Pledges]) -> Int {
+spec fn earned_with_first(count: Int, j: Int, project: Int, backers: [TokensByProject]) -> Int {
   range_list(0, count)
     .sum(i => earned_by_pair(project, backers.get(i) else [], backers.get(j) else []))
 }
 
 // A project's match is what every pair of backers earns it, with each pair taken once.
-spec fn match_for(project: Int, backers: [Pledges]) -> Int {
+spec fn match_for(project: Int, backers: [TokensByProject]) -> Int {
   range_list(0, backers.size).sum(j => earned_with_first(j, j, project, backers))
 }
 
@@ -124,17 +124,17 @@ spec fn in_full_by_pair(project: Int, a: [Tokens], b: [Tokens]) -> Int {
   if backs(a, project) and backs(b, project) { root_product(a[project], b[project]) } else { 0 }
 }
 
-spec fn in_full_with_first(count: Int, j: Int, project: Int, backers: [Pledges]) -> Int {
+spec fn in_full_with_first(count: Int, j: Int, project: Int, backers: [TokensByProject]) -> Int {
   range_list(0, count)
     .sum(i => in_full_by_pair(project, backers.get(i) else [], backers.get(j) else []))
 }
 
 // What its match would be if no pair were discounted.
-spec fn match_in_full(project: Int, backers: [Pledges]) -> Int {
+spec fn match_in_full(project: Int, backers: [TokensByProject]) -> Int {
   range_list(0, backers.size).sum(j => in_full_with_first(j, j, project, backers))
 }
 
-pub spec fn is_support_for(project: Int, backers: [Pledges], support: Support) -> Bool {
+pub spec fn is_support_for(project: Int, backers: [TokensByProject], support: Support) -> Bool {
   support.backers == backers.count(pledges => backs(pledges, project))
     and support.tokens == backers.sum(pledges => pledges.get(project) else 0)
     and support.before_discount == match_in_full(project, backers)

@@ -1,4 +1,4 @@
-fn matches(backers: [Pledges]) -> List<Int> {
+fn matches(backers: [TokensByProject]) -> List<Int> {
   weigh(backers[0].size, backers).map(support => support.earned)
 }
 
@@ -29,7 +29,7 @@ test "a pair who back three projects together earn each a third" {
   expect support[3].earned == 9_000_000
 }
 
-fn as_pledges(drawn: [[Tokens; 4]]) -> List<Pledges> { drawn.map(row => copy row[..]) }
+fn as_pledges(drawn: [[Tokens; 4]]) -> List<TokensByProject> { drawn.map(row => copy row[..]) }
 
 test "the order of the backers makes no difference" (drawn: [[Tokens; 4]]) {
   backers = as_pledges(drawn)

@@ -2,7 +2,7 @@
 import server/store
 import ./awards
 import ./ballots { Ballot }
-import ./matching { Pledges, Support }
+import ./matching { TokensByProject, Support }
 import ./units { Money, PositiveMoney, Tokens }
 
 // A project and its duplicates, which are counted as one. `team` has the ids of all their teams.
@@ -48,7 +48,7 @@ fn counted_tokens(vote: Vote, entrant: Entrant) -> Tokens {
     + entrant.duplicates.sum(number => vote.ballot.tokens_for(number))
 }
 
-fn counted_pledges(entrants: [Entrant], votes: [Vote]) -> List<Pledges> {
+fn counted_pledges(entrants: [Entrant], votes: [Vote]) -> List<TokensByProject> {
   claim result.size == votes.size
   claim every v in 0..votes.size {
     result[v].size == entrants.size
