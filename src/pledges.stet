@@ -34,14 +34,19 @@ fn suspends_pledges(projects: Projects, round_id: Str, number: Int) -> Bool {
   }
 }
 
+fn pledges_in(ballot: Ballot) -> List<Pledge> {
+  claim result == listed(ballot)
+
+  ballot.pledges.map((project, tokens) => Pledge { project, tokens })
+}
+
 // This isn't given the whole State, so that privacy.stet can tell that it reads no other ballot.
 fn view(projects: Projects, round_id: Str, issued: Tokens, ballot: Ballot) -> BallotView {
   claim shows(result, projects, round_id, ballot)
   claim result.issued == issued and result.left == issued - total(result.pledges)
 
-  saved = ballot.pledges.map((project, tokens) => Pledge { project, tokens })
   var pledges = List<Pledge>(), suspended = List<Pledge>()
-  for pledge in saved {
+  for pledge in pledges_in(ballot) {
     if suspends_pledges(projects, round_id, pledge.project) {
       suspended.push(pledge)
     } else {
@@ -119,19 +124,14 @@ fn pledges_to_keep(
   earlier: Ballot,
   sent: [Pledge],
 ) -> List<Pledge> {
-  spec suspended = suspended_in(earlier, projects, round_id)
-  claim if sent.size > 0 and total(sent) + total(suspended) <= issued {
-    result == suspended
-  } else {
-    result.is_empty()
-  }
-
+  claim result == kept_beside(sent, suspended_in(earlier, projects, round_id), issued)
   claim has_no_repeated_project(result)
   claim every pledge in result { is_suspended(projects, round_id, pledge.project) }
 
-  waiting = view(projects, round_id, issued, earlier).suspended
-  needed = sent.sum(pledge => pledge.tokens) + waiting.sum(pledge => pledge.tokens)
-  if sent.size > 0 and needed <= issued { waiting } else { [] }
+  suspended =
+    pledges_in(earlier).filter(pledge => suspends_pledges(projects, round_id, pledge.project))
+  needed = sent.sum(pledge => pledge.tokens) + suspended.sum(pledge => pledge.tokens)
+  if sent.size > 0 and needed <= issued { suspended } else { [] }
 }
 
 fn add_pledges(edit ballot: Ballot, more: [Pledge]) {
@@ -150,21 +150,20 @@ fn add_pledges(edit ballot: Ballot, more: [Pledge]) {
 }
 
 // The new pledges take the place of the caller's earlier ones, apart from any that are kept. An
-// empty list withdraws them all.
+// empty list discards them all.
 pub fn save_pledges(edit state: State, tx: Tx, round_id: Str, pledges: [Pledge]) -> BallotView {
   claim succeeds == may_pledge(old state, round_id, tx.user_id, pledges)
 
   spec earlier = access.saved_ballot(old state, round_id, tx.user_id) else Ballot {}
   spec suspended = suspended_in(earlier, (old state).projects, round_id)
   claim if succeeds {
-    keeps = pledges.size > 0 and total(pledges) + total(suspended) <= result.issued
     access.saved_ballot(state, round_id, tx.user_id) is some(saved)
       and listed(saved) == pledges + result.suspended
       and saved.spent() <= result.issued
       and state.attendees.row((round_id, tx.user_id))?.tokens == result.issued
       and result.left == result.issued - total(pledges)
       and result.pledges == pledges
-      and if keeps { result.suspended == suspended } else { result.suspended.is_empty() }
+      and result.suspended == kept_beside(pledges, suspended, result.issued)
   }
 
   // I lose a suspended pledge only if I send none, or need the tokens.
@@ -197,7 +196,7 @@ pub fn save_pledges(edit state: State, tx: Tx, round_id: Str, pledges: [Pledge])
   kept = pledges_to_keep(state.projects, round_id, viewer.tokens, viewer.own_ballot(state), pledges)
   add_pledges(edit ballot, kept)
   state.ballots.put((round_id, tx.user_id), Private(tx.user_id, ballot))
-  proof shown_apart(state.projects, round_id, pledges, kept)
+  proof splits_into_sent_and_kept(state.projects, round_id, pledges, kept)
   view(state.projects, round_id, viewer.tokens, ballot)
 }
 
@@ -239,30 +238,23 @@ spec fn is_suspended(projects: Projects, round_id: Str, number: Int) -> Bool {
 }
 
 spec fn suspended_in(ballot: Ballot, projects: Projects, round_id: Str) -> [Pledge] {
-  ballot.pledges.entry_list()
-    .map(entry => Pledge { project: entry.key, tokens: entry.value })
-    .filter(pledge => is_suspended(projects, round_id, pledge.project))
+  listed(ballot).filter(pledge => is_suspended(projects, round_id, pledge.project))
+}
+
+spec fn kept_beside(sent: [Pledge], suspended: [Pledge], issued: Int) -> [Pledge] {
+  if sent.size > 0 and total(sent) + total(suspended) <= issued { suspended } else { [] }
 }
 
 // Each of the ballot's pledges is in just one of the two lists, and both keep its order.
 spec fn shows(shown: BallotView, projects: Projects, round_id: Str, ballot: Ballot) -> Bool {
-  saved = listed(ballot)
-  shown.pledges == saved.filter(pledge => not is_suspended(projects, round_id, pledge.project))
-    and shown.suspended == saved.filter(pledge => is_suspended(projects, round_id, pledge.project))
-}
-
-proof fn shown_apart(projects: Projects, round_id: Str, sent: [Pledge], kept: [Pledge]) {
-  require every pledge in sent { not is_suspended(projects, round_id, pledge.project) }
-  require every pledge in kept { is_suspended(projects, round_id, pledge.project) }
-  claim (sent + kept).filter(pledge => not is_suspended(projects, round_id, pledge.project)) == sent
-  claim (sent + kept).filter(pledge => is_suspended(projects, round_id, pledge.project)) == kept
+  shown.suspended == suspended_in(ballot, projects, round_id)
+    and shown.pledges
+      == listed(ballot).filter(pledge => not is_suspended(projects, round_id, pledge.project))
 }
 
 spec fn are_for_different_projects(state: State, round_id: Str, pledges: [Pledge]) -> Bool {
-  every j in 0..pledges.size {
-    state.projects.row((round_id, pledges[j].project)) is not none
-      and every i in 0..j { pledges[i].project != pledges[j].project }
-  }
+  has_no_repeated_project(pledges)
+    and every pledge in pledges { state.projects.row((round_id, pledge.project)) is not none }
 }
 
 spec fn may_pledge(state: State, round_id: Str, member_id: Str, pledges: [Pledge]) -> Bool {
@@ -271,4 +263,18 @@ spec fn may_pledge(state: State, round_id: Str, member_id: Str, pledges: [Pledge
     and total(pledges) <= attendee.tokens
     and are_for_different_projects(state, round_id, pledges)
     and every pledge in pledges { not is_suspended(state.projects, round_id, pledge.project) }
+}
+
+// `save_pledges` saves the sent pledges and the kept ones as one ballot. This shows that its reply
+// splits that into the same two lists again.
+proof fn splits_into_sent_and_kept(
+  projects: Projects,
+  round_id: Str,
+  sent: [Pledge],
+  kept: [Pledge],
+) {
+  require every pledge in sent { not is_suspended(projects, round_id, pledge.project) }
+  require every pledge in kept { is_suspended(projects, round_id, pledge.project) }
+  claim (sent + kept).filter(pledge => not is_suspended(projects, round_id, pledge.project)) == sent
+  claim (sent + kept).filter(pledge => is_suspended(projects, round_id, pledge.project)) == kept
 }

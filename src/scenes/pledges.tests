@@ -5,7 +5,7 @@ import /src/main { with_server }
 import ./helpers { refusal, sign_up }
 import ./samples { round_with_projects }
 
-test "an attendee makes, replaces and withdraws pledges, which outlast a crash" with scenarios {
+test "an attendee makes, replaces and discards pledges, which outlast a crash" with scenarios {
   with_server(() => {
     round = round_with_projects()
     ama = round.admit("ama", 10)
