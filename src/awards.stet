@@ -5,8 +5,8 @@ import ./units { Match, Money }
 
 // Returns the grant that each project with a match gets. If the pot can't cover them all in full,
 // it's the most that the pot can give each of them.
-pub fn affordable_grant(pot: Money, grant: Money, matches: [Match]) -> Money {
-  claim result == grant_due(pot, grant, matches)
+pub fn paid_grant(pot: Money, grant: Money, matches: [Match]) -> Money {
+  claim result == expected_paid_grant(pot, grant, matches)
   claim result <= grant and result * matches.count(earned => earned > 0) <= pot
 
   // A grant is never cut by more than it has to be.
@@ -127,9 +127,9 @@ pub fn share_pot(pot: Money, cap: Money, matches: [Match]) -> List<Int> {
   // Grants may have taken all of the pot, or all of the cap.
   if pot == 0 or cap == 0 { return List.filled(matches.size, 0) }
 
-  var awards = List.filled(matches.size, 0), uncapped = copy matches, left: Money = pot
-  while find_over_cap(left, cap, uncapped) is some(over) {
-    invariant awards.sum() + left == pot and left > 0
+  var awards = List.filled(matches.size, 0), uncapped = copy matches, rest: Money = pot
+  while find_over_cap(rest, cap, uncapped) is some(over) {
+    invariant awards.sum() + rest == pot and rest > 0
     invariant every i in 0..matches.size {
       (awards[i] == 0 and uncapped[i] == matches[i])
         or (awards[i] == cap and uncapped[i] == 0 and matches[i] > 0)
@@ -138,12 +138,12 @@ pub fn share_pot(pot: Money, cap: Money, matches: [Match]) -> List<Int> {
     // Capping a project only raises the others' shares, so one that was capped earlier would still
     // be over the cap at the rate that they now get.
     invariant every i in 0..matches.size {
-      if awards[i] == cap { left * matches[i] > cap * uncapped.sum() }
+      if awards[i] == cap { rest * matches[i] > cap * uncapped.sum() }
     }
 
     awards[over] = cap
     uncapped[over] = 0
-    left -= cap
+    rest -= cap
   }
 
   prove every i in 0..matches.size {
@@ -155,11 +155,11 @@ pub fn share_pot(pot: Money, cap: Money, matches: [Match]) -> List<Int> {
   proof sum_of_caps(cap, awards)
   prove awards.count(award => award == cap)
     == matches.count(earned => is_capped(pot, cap, matches, earned))
-  prove left == pot - cap * matches.count(earned => is_capped(pot, cap, matches, earned))
+  prove rest == pot - cap * matches.count(earned => is_capped(pot, cap, matches, earned))
   prove uncapped
     == matches.map(earned => if is_capped(pot, cap, matches, earned) { 0 } else { earned })
 
-  shares = scale(left, uncapped)
+  shares = scale(rest, uncapped)
   spec capped = awards
   for i, share in shares {
     invariant every k in 0..matches.size {
@@ -180,9 +180,9 @@ pub fn share_pot(pot: Money, cap: Money, matches: [Match]) -> List<Int> {
     }
   } by {
     prove total >= uncapped[j] > 0
-    prove (awards[i] - 1) * total <= left * matches[i]
-    prove left * matches[j] <= (awards[j] + 1) * total
-    same_rate(left, total, awards[i] - 1, matches[i], awards[j] + 1, matches[j])
+    prove (awards[i] - 1) * total <= rest * matches[i]
+    prove rest * matches[j] <= (awards[j] + 1) * total
+    same_rate(rest, total, awards[i] - 1, matches[i], awards[j] + 1, matches[j])
   }
 
   awards
@@ -190,7 +190,7 @@ pub fn share_pot(pot: Money, cap: Money, matches: [Match]) -> List<Int> {
 
 // ## For the claims above
 
-pub spec fn grant_due(pot: Int, grant: Int, matches: [Int]) -> Int {
+pub spec fn expected_paid_grant(pot: Int, grant: Int, matches: [Int]) -> Int {
   takers = matches.count(earned => earned > 0)
   if takers > 0 and grant * takers > pot { pot / takers } else { grant }
 }

@@ -1,14 +1,14 @@
 test "a grant is paid in full if the pot covers one for each match" {
-  expect affordable_grant(1000, 100, [3, 6, 10]) == 100
-  expect affordable_grant(1000, 500, [3, 0, 10]) == 500
-  expect affordable_grant(1000, 500, [0, 0, 0]) == 500
-  expect affordable_grant(1000, 500, []) == 500
+  expect paid_grant(1000, 100, [3, 6, 10]) == 100
+  expect paid_grant(1000, 500, [3, 0, 10]) == 500
+  expect paid_grant(1000, 500, [0, 0, 0]) == 500
+  expect paid_grant(1000, 500, []) == 500
 }
 
 test "grants that the pot can't cover are cut equally" {
-  expect affordable_grant(1000, 334, [3, 6, 10]) == 333
-  expect affordable_grant(1000, 5000, [0, 1]) == 1000
-  expect affordable_grant(2, 1, [3, 6, 10]) == 0
+  expect paid_grant(1000, 334, [3, 6, 10]) == 333
+  expect paid_grant(1000, 5000, [0, 1]) == 1000
+  expect paid_grant(2, 1, [3, 6, 10]) == 0
 }
 
 test "matches are scaled up or down to the pot" {

@@ -155,7 +155,7 @@ spec fn has_same_totals(a: Line, b: Line) -> Bool {
     and (a.support.tokens == b.support.tokens or a.support.backers == 1)
     and rounded_up(a.support.before_discount) == rounded_up(b.support.before_discount)
     and rounded_up(a.support.earned) == rounded_up(b.support.earned)
-    and a.grant == b.grant
+    and a.paid_grant == b.paid_grant
     and a.before_cap == b.before_cap
 }
 

@@ -116,9 +116,9 @@ fn breakdown_of(outcome: Outcome, line: Line, name: Str) -> Breakdown {
     overlap_discount: before_discount - earned,
     earned,
     all_matches: in_whole_tokens(outcome.lines.sum(other => other.support.earned)),
-    grant: line.grant,
+    grant: line.paid_grant,
     share_of_pot: line.before_cap,
-    redistributed: line.award - line.grant - line.before_cap,
+    redistributed: line.award - line.paid_grant - line.before_cap,
     award: line.award,
   }
 }
@@ -179,7 +179,7 @@ spec fn shows(shown: Breakdown, outcome: Outcome, line: Line) -> Bool {
     and shown.match_before_discount - shown.overlap_discount == shown.earned
     and is_rounded_up(shown.earned, line.support.earned)
     and is_rounded_up(shown.all_matches, outcome.lines.sum(other => other.support.earned))
-    and shown.grant == line.grant
+    and shown.grant == line.paid_grant
     and shown.share_of_pot == line.before_cap
     and shown.grant + shown.share_of_pot + shown.redistributed == shown.award
     and shown.award == line.award

@@ -11,14 +11,16 @@ pub data Entrant { number: Int, team: List<Text>, duplicates: List<Int> = [] }
 // A ballot, with the id of the attendee who cast it.
 pub data Vote { backer: Text, ballot: Ballot }
 
-// How one project did. `before_cap` is what it would have got on top of its grant, with no cap.
-pub data Line { project: Int, support: Support, grant: Money = 0, before_cap: Int, award: Int }
+// How one project did. `paid_grant` is less than the round's grant if the pot couldn't cover that,
+// and is 0 with no match. `before_cap` is what it would have got on top of that, with no cap.
+pub data Line { project: Int, support: Support, paid_grant: Money = 0, before_cap: Int, award: Int }
+pub Line is store.Row { paid_grant as "grant" }
 
 // Only this module can make an Outcome, and these claims are tested again when one is loaded.
 pub type Outcome {
   pub readonly pot: PositiveMoney,
   pub readonly cap: PositiveMoney,
-  pub readonly grant: Money = 0,  // As the organizer set it. Each line has what was paid.
+  pub readonly grant: Money = 0,  // As the organizer set it.
   pub readonly lines: List<Line>,
   pub readonly unspent: Int,
 }
@@ -78,27 +80,8 @@ pub fn count(
       and matching.is_support_for(e, counted_pledges(entrants, votes), result.lines[e].support)
   }
 
-  // Each match gets the same grant. The rest of the pot is shared within the rest of the cap.
-  spec due = awards.grant_due(pot, grant, matches_in(result.lines))
-  spec left = pot - result.lines.sum(line => line.grant)
-  claim every line in result.lines {
-    line.grant == (if line.support.earned > 0 { due } else { 0 }) and line.award >= line.grant
-  }
-
-  claim awards.is_scaled(left, matches_in(result.lines), result.lines.map(line => line.before_cap))
-  claim awards.is_shared(
-    left,
-    cap - due,
-    matches_in(result.lines),
-    result.lines.map(line => line.award - line.grant),
-  )
-
-  // With a grant of 0, the whole pot is shared by the matches alone.
-  claim if grant == 0 {
-    result.lines.all(line => line.grant == 0)
-      and awards.is_scaled(pot, matches_in(result.lines), result.lines.map(line => line.before_cap))
-      and awards.is_shared(pot, cap, matches_in(result.lines), result.lines.map(line => line.award))
-  }
+  claim pays_grants_and_shares_the_rest(result)
+  claim is_in_proportion(result.lines, cap)
 
   // A project that earned no match gets nothing, whatever the grant.
   claim every line in result.lines {
@@ -107,29 +90,16 @@ pub fn count(
 
   // A team can't get a match or money by its own pledges, even with one friend's help.
   claim every e in 0..entrants.size {
-    if votes.count(vote => backs_from_outside(vote, entrants[e])) < 2 {
-      result.lines[e].support.earned == 0 and result.lines[e].award == 0
+    if result.lines[e].support.earned > 0 or result.lines[e].award > 0 {
+      has_two_outside_backers(entrants[e], votes)
     }
-  }
-
-  claim every e in 0..entrants.size {
-    if result.lines[e].award > 0 { has_two_outside_backers(entrants[e], votes) }
   } by {
     two_votes_are_two_people(entrants[e], votes)
   }
 
+  // No money is held back while a project that earned a match has room for it.
   claim result.unspent == 0
     or every line in result.lines { line.support.earned == 0 or line.award == cap }
-
-  // Beyond its grant, a project below the cap gets as much for its match as any other does, give or
-  // take a unit each.
-  claim every a in result.lines {
-    every b in result.lines {
-      if b.award < cap {
-        (a.award - a.grant - 1) * b.support.earned <= (b.award - b.grant + 1) * a.support.earned
-      }
-    }
-  }
 
   supports = matching.weigh(entrants.size, counted_pledges(entrants, votes))
   prove every e in 0..entrants.size {
@@ -137,22 +107,22 @@ pub fn count(
   }
 
   matches = supports.map(support => support.earned)
-  affordable = awards.affordable_grant(pot, grant, matches)
-  grants = matches.map(earned => if earned > 0 { affordable } else { 0 })
+  paid_grant = awards.paid_grant(pot, grant, matches)
+  grants = matches.map(earned => if earned > 0 { paid_grant } else { 0 })
   rest = pot - grants.sum()
   before_cap = awards.scale(rest, matches)
-  shares = awards.share_pot(rest, cap - affordable, matches)
+  shares = awards.share_pot(rest, cap - paid_grant, matches)
   lines = List.filled_by(entrants.size, e => Line {
     project: entrants[e].number,
     support: supports[e],
-    grant: grants[e],
+    paid_grant: grants[e],
     before_cap: before_cap[e],
     award: grants[e] + shares[e],
   })
 
   prove matches_in(lines) == matches
   prove lines.map(line => line.before_cap) == before_cap
-  prove lines.map(line => line.award - line.grant) == shares
+  prove lines.map(line => line.award - line.paid_grant) == shares
   Outcome { pot, cap, grant, lines, unspent: rest - shares.sum() }
 }
 
@@ -241,6 +211,33 @@ spec fn outside_pledge(vote: Vote, entrant: Entrant) -> Int {
 }
 
 spec fn matches_in(lines: [Line]) -> [Int] { lines.map(line => Int(line.support.earned)) }
+
+// Each match is paid the same grant. The rest of the pot is shared within the rest of the cap.
+spec fn pays_grants_and_shares_the_rest(outcome: Outcome) -> Bool {
+  (lines, matches) = (outcome.lines, matches_in(outcome.lines))
+  paid_grant = awards.expected_paid_grant(outcome.pot, outcome.grant, matches)
+  rest = outcome.pot - lines.sum(line => line.paid_grant)
+  shares = lines.map(line => line.award - line.paid_grant)
+  awards.is_scaled(rest, matches, lines.map(line => line.before_cap))
+    and awards.is_shared(rest, outcome.cap - paid_grant, matches, shares)
+    and every line in lines {
+      line.paid_grant == (if line.support.earned > 0 { paid_grant } else { 0 })
+        and line.award >= line.paid_grant
+    }
+}
+
+// Beyond its grant, a project below the cap gets as much for its match as any other does, give or
+// take a unit each.
+spec fn is_in_proportion(lines: [Line], cap: Int) -> Bool {
+  every a in lines {
+    every b in lines {
+      if b.award < cap {
+        (a.award - a.paid_grant - 1) * b.support.earned
+          <= (b.award - b.paid_grant + 1) * a.support.earned
+      }
+    }
+  }
+}
 
 pub spec fn backs_from_outside(vote: Vote, entrant: Entrant) -> Bool {
   (vote.ballot.pledges.has(entrant.number)

@@ -58,7 +58,7 @@ test "whatever the grant, a larger match never gets less, and no match gets noth
   for grant in 0..=Int(cap) + 1 {
     lines = count(Int(pot) + 1, Int(cap) + 1, grant, entrants, votes).lines
     for line in lines {
-      if line.support.earned == 0 { expect line.grant == 0 and line.award == 0 }
+      if line.support.earned == 0 { expect line.paid_grant == 0 and line.award == 0 }
       for other in lines {
         if line.support.earned > other.support.earned { expect line.award >= other.award }
       }

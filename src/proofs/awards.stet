@@ -21,14 +21,14 @@ proof fn caps_the_right_ones(
   uncapped: [Match],
   i: Int,
 ) {
-  spec left = pot - awards.sum()
+  spec rest = pot - awards.sum()
   spec total = uncapped.sum()
 
-  require cap > 0 and left > 0 and 0 <= i < matches.size
+  require cap > 0 and rest > 0 and 0 <= i < matches.size
   require awards.size == matches.size and uncapped.size == matches.size
   require every k in 0..matches.size {
-    (awards[k] == 0 and uncapped[k] == matches[k] and left * matches[k] <= cap * total)
-      or (awards[k] == cap and uncapped[k] == 0 and left * matches[k] > cap * total)
+    (awards[k] == 0 and uncapped[k] == matches[k] and rest * matches[k] <= cap * total)
+      or (awards[k] == cap and uncapped[k] == 0 and rest * matches[k] > cap * total)
   }
 
   claim (awards[i] == cap) == is_capped(pot, cap, matches, matches[i])
@@ -37,7 +37,7 @@ proof fn caps_the_right_ones(
   if awards[i] == cap {
     paid_at_most(cap, earned, matches, awards, uncapped)
   } else if earned > 0 {
-    paid_at_least(cap, earned, left, total, matches, awards, uncapped)
+    paid_at_least(cap, earned, rest, total, matches, awards, uncapped)
   }
 }
 
@@ -58,26 +58,26 @@ proof fn paid_at_most(cap: Int, earned: Int, matches: [Match], awards: [Int], un
 proof fn paid_at_least(
   cap: Int,
   earned: Int,
-  left: Int,
+  rest: Int,
   total: Int,
   matches: [Match],
   awards: [Int],
   uncapped: [Match],
 ) {
-  require cap > 0 and earned > 0 and left > 0 and left * earned <= cap * total
+  require cap > 0 and earned > 0 and rest > 0 and rest * earned <= cap * total
   require awards.size == matches.size and uncapped.size == matches.size
   require every k in 0..matches.size {
-    (awards[k] == 0 and uncapped[k] == matches[k] and left * matches[k] <= cap * total)
-      or (awards[k] == cap and uncapped[k] == 0 and left * matches[k] > cap * total)
+    (awards[k] == 0 and uncapped[k] == matches[k] and rest * matches[k] <= cap * total)
+      or (awards[k] == cap and uncapped[k] == 0 and rest * matches[k] > cap * total)
   }
 
   claim total * cap * matches.sum(other => min(other, earned))
-    >= total * earned * awards.sum() + left * earned * uncapped.sum()
+    >= total * earned * awards.sum() + rest * earned * uncapped.sum()
 
   if not matches.is_empty() {
-    paid_at_least(cap, earned, left, total, matches[1..], awards[1..], uncapped[1..])
+    paid_at_least(cap, earned, rest, total, matches[1..], awards[1..], uncapped[1..])
     prove total * cap * min(matches[0], earned)
-      >= total * earned * awards[0] + left * earned * uncapped[0]
+      >= total * earned * awards[0] + rest * earned * uncapped[0]
   }
 }
 
