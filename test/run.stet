@@ -1,6 +1,9 @@
 // Runs the largest round that the limits allow through the built server, on real sockets and files:
-// 1,000 attendees who each back all 200 projects. It starts in an empty folder, with the program's
-// path in PROGRAM, a free port in PORT, and its address in URL.
+// 1,000 attendees who each back all 200 projects. It counts such rounds across restarts on little
+// memory, across a kill, with merged and withdrawn projects, and with grants.
+//
+// It starts in an empty folder, with the program's path in PROGRAM, a free port in PORT, and its
+// address in URL.
 import exec
 import json { Json }
 import settings
@@ -26,6 +29,14 @@ data Award is Json { award: Int }
 data Results is Json { unspent: Int, awards: List<Award> }
 data Breakdown is Json { backers: Int, grant: Int, award: Int }
 
+fn Results.amounts(self) -> List<Int> { @awards.map(line => line.award) }
+
+fn check(holds: Bool, what: Str) {
+  if not holds { panic("expected that {what}") }
+}
+
+// ## The server
+
 // Starts the server, and waits until it says that it's ready.
 fn start(memory: Setting = "2G") -> exec.Child {
   program = settings.program("PROGRAM") else panic("PROGRAM isn't set")
@@ -46,6 +57,8 @@ fn restart(edit server: exec.Child, memory: Setting) {
   server = start(memory)
 }
 
+// ## Setting up a round
+
 fn name_of(attendee: Int) -> Text { "attendee-{attendee}" }
 
 fn sign_up(url: Url, attendee: Int) -> web.Client {
@@ -55,161 +68,177 @@ fn sign_up(url: Url, attendee: Int) -> web.Client {
   api
 }
 
-fn issue_tokens(organizer: web.Client, round: Str, attendee: Int) -> u16? {
+fn issue_tokens(organizer: web.Client, round_id: Str, attendee: Int) -> u16? {
   put = web.Request { method: "PUT", body: :json(`{"tokens":1000}`) }
-  organizer.send("/rounds/{round}/attendees/{name_of(attendee)}", put).status()
+  organizer.send("/rounds/{round_id}/attendees/{name_of(attendee)}", put).status()
 }
 
-fn send_pledges(people: [web.Client], round: Str, pledges: List<Pledge>) {
-  ballot = json.encode(Pledges { pledges })
-  _ = tasks.map_index(people.size, 8, i => {
-    people[i].request("/rounds/{round}/pledges", web.Request {
-      method: "PUT",
-      body: :json(ballot),
-    }).status
-  })
-}
-
-fn check(holds: Bool, what: Str) {
-  if not holds { panic("expected that {what}") }
-}
-
-// Fills a round to every limit, and returns its id. The first of `people` organizes it.
-fn fill_round(people: [web.Client], grant: Int = 0) -> Text {
+// Opens a round in which all of `people` make the same pledges, and returns its id. The first of
+// them organizes it.
+fn set_up_round(
+  people: [web.Client],
+  terms: NewRound,
+  entries: [Entry],
+  pledges: [Pledge],
+) -> Text {
   organizer = people[0]
-  terms = NewRound { name: "Accra", pot, cap, grant }
-  round = organizer.post_json<Round>("/rounds", json.encode(terms)).id
-  statuses = tasks.map_index(attendee_count, 8, i => issue_tokens(organizer, round, i))
+  round_id = organizer.post_json<Round>("/rounds", json.encode(terms)).id
+  statuses = tasks.map_index(people.size, 8, i => issue_tokens(organizer, round_id, i))
   check(statuses.all(status => status == 200), "there's room for everyone")
-  check(issue_tokens(organizer, round, attendee_count) == 409, "there's no room for one more")
-
-  for project in 0..project_count {
-    team = List.filled_by(50, i => name_of((project * 5 + i) % attendee_count))
-    entry = Entry { name: "ɛ".repeat(100), team }
-    _ = organizer.post_json<Entry>("/rounds/{round}/projects", json.encode(entry))
+  for entry in entries {
+    _ = organizer.post_json<Entry>("/rounds/{round_id}/projects", json.encode(entry))
   }
 
-  pledges = List.filled_by(project_count, i => Pledge { project: i + 1, tokens: 1 + i % 9 })
-  send_pledges(people[..attendee_count], round, pledges)
+  ballot = json.encode(Pledges { pledges })
+  _ = tasks.map_index(people.size, 8, i => {
+    put = web.Request { method: "PUT", body: :json(ballot) }
+    people[i].request("/rounds/{round_id}/pledges", put).status
+  })
 
-  for list in ["attendees", "projects", "pledges"] { _ = organizer.get("/rounds/{round}/{list}") }
-  round
+  round_id
 }
 
-fn wait_for_count(organizer: web.Client, round: Str) {
+// Sets up a round that's at every limit.
+fn largest_round(people: [web.Client], grant: Int = 0) -> Text {
+  entries = List.filled_by(project_count, project => Entry {
+    name: "ɛ".repeat(100),
+    team: List.filled_by(50, i => name_of((project * 5 + i) % attendee_count)),
+  })
+
+  pledges = List.filled_by(project_count, i => Pledge { project: i + 1, tokens: 1 + i % 9 })
+  round_id = set_up_round(people, NewRound { name: "Accra", pot, cap, grant }, entries, pledges)
+
+  organizer = people[0]
+  check(issue_tokens(organizer, round_id, attendee_count) == 409, "there's no room for one more")
+  for list in ["attendees", "projects", "pledges"] {
+    _ = organizer.get("/rounds/{round_id}/{list}")
+  }
+
+  round_id
+}
+
+// Sets up a round with teams of one, in which each of `people` pledges 5 to every project.
+fn evenly_backed_round(people: [web.Client], projects: Int) -> Text {
+  terms = NewRound { name: "Accra", pot: 1_000_000, cap: 1_000_000, grant: 0 }
+  entries = List.filled_by(projects, i => Entry { name: "Solar", team: [name_of(i)] })
+  pledges = List.filled_by(projects, i => Pledge { project: i + 1, tokens: 5 })
+  set_up_round(people, terms, entries, pledges)
+}
+
+// ## Counting it
+
+fn close(organizer: web.Client, round_id: Str) {
+  _ = organizer.post("/rounds/{round_id}/close", :empty)
+}
+
+fn wait_for_results(organizer: web.Client, round_id: Str) -> Results {
   began = Clock.monotonic()
-  while organizer.get_json<Round>("/rounds/{round}").status != "closed" {
+  while status_of(organizer, round_id) != "closed" {
     check(Clock.monotonic() - began < 60s, "the round is counted within a minute")
     _ = Timer.sleep(50ms)
   }
 
   Console.print("counted in {Clock.monotonic() - began}")
+  organizer.get_json<Results>("/rounds/{round_id}/results")
 }
 
-// Merges the first half of a full round's projects into one, and withdraws all but one of the rest.
-fn check_statuses(organizer: web.Client, round: Str) {
-  withdrawal = json.encode(Withdrawal { reason: "ɛ".repeat(100) })
-  for number in 2..=project_count {
-    _ = if number <= project_count / 2 {
-      organizer.post_json<Project>("/rounds/{round}/projects/{number}/merge", `{"into":1}`)
-    } else {
-      organizer.post_json<Project>("/rounds/{round}/projects/{number}/withdraw", withdrawal)
-    }
-  }
-
-  _ = organizer.post("/rounds/{round}/projects/{project_count}/reinstate", :empty)
-  for list in ["projects", "pledges"] { _ = organizer.get("/rounds/{round}/{list}") }
-  _ = organizer.post("/rounds/{round}/close", :empty)
-  wait_for_count(organizer, round)
-
-  results = organizer.get_json<Results>("/rounds/{round}/results")
-  check(results.awards.map(line => line.award) == [cap, cap], "each active project gets one cap")
-  breakdown = organizer.get_json<Breakdown>("/rounds/{round}/projects/1/breakdown")
-  check(breakdown.backers == attendee_count - 545, "the merged teams' 545 people are left out")
+fn close_and_count(organizer: web.Client, round_id: Str) -> Results {
+  close(organizer, round_id)
+  wait_for_results(organizer, round_id)
 }
 
-// Counts a full round with this grant, of which each project should be `paid` so much.
-fn check_grants(people: [web.Client], grant: Int, paid: Int) {
-  (organizer, round) = (people[0], fill_round(people, grant))
-  _ = organizer.post("/rounds/{round}/close", :empty)
-  wait_for_count(organizer, round)
-
-  awards = organizer.get_json<Results>("/rounds/{round}/results").awards.map(line => line.award)
-  check(awards.sum() == pot, "the grants and the shares use up the pot")
-  check(awards.all(award => paid <= award <= cap), "each award is from the grant up to the cap")
-  breakdown = organizer.get_json<Breakdown>("/rounds/{round}/projects/1/breakdown")
-  check(breakdown.grant == paid, "a breakdown has the grant that was paid")
+fn status_of(organizer: web.Client, round_id: Str) -> Text {
+  organizer.get_json<Round>("/rounds/{round_id}").status
 }
 
-// Opens a round in which each of `people` pledges 5 to every project, and each team is one of them.
-fn fill_evenly(people: [web.Client], projects: Int) -> Text {
-  organizer = people[0]
-  terms = NewRound { name: "Accra", pot: 1_000_000, cap: 1_000_000, grant: 0 }
-  round = organizer.post_json<Round>("/rounds", json.encode(terms)).id
-  _ = tasks.map_index(people.size, 8, i => issue_tokens(organizer, round, i))
-  for project in 0..projects {
-    entry = Entry { name: "Solar", team: [name_of(project)] }
-    _ = organizer.post_json<Entry>("/rounds/{round}/projects", json.encode(entry))
-  }
-
-  send_pledges(people, round, List.filled_by(projects, i => Pledge { project: i + 1, tokens: 5 }))
-  round
+fn first_breakdown(organizer: web.Client, round_id: Str) -> Breakdown {
+  organizer.get_json<Breakdown>("/rounds/{round_id}/projects/1/breakdown")
 }
+
+// ## Scenarios
 
 // Only the built server has a real limit on memory. This has to run while it has no other rounds.
 fn check_short_of_memory(edit server: exec.Child, people: [web.Client]) {
   organizer = people[0]
-  (large, small) = (fill_evenly(people, project_count), fill_evenly(people[..3], 2))
+  (large, small) = (evenly_backed_round(people, project_count), evenly_backed_round(people[..3], 2))
   restart(edit server, "36M")
-  _ = organizer.post("/rounds/{large}/close", :empty)
+  close(organizer, large)
   _ = Timer.sleep(4s)
-  _ = organizer.post("/rounds/{small}/close", :empty)
-  wait_for_count(organizer, small)
-  status = organizer.get_json<Round>("/rounds/{large}").status
-  check(status == "counting", "36 MB is too little to count the largest round")
+  _ = close_and_count(organizer, small)
+  check(status_of(organizer, large) == "counting", "36 MB is too little to count the largest round")
 
   // README.md says to allow 88 MB for one such round. Another restart should change nothing.
   limits: List<Setting> = ["88M", "2G"]
   for memory in limits {
     restart(edit server, memory)
-    wait_for_count(organizer, large)
-    results = organizer.get_json<Results>("/rounds/{large}/results")
-    awards = results.awards.map(line => line.award)
-    check(awards == List.filled(project_count, 5000) and results.unspent == 0, "it's shared evenly")
+    results = wait_for_results(organizer, large)
+    is_even = results.amounts() == List.filled(project_count, 5000)
+    check(is_even and results.unspent == 0, "it's shared evenly")
   }
+}
+
+// The server is killed as it counts, and has to finish after a restart.
+fn check_kill_while_counting(edit server: exec.Child, people: [web.Client]) {
+  (organizer, round_id) = (people[0], largest_round(people))
+  close(organizer, round_id)
+  _ = exec.stop(server, :kill, 0s)
+  server = start()
+
+  results = wait_for_results(organizer, round_id)
+  awards = results.amounts()
+  check(awards.size == project_count, "every project has an award")
+  check(awards.sum() == pot and results.unspent == 0, "the whole pot is awarded")
+  check(awards.max() == cap and awards[8] == cap, "the best supported projects are at the cap")
+  check(0 < awards[0] < awards[1], "larger pledges earn more")
+  check(
+    first_breakdown(organizer, round_id) == Breakdown { backers: 950, grant: 0, award: awards[0] },
+    "a team's own 50 are left out",
+  )
+}
+
+// Merges the first half of the projects into one, and withdraws all but one of the rest.
+fn check_statuses(people: [web.Client]) {
+  (organizer, round_id) = (people[0], largest_round(people))
+  withdrawal = json.encode(Withdrawal { reason: "ɛ".repeat(100) })
+  for number in 2..=project_count {
+    _ = if number <= project_count / 2 {
+      organizer.post_json<Project>("/rounds/{round_id}/projects/{number}/merge", `{"into":1}`)
+    } else {
+      organizer.post_json<Project>("/rounds/{round_id}/projects/{number}/withdraw", withdrawal)
+    }
+  }
+
+  _ = organizer.post("/rounds/{round_id}/projects/{project_count}/reinstate", :empty)
+  for list in ["projects", "pledges"] { _ = organizer.get("/rounds/{round_id}/{list}") }
+
+  awards = close_and_count(organizer, round_id).amounts()
+  check(awards == [cap, cap], "each active project gets one cap")
+  backers = first_breakdown(organizer, round_id).backers
+  check(backers == attendee_count - 545, "the merged teams' 545 people are left out")
+}
+
+fn check_grants(people: [web.Client], grant: Int, paid_grant: Int) {
+  (organizer, round_id) = (people[0], largest_round(people, grant))
+  awards = close_and_count(organizer, round_id).amounts()
+  check(awards.sum() == pot, "the grants and the shares use up the pot")
+  check(awards.all(award => paid_grant <= award <= cap), "each award is from the grant to the cap")
+  shown = first_breakdown(organizer, round_id).grant
+  check(shown == paid_grant, "a breakdown has the grant that was paid")
 }
 
 fn main() {
   url = settings.url("URL") else panic("URL isn't set")
   var server = start()
-  people = tasks.map_index(attendee_count + 1, 4, i => sign_up(url, i))
-  check_short_of_memory(edit server, people[..attendee_count])
 
-  round = fill_round(people)
-  organizer = people[0]
+  // One more member signs up than a round has room for.
+  members = tasks.map_index(attendee_count + 1, 4, i => sign_up(url, i))
+  people = members[..attendee_count]
 
-  // The server is killed as it counts, and has to finish after a restart.
-  _ = organizer.post("/rounds/{round}/close", :empty)
-  _ = exec.stop(server, :kill, 0s)
-  server = start()
-  wait_for_count(organizer, round)
-
-  results = organizer.get_json<Results>("/rounds/{round}/results")
-  awards = results.awards.map(line => line.award)
-  check(awards.size == project_count, "every project has an award")
-  check(awards.sum() == pot and results.unspent == 0, "the whole pot is awarded")
-  check(awards.max() == cap and awards[8] == cap, "the best supported projects are at the cap")
-  check(0 < awards[0] < awards[1], "larger pledges earn more")
-
-  breakdown = organizer.get_json<Breakdown>("/rounds/{round}/projects/1/breakdown")
-  check(
-    breakdown == Breakdown { backers: 950, grant: 0, award: awards[0] },
-    "a team's own 50 are left out",
-  )
-
-  check_statuses(organizer, fill_round(people))
-  check_grants(people, grant: cap / 4, paid: cap / 4)
-  check_grants(people, grant: cap, paid: pot / project_count)
+  check_short_of_memory(edit server, people)
+  check_kill_while_counting(edit server, people)
+  check_statuses(people)
+  check_grants(people, grant: cap / 4, paid_grant: cap / 4)
+  check_grants(people, grant: cap, paid_grant: pot / project_count)
 
   // On Windows, :term is a kill.
   stopped = exec.stop(server, :term, 10s)
