@@ -22,7 +22,7 @@ test "a team sees how its pledges became its award" with scenarios {
   })
 }
 
-test "README.md's examples print what it says" with scenarios {
+test "a breakdown shows what the cap moved, with a grant or without" with scenarios {
   with_server(() => {
     (grant, steps) = each(
       (some(50_000), `"grant":50000,"share_of_pot":320000,"redistributed":-70000`),
