@@ -141,12 +141,7 @@ fn add_pledges(edit ballot: Ballot, more: [Pledge]) {
   claim ballot.spent() == (old ballot).spent() + total(more)
   claim every pledge in more { ballot.pledges.get(pledge.project) == pledge.tokens }
 
-  for at, Pledge { project, tokens } in more {
-    invariant listed(ballot) == listed(old ballot) + more[..at]
-    invariant every i in at..more.size { not ballot.pledges.has(more[i].project) }
-
-    ballot.pledges[project] = tokens
-  }
+  for Pledge { project, tokens } in more { ballot.pledges[project] = tokens }
 }
 
 // The new pledges take the place of the caller's earlier ones, apart from any that are kept. An
